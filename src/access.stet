@@ -1,0 +1,77 @@
+// Who is calling, and which rows they may reach. A statement can only take a table from one of
+// these functions, so a handler can't write to one without the caller that the function asks for.
+
+import json { Json }
+import keys
+import sql { Row }
+import server/auth
+import server/http { MaybeStaff, SignedIn, Staff }
+import server/row_ids { Id }
+import server/tables
+
+// ## Callers
+// A handler's first parameter is `SignedIn` for anyone with a token, or a Manager.
+
+pub type Manager = Staff<Text>
+
+// In order of rank, since the library knows a role by its number.
+pub type Role = grower | manager
+pub Role is Json
+pub Role is Row
+
+// The first migration adds this account, which is a manager.
+const admin_id: Str = "1"
+
+data TokenOwner is Row { id: Int, role: Role }
+
+// The admin's token is a setting. Every other is stored, as its hash.
+pub fn sign_in(request: http.SignInRequest, admin_token: keys.Key) -> auth.SignIn<Text> {
+  proof = auth.verify_key("ADMIN_TOKEN", request.bearer(), admin_token) catch e {
+    return auth.key_unavailable(e)
+  }
+
+  if proof is not none {
+    return auth.by_proof_lookup(proof, _ => :found(copy admin_id, Int(Role.manager)))
+  }
+
+  auth.by_hash(request.bearer(), hash => {
+    owner = Accounts.whole().find_by_token<TokenOwner>("token_hash", hash) else return :unknown
+    :found("{owner.id}", Int(owner.role))
+  })
+}
+
+// ## Tables
+// Everyone works in one greenhouse, so anyone who is signed in may read all of its plans.
+
+pub type Name = Text
+  where 1 <= it.char_count() <= 100 and not it.is_blank(),
+    "must have 1 to 100 characters, and not be blank"
+
+pub type Accounts {}
+pub data Account is Json, Row { id: Id<Accounts>, name: Text, role: Role }
+
+Accounts is tables.Unowned {
+  name = "account"
+  Public = Account
+}
+
+// This allows an `Id<Accounts>`. A change that replies with a row's text needs one, so that the
+// reply isn't repeated after the row has been deleted.
+pub Accounts is row_ids.Table {
+  Key = Int
+  fn column() -> row_ids.Column { Accounts.whole().ids_in("id") }
+}
+
+pub fn managed_accounts(manager: Manager) -> sql.Writable<Accounts, sql.Everyone> {
+  Accounts.whole().for_staff(manager)
+}
+
+pub type Zones {}
+Zones is tables.Shared { name = "zone" }
+
+pub Zones is row_ids.Table {
+  Key = Int
+  fn column() -> row_ids.Column { Zones.whole().ids_in("id") }
+}
+
+pub fn managed_zones(_: Manager) -> sql.Writable<Zones, sql.Everyone> { Zones.rows() }

@@ -1,0 +1,34 @@
+// Managers add accounts, and hand out their tokens.
+import error
+import json { Json }
+import server/auth
+import server/db { Tx }
+import server/http { Created }
+import server/verbs { Verbs }
+import ./access { Account, Manager, Name, Role }
+
+pub fn add_routes(edit router: http.Router<Text>) {
+  router.change("POST /accounts", add_account)
+
+  // A token is never stored, so a retry can't be sent the same one. It gets a new one.
+  router.change("POST /accounts/:id/token", replace_token, key: :ignored)
+}
+
+data NewAccount is Json { name: Name, role: Role }
+
+fn add_account(manager: Manager, edit tx: Tx, new: NewAccount) -> Created<Account> {
+  added = tx.execute_one<Account>("""
+    insert into {access.managed_accounts(manager)} (name, role) values ({new.name}, {new.role})
+    on conflict (name) do nothing returning id, name, role
+    """)
+  Created(added else fail error.conflict("an account has that name", code: "name_taken"))
+}
+
+// The account's last token stops working.
+fn replace_token(manager: Manager, edit tx: Tx, id: Int) -> http.Response {
+  token = auth.new_token()
+  tx.must_change(
+    "update {access.managed_accounts(manager)} set token_hash = {token.hash} where id = {id}"
+  )
+  http.json_with_token(201, "token", token)
+}
