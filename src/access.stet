@@ -6,6 +6,7 @@ import keys
 import sql { Row }
 import server/auth
 import server/http { MaybeStaff, SignedIn, Staff }
+import server/owned
 import server/row_ids { Id }
 import server/tables
 
@@ -47,6 +48,9 @@ pub type Name = Text
   where 1 <= it.char_count() <= 100 and not it.is_blank(),
     "must have 1 to 100 characters, and not be blank"
 
+// Reads a list's `after` and `limit` from the query string.
+pub type Paging = owned.Wanted<100>
+
 pub type Accounts {}
 pub data Account is Json, Row { id: Id<Accounts>, name: Text, role: Role }
 
@@ -75,3 +79,14 @@ pub Zones is row_ids.Table {
 }
 
 pub fn managed_zones(_: Manager) -> sql.Writable<Zones, sql.Everyone> { Zones.rows() }
+
+pub type Crops {}
+Crops is tables.Shared { name = "crop" }
+
+pub Crops is row_ids.Table {
+  Key = Int
+  fn column() -> row_ids.Column { Crops.whole().ids_in("id") }
+}
+
+pub fn crops() -> sql.Rows<Crops> { Crops.rows().read_only() }
+pub fn managed_crops(_: Manager) -> sql.Writable<Crops, sql.Everyone> { Crops.rows() }

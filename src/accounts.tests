@@ -1,11 +1,11 @@
 import server/scenarios
-import ./helpers { add_person, admin, is_refused, with_server }
+import ./helpers { new_person, admin, is_refused, with_server }
 
 with scenarios
 
 test "only managers hand out tokens, and a new token ends the last one" {
   with_server(() => {
-    ann = add_person("ann")
+    ann = new_person("ann")
     expect ann.post("/accounts", `{"name":"eve","role":"manager"}`).status() == 403
     expect ann.post("/accounts/2/token", "").status() == 403
     expect admin().post("/accounts/2/token", "").status() == 201
@@ -16,7 +16,7 @@ test "only managers hand out tokens, and a new token ends the last one" {
 
 test "each account has its own name" {
   with_server(() => {
-    _ = add_person("ann")
+    _ = new_person("ann")
     expect is_refused(
       admin().post("/accounts", `{"name":"ann","role":"grower"}`),
       409,

@@ -27,5 +27,15 @@ pub Migrations is db.Schema {
       "create_zone",
       "create table zone (id bigserial primary key, name text not null unique)",
     ),
+    db.step(
+      "create_crop",
+      """
+        create table crop (
+          id bigserial primary key,
+          name text not null unique,
+          cm2_per_pot bigint[] not null
+            check (cardinality(cm2_per_pot) > 0 and 0 < all (cm2_per_pot)))
+        """,
+    ),
   ]
 }

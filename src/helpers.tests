@@ -19,7 +19,7 @@ pub fn with_token(name: Str, token: Str) -> TestClient {
 
 pub fn admin() -> TestClient { with_token("admin", admin_token) }
 
-pub fn add_person(name: Str, role: Str = "grower") -> TestClient {
+pub fn new_person(name: Str, role: Str = "grower") -> TestClient {
   body = json.object().put("name", name).put("role", role).finish()
   id = admin().post("/accounts", body).int_at("id")
   with_token(name, admin().post("/accounts/{id}/token", "").text_at("token"))
@@ -27,4 +27,9 @@ pub fn add_person(name: Str, role: Str = "grower") -> TestClient {
 
 pub fn is_refused(reply: Reply, status: Int, code: Str) -> Bool {
   reply.status() == status and reply.text_at("code") == code
+}
+
+pub fn new_crop(name: Str, cm2_per_pot: [Int]) -> Int {
+  body = json.object().put("name", name).put("cm2_per_pot", cm2_per_pot).finish()
+  admin().post("/crops", body).int_at("id")
 }

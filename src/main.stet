@@ -10,12 +10,14 @@ import server/db { Db, Tx }
 import server/http
 import ./access { Role }
 import ./accounts
+import ./crops
 import ./database
 import ./zones
 
 fn add_routes(edit router: http.Router<Text>) {
   accounts.add_routes(edit router)
   zones.add_routes(edit router)
+  crops.add_routes(edit router)
   router.health("/healthz", () => true)
 }
 

@@ -1,5 +1,5 @@
 import server/scenarios { anonymous }
-import ./helpers { add_person, admin, is_refused, with_server }
+import ./helpers { new_person, admin, is_refused, with_server }
 
 with scenarios
 
@@ -7,8 +7,8 @@ test "only a manager adds a zone, and each has its own name" {
   with_server(() => {
     north = `{"name":"North"}`
     expect anonymous().post("/zones", north).status() == 401
-    expect add_person("ann").post("/zones", north).status() == 403
-    expect add_person("meg", "manager").post("/zones", north).text_at("name") == "North"
+    expect new_person("ann").post("/zones", north).status() == 403
+    expect new_person("meg", "manager").post("/zones", north).text_at("name") == "North"
     expect is_refused(admin().post("/zones", north), 409, "name_taken")
     expect admin().post("/zones", `{"name":" "}`).status() == 400
   })

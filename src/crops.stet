@@ -1,0 +1,46 @@
+// Crops, and their spacing schedules.
+import error
+import json { Json }
+import sql { Row }
+import server/db { Page, Tx }
+import server/http { Created, SignedIn }
+import server/row_ids { Id }
+import server/verbs { Verbs }
+import ./access { Crops, Manager, Name, Paging }
+import ./space { Schedule }
+
+pub fn add_routes(edit router: http.Router<Text>) {
+  router.read("GET /crops", list_crops)
+  router.read("GET /crops/:id", show_crop)
+  router.change("POST /crops", add_crop)
+  router.change("PUT /crops/:id/schedule", replace_schedule)
+}
+
+pub data Crop is Json, Row { id: Id<Crops>, name: Text, cm2_per_pot: Schedule }
+
+fn list_crops(_: SignedIn<Text>, paging: Paging) -> Page<Crop> {
+  db.page<Crop>(access.crops(), "id", paging.page())
+}
+
+fn show_crop(_: SignedIn<Text>, id: Int) -> Crop { error.found(db.find<Crop>(access.crops(), id)) }
+
+data NewCrop is Json { name: Name, cm2_per_pot: Schedule }
+
+fn add_crop(manager: Manager, edit tx: Tx, new: NewCrop) -> Created<Crop> {
+  added = tx.execute_one<Crop>("""
+    insert into {access.managed_crops(manager)} (name, cm2_per_pot)
+    values ({new.name}, {new.cm2_per_pot}::int8[])
+    on conflict (name) do nothing returning *
+    """)
+  Created(added else fail error.conflict("a crop has that name", code: "name_taken"))
+}
+
+data NewSchedule is Json { cm2_per_pot: Schedule }
+
+// Batches keep the areas that they were accepted with, so this can't overfill a zone.
+fn replace_schedule(manager: Manager, edit tx: Tx, id: Int, new: NewSchedule) -> Crop {
+  error.found(tx.execute_one<Crop>("""
+    update {access.managed_crops(manager)} set cm2_per_pot = {new.cm2_per_pot}::int8[] where id = {id}
+    returning *
+    """))
+}
