@@ -78,6 +78,7 @@ pub Zones is row_ids.Table {
   fn column() -> row_ids.Column { Zones.whole().ids_in("id") }
 }
 
+pub fn zones() -> sql.Rows<Zones> { Zones.rows().read_only() }
 pub fn managed_zones(_: Manager) -> sql.Writable<Zones, sql.Everyone> { Zones.rows() }
 
 pub type Crops {}
@@ -90,3 +91,18 @@ pub Crops is row_ids.Table {
 
 pub fn crops() -> sql.Rows<Crops> { Crops.rows().read_only() }
 pub fn managed_crops(_: Manager) -> sql.Writable<Crops, sql.Everyone> { Crops.rows() }
+
+pub type Benches {}
+
+Benches is tables.Shared {
+  name = "bench"
+  fixed = ["zone_id", "area_cm2"]
+}
+
+pub Benches is row_ids.Table {
+  Key = Int
+  fn column() -> row_ids.Column { Benches.whole().ids_in("id") }
+}
+
+pub fn benches() -> sql.Rows<Benches> { Benches.rows().read_only() }
+pub fn managed_benches(_: Manager) -> sql.Writable<Benches, sql.Everyone> { Benches.rows() }

@@ -37,5 +37,16 @@ pub Migrations is db.Schema {
             check (cardinality(cm2_per_pot) > 0 and 0 < all (cm2_per_pot)))
         """,
     ),
+    db.step(
+      "create_bench",
+      """
+        create table bench (
+          id bigserial primary key,
+          zone_id bigint not null references zone,
+          name text not null,
+          area_cm2 bigint not null check (area_cm2 > 0));
+        create unique index bench_name on bench (zone_id, name)
+        """,
+    ),
   ]
 }

@@ -33,3 +33,18 @@ pub fn new_crop(name: Str, cm2_per_pot: [Int]) -> Int {
   body = json.object().put("name", name).put("cm2_per_pot", cm2_per_pot).finish()
   admin().post("/crops", body).int_at("id")
 }
+
+pub fn post_bench(client: TestClient, zone_id: Int, name: Str, area_cm2: Int) -> Reply {
+  body = json.object().put("name", name).put("area_cm2", area_cm2).finish()
+  client.post("/zones/{zone_id}/benches", body)
+}
+
+// Adds a zone that has a bench of each area.
+pub fn new_zone(name: Str, benches_cm2: [Int]) -> Int {
+  id = admin().post("/zones", json.object().put("name", name).finish()).int_at("id")
+  for index, area in benches_cm2 {
+    expect post_bench(admin(), id, "B{index}", area).status() == 201
+  }
+
+  id
+}

@@ -10,6 +10,7 @@ import server/db { Db, Tx }
 import server/http
 import ./access { Role }
 import ./accounts
+import ./benches
 import ./crops
 import ./database
 import ./zones
@@ -17,6 +18,7 @@ import ./zones
 fn add_routes(edit router: http.Router<Text>) {
   accounts.add_routes(edit router)
   zones.add_routes(edit router)
+  benches.add_routes(edit router)
   crops.add_routes(edit router)
   router.health("/healthz", () => true)
 }

@@ -2,21 +2,39 @@
 import error
 import json { Json }
 import sql { Row }
-import server/db { Tx }
-import server/http { Created }
+import server/db { Page, Tx }
+import server/http { Created, SignedIn }
 import server/row_ids { Id }
 import server/verbs { Verbs }
-import ./access { Manager, Name, Zones }
+import ./access { Manager, Name, Paging, Zones }
 
-pub fn add_routes(edit router: http.Router<Text>) { router.change("POST /zones", add_zone) }
+pub fn add_routes(edit router: http.Router<Text>) {
+  router.read("GET /zones", list_zones)
+  router.change("POST /zones", add_zone)
+}
 
-data Zone is Json, Row { id: Id<Zones>, name: Text }
+pub data Zone is Json, Row { id: Id<Zones>, name: Text, capacity_cm2: Int }
+
+// Every zone, with the total area of its benches.
+pub fn with_capacity() -> sql.Rows<Zone> {
+  """
+    select zone.id, zone.name, coalesce((
+      select sum(bench.area_cm2)::bigint from {access.benches()}
+      where bench.zone_id = zone.id), 0) as capacity_cm2
+    from {access.zones()}
+    """
+}
+
+fn list_zones(_: SignedIn<Text>, paging: Paging) -> Page<Zone> {
+  db.page<Zone>(with_capacity(), "id", paging.page())
+}
+
 data NewZone is Json { name: Name }
 
 fn add_zone(manager: Manager, edit tx: Tx, new: NewZone) -> Created<Zone> {
   added = tx.execute_one<Zone>("""
     insert into {access.managed_zones(manager)} (name) values ({new.name})
-    on conflict (name) do nothing returning *
+    on conflict (name) do nothing returning id, name, 0::bigint as capacity_cm2
     """)
   Created(added else fail error.conflict("a zone has that name", code: "name_taken"))
 }

@@ -1,0 +1,35 @@
+// A zone's benches, whose areas add up to its capacity.
+import error
+import json { Json }
+import sql { Row }
+import server/db { Page, Tx }
+import server/http { Created, SignedIn }
+import server/row_ids { Id }
+import server/verbs { Verbs }
+import ./access { Benches, Manager, Name, Paging }
+import ./space { BenchArea }
+import ./zones { Zone }
+
+pub fn add_routes(edit router: http.Router<Text>) {
+  router.query("GET /zones/:zone_id/benches", list_benches)
+  router.change("POST /zones/:zone_id/benches", add_bench)
+}
+
+data Bench is Json, Row { id: Id<Benches>, zone_id: Int, name: Text, area_cm2: Int }
+
+fn list_benches(_: SignedIn<Text>, edit tx: Tx, zone_id: Int, paging: Paging) -> Page<Bench> {
+  _ = error.found(tx.find<Zone>(zones.with_capacity(), zone_id))
+  tx.page<Bench>(access.benches().where("zone_id = {zone_id}"), "id", paging.page())
+}
+
+data NewBench is Json { name: Name, area_cm2: BenchArea }
+
+fn add_bench(manager: Manager, edit tx: Tx, zone_id: Int, new: NewBench) -> Created<Bench> {
+  _ = error.found(tx.find<Zone>(zones.with_capacity(), zone_id))
+  added = tx.execute_one<Bench>("""
+    insert into {access.managed_benches(manager)} (zone_id, name, area_cm2)
+    values ({zone_id}, {new.name}, {new.area_cm2})
+    on conflict do nothing returning *
+    """)
+  Created(added else fail error.conflict("a bench in this zone has that name", code: "name_taken"))
+}
