@@ -1,8 +1,56 @@
 // The arithmetic of bench space. Nothing here touches the database or the clock.
+//
+// A plan is a list of areas, one for each week: item 0 is this week's, item 1 is next week's, and
+// so on. It needs nothing after its end. What a whole zone has reserved is a plan too.
 
 // Every area is a whole number of square centimeters. These limits are far beyond any greenhouse's.
 pub type BenchArea = Int where 1 <= it <= 1_000_000_000
 pub type PotArea = Int where 1 <= it <= 1_000_000
+pub type Pots = Int where 1 <= it <= 10_000_000
 
 // A crop's area per pot, for each week of its age. Its size is the crop's life.
 pub type Schedule = List<PotArea> where 1 <= it.size <= 260, "must have 1 to 260 weeks"
+
+spec fn area_in(plan: [Int], week: Int) -> Int { plan.get(week) else 0 }
+
+// Returns the plan of a new batch.
+pub fn planted(pots: Pots, schedule: Schedule, weeks_to_start: Size) -> List<Int> {
+  claim result.size == weeks_to_start + schedule.size
+  claim every week in 0..weeks_to_start { result[week] == 0 }
+  claim every age in 0..schedule.size { result[weeks_to_start + age] == pots * schedule[age] }
+
+  List.filled(weeks_to_start, 0) + schedule.map(per_pot => pots * per_pot)
+}
+
+pub data Overflow { week: Size, needed: Int }
+
+spec fn fits(capacity: Int, others: [Int], plan: [Int], week: Int) -> Bool {
+  area_in(plan, week) == 0 or area_in(others, week) + area_in(plan, week) <= capacity
+}
+
+// Returns the first week in which the plan needs more than the other batches have left.
+pub fn first_overflow(capacity: Int, others: [Int], plan: [Int]) -> Overflow? {
+  claim if result is none {
+    every week: Int { fits(capacity, others, plan, week) }
+  }
+
+  claim if result is some(found) {
+    not fits(capacity, others, plan, found.week)
+      and found.needed == area_in(others, found.week) + area_in(plan, found.week)
+      and every week in 0..found.week { fits(capacity, others, plan, week) }
+  }
+
+  // The harm: a plan that's accepted never overfills a week that wasn't overfull before.
+  claim every week: Int {
+    if result is none and area_in(others, week) <= capacity {
+      area_in(others, week) + area_in(plan, week) <= capacity
+    }
+  }
+
+  for week, area in plan {
+    needed = area + (others.get(week) else 0)
+    if area != 0 and needed > capacity { return Overflow { week, needed } }
+  }
+
+  none
+}

@@ -1,0 +1,14 @@
+expect planted(10, [1, 2, 5], 0) == [10, 20, 50]
+expect planted(10, [1, 2, 5], 2) == [0, 0, 10, 20, 50]
+
+test "a plan may fill a week exactly, and no more" {
+  expect first_overflow(100, [60, 50], [40, 50, 100]) is none
+  expect first_overflow(100, [60, 50], [40, 51, 101]) == Overflow { week: 1, needed: 101 }
+  expect first_overflow(100, [], [0, 0, 101]) == Overflow { week: 2, needed: 101 }
+  expect first_overflow(0, [], [1]) == Overflow { week: 0, needed: 1 }
+}
+
+test "only the weeks of a batch's life have to fit" {
+  expect first_overflow(100, [120, 0, 120], [0, 100]) is none
+  expect first_overflow(100, [120], []) is none
+}
