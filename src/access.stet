@@ -79,6 +79,7 @@ pub Zones is row_ids.Table {
 }
 
 pub fn zones() -> sql.Rows<Zones> { Zones.rows().read_only() }
+pub fn zones_to_lock() -> sql.Writable<Zones, sql.Everyone> { Zones.rows() }
 pub fn managed_zones(_: Manager) -> sql.Writable<Zones, sql.Everyone> { Zones.rows() }
 
 pub type Crops {}
@@ -106,3 +107,32 @@ pub Benches is row_ids.Table {
 
 pub fn benches() -> sql.Rows<Benches> { Benches.rows().read_only() }
 pub fn managed_benches(_: Manager) -> sql.Writable<Benches, sql.Everyone> { Benches.rows() }
+
+pub type Batches {}
+
+Batches is tables.OfMember {
+  name = "batch"
+  member_column = "grower_id"
+}
+
+pub Batches is row_ids.Table {
+  Key = Int
+  fn column() -> row_ids.Column { Batches.whole().ids_in("id") }
+}
+
+pub fn batches() -> sql.Rows<Batches> { Batches.whole().shared().read_only() }
+
+pub fn own_batches(grower: SignedIn<Text>) -> sql.Writable<Batches> {
+  Batches.writable(grower.owner())
+}
+
+// package.stet lets only ledger.stet write to these two.
+pub type Reservations {}
+Reservations is tables.Shared { name = "reservation" }
+
+pub type ZoneWeeks {}
+ZoneWeeks is tables.Shared { name = "zone_week" }
+
+pub fn reservations() -> sql.Rows<Reservations> { Reservations.rows().read_only() }
+pub fn reservations_to_write() -> sql.Writable<Reservations, sql.Everyone> { Reservations.rows() }
+pub fn zone_weeks_to_write() -> sql.Writable<ZoneWeeks, sql.Everyone> { ZoneWeeks.rows() }

@@ -48,5 +48,36 @@ pub Migrations is db.Schema {
         create unique index bench_name on bench (zone_id, name)
         """,
     ),
+    // A zone_week is there for each week that a zone has had a reservation in, so that a rule can
+    // be stated once for the week's total.
+    db.step(
+      "create_batch",
+      """
+        create domain iso_week as text collate "C" check (value ~ '^[0-9]\{4}-W[0-5][0-9]$');
+        create table batch (
+          id bigserial primary key,
+          grower_id bigint not null references account,
+          zone_id bigint not null references zone,
+          crop_id bigint not null references crop,
+          pots bigint not null check (pots > 0),
+          start_week iso_week not null,
+          last_week iso_week not null check (last_week >= start_week),
+          unique (zone_id, id));
+        create index batch_by_grower on batch (grower_id, id);
+        create table zone_week (
+          zone_id bigint not null references zone,
+          week iso_week not null,
+          primary key (zone_id, week));
+        create table reservation (
+          batch_id bigint not null,
+          zone_id bigint not null,
+          week iso_week not null,
+          area_cm2 bigint not null check (area_cm2 > 0),
+          primary key (batch_id, week),
+          foreign key (zone_id, batch_id) references batch (zone_id, id),
+          foreign key (zone_id, week) references zone_week);
+        create index reservation_by_week on reservation (zone_id, week, area_cm2, batch_id)
+        """,
+    ),
   ]
 }

@@ -48,3 +48,33 @@ pub fn new_zone(name: Str, benches_cm2: [Int]) -> Int {
 
   id
 }
+
+pub fn book(client: TestClient, zone_id: Int, crop_id: Int, pots: Int, start_week: Str) -> Reply {
+  body = json.object().put("zone_id", zone_id).put("crop_id", crop_id).put("pots", pots)
+  client.post("/batches", body.put("start_week", start_week).finish())
+}
+
+// Returns a batch's weeks, as in "2027-W10=100 2027-W11=200".
+pub fn weeks_of(batch: Reply) -> Text {
+  List
+    .filled_by(batch.int_at("weeks.size"), at => {
+      "{batch.text_at("weeks.{at}.week")}={batch.int_at("weeks.{at}.area_cm2")}"
+    })
+    .join(" ")
+}
+
+pub fn overflows(reply: Reply, week: Str, needed_cm2: Int, of: Int) -> Bool {
+  is_refused(reply, 409, "zone_full")
+    and reply.text_at("week") == week
+    and reply.int_at("needed_cm2") == needed_cm2
+    and reply.int_at("capacity_cm2") == of
+}
+
+// Every row that a change to a zone's space may touch.
+pub fn all_rows() -> List<List<Text?>> {
+  test_db.rows("""
+    select batch::text from batch union all select reservation::text from reservation
+    union all select bench::text from bench union all select zone_week::text from zone_week
+    order by 1
+    """)
+}

@@ -10,9 +10,11 @@ import server/db { Db, Tx }
 import server/http
 import ./access { Role }
 import ./accounts
+import ./batches
 import ./benches
 import ./crops
 import ./database
+import ./refusals
 import ./zones
 
 fn add_routes(edit router: http.Router<Text>) {
@@ -20,6 +22,7 @@ fn add_routes(edit router: http.Router<Text>) {
   zones.add_routes(edit router)
   benches.add_routes(edit router)
   crops.add_routes(edit router)
+  batches.add_routes(edit router)
   router.health("/healthz", () => true)
 }
 
@@ -38,9 +41,9 @@ pub fn main() {
   // Check the settings first, since a migration can't be undone.
   http_config.validate(host)
 
-  // Transactions behave as if they ran one at a time, across all copies of the server. So what a
-  // handler has checked is still true when it commits.
-  var opened = db.open_from_settings(db.all_serializable())
+  // Everyone who books a zone reads and writes the same weeks, so serializable transactions would
+  // keep undoing each other. They wait for the zone's lock instead (ledger.stet).
+  var opened = db.open_from_settings(db.all_read_committed())
   opened.migrate<database.Migrations>()
 
   // Up to four cores serve requests. They share what's created above, and the database's
@@ -53,7 +56,7 @@ pub fn main() {
         port,
         http_config,
         request => access.sign_in(request, admin_token),
-        http.json_errors,
+        refusals.respond,
         add_routes,
       )
     }

@@ -1,0 +1,73 @@
+// A batch is a grower's pots of one crop, which start together in one zone.
+import error
+import format
+import json { Json }
+import sql { Row }
+import server/db { Tx }
+import server/http { Created, SignedIn }
+import server/row
+import server/row_ids { Id }
+import server/verbs { Verbs }
+import ./access { Batches }
+import ./calendar { Week }
+import ./crops { Crop }
+import ./ledger { WeekArea }
+import ./space { Pots }
+
+pub fn add_routes(edit router: http.Router<Text>) {
+  router.query("GET /batches/:id", show_batch)
+  router.change("POST /batches", reserve)
+}
+
+// About ten years. No batch may reach further ahead, which bounds the work of every request.
+const max_weeks_ahead = 520
+
+data Batch is Json, Row {
+  id: Id<Batches>,
+  grower_id: Int,
+  zone_id: Int,
+  crop_id: Int,
+  pots: Int,
+  start_week: Week,
+  last_week: Week,
+}
+
+data BatchWithWeeks is Json { batch: format.Flat<Batch>, weeks: List<WeekArea> }
+
+fn with_weeks(edit tx: Tx, batch: Batch) -> BatchWithWeeks {
+  weeks = tx.all<WeekArea>(
+    "select week, area_cm2 from {access.reservations()} where batch_id = {batch.id} order by week"
+  )
+  BatchWithWeeks { batch: format.Flat(batch), weeks }
+}
+
+fn show_batch(_: SignedIn<Text>, edit tx: Tx, id: Int) -> BatchWithWeeks {
+  with_weeks(edit tx, error.found(tx.find<Batch>(access.batches(), id)))
+}
+
+fn check_reach(weeks_ahead: Int) {
+  error.check(
+    weeks_ahead <= max_weeks_ahead,
+    "a batch has to end within {max_weeks_ahead} weeks of this one",
+    code: "too_far_ahead",
+  )
+}
+
+data NewBatch is Json { zone_id: Int, crop_id: Int, pots: Pots, start_week: Week }
+
+fn reserve(grower: SignedIn<Text>, edit tx: Tx, new: NewBatch) -> Created<BatchWithWeeks> {
+  crop = tx.find<Crop>(access.crops(), new.crop_id) else fail error.not_found("no crop has that id")
+  zone = ledger.lock(edit tx, new.zone_id)
+  weeks_to_start = Size.of(new.start_week.weeks_after(zone.this_week))
+    else fail error.bad_request("the start week has passed", code: "week_passed")
+  weeks_to_last = weeks_to_start + crop.cm2_per_pot.size - 1
+  check_reach(weeks_to_last)
+
+  last_week = zone.this_week.plus(weeks_to_last)
+  batch = row.required(tx.execute_one<Batch>("""
+    insert into {access.own_batches(grower)} (zone_id, crop_id, pots, start_week, last_week)
+    values ({zone.id}, {crop.id}, {new.pots}, {new.start_week}, {last_week}) returning *
+    """))
+  zone.reserve(edit tx, batch.id.value, space.planted(new.pots, crop.cm2_per_pot, weeks_to_start))
+  Created(with_weeks(edit tx, batch))
+}

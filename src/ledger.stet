@@ -1,0 +1,81 @@
+// What each batch has reserved in each week. Only this module writes that.
+//
+// Changes to one zone take turns: each locks the zone's row, and only then reads what's reserved.
+// So what it has checked is still true when it commits, whichever copy of the server it's on.
+import error
+import json { Json }
+import sql { Row }
+import server/db { Tx }
+import server/row_ids
+import ./access
+import ./calendar { Week }
+import ./refusals { ZoneFull }
+import ./space
+import ./zones { Zone }
+
+pub data WeekArea is Json, Row { week: Week, area_cm2: Int }
+pub WeekArea is row_ids.Searchable { skip week }  // A week is text, but it's nobody's own.
+
+// Returns the plan that these rows make, where `first` is the week of its item 0.
+fn plan_from(first: Week, rows: [WeekArea]) -> List<Int> {
+  var plan = List<Int>()
+  for row in rows {
+    at = row.week.weeks_after(first)
+    plan.grow_to(at + 1, 0)
+    plan[at] += row.area_cm2
+  }
+
+  plan
+}
+
+// Returns what these reservations add up to in each week, from `first` on.
+pub fn totals(edit tx: Tx, rows: sql.Rows<access.Reservations>, first: Week) -> List<Int> {
+  plan_from(first, tx.all<WeekArea>("""
+    select week, sum(area_cm2)::bigint as area_cm2 from {rows} where week >= {first} group by week
+    """))
+}
+
+// A zone that nobody else can change until the transaction ends.
+pub type LockedZone { pub readonly id: Int, pub readonly this_week: Week, capacity_cm2: Int }
+
+data ZoneKey is Row { id: Int }
+
+pub fn lock(edit tx: Tx, zone_id: Int) -> LockedZone {
+  _ = error.found(tx.find_for_update<ZoneKey>(access.zones_to_lock(), zone_id))
+
+  // The wait for the lock may have been long, so the benches and the clock are read after it.
+  zone = error.found(tx.find<Zone>(zones.with_capacity(), zone_id))
+  LockedZone { id: zone_id, this_week: calendar.this_week(), capacity_cm2: zone.capacity_cm2 }
+}
+
+// Makes `plan` all that the batch has from this week on, or refuses it. Past weeks are left alone.
+pub fn LockedZone.reserve(self, edit tx: Tx, batch_id: Int, plan: [Int]) {
+  of_others = access.reservations().where("zone_id = {@id} and batch_id <> {batch_id}")
+  others = totals(edit tx, of_others, @this_week)
+  if space.first_overflow(@capacity_cm2, others, plan) is some(overflow) {
+    fail refusals.zone_full(ZoneFull {
+      week: @this_week.plus(overflow.week),
+      capacity_cm2: @capacity_cm2,
+      needed_cm2: overflow.needed,
+    })
+  }
+
+  @write(edit tx, batch_id, plan)
+}
+
+data ZoneWeek is Row { zone_id: Int, week: Week }
+data Reservation is Row { batch_id: Int, zone_id: Int, week: Week, area_cm2: Int }
+
+fn LockedZone.write(self, edit tx: Tx, batch_id: Int, plan: [Int]) {
+  var rows = List<Reservation>()
+  for ahead, area_cm2 in plan {
+    if area_cm2 == 0 { continue }
+    rows.push(Reservation { batch_id, zone_id: @id, week: @this_week.plus(ahead), area_cm2 })
+  }
+
+  reservations = access.reservations_to_write()
+  tx.execute("delete from {reservations} where batch_id = {batch_id} and week >= {@this_week}")
+  weeks = rows.map(row => ZoneWeek { zone_id: @id, week: row.week })
+  _ = tx.insert_all_new_and_count(access.zone_weeks_to_write(), "zone_id, week", weeks)
+  _ = tx.insert_all(reservations, rows)
+}
