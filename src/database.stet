@@ -1,5 +1,6 @@
 // The tables. The tests check every statement in the program against them.
 import server/db
+import server/db_rules
 import server/idempotency_sql
 
 pub type Migrations {}
@@ -77,6 +78,16 @@ pub Migrations is db.Schema {
           foreign key (zone_id, batch_id) references batch (zone_id, id),
           foreign key (zone_id, week) references zone_week);
         create index reservation_by_week on reservation (zone_id, week, area_cm2, batch_id)
+        """,
+    ),
+    // The ledger refuses an overflow first, and names its week. This is for code that forgets to.
+    db_rules.always(
+      "week_fits_zone",
+      "zone_week",
+      """
+        (select coalesce(sum(area_cm2), 0) from reservation
+          where reservation.zone_id = zone_week.zone_id and reservation.week = zone_week.week)
+        <= (select coalesce(sum(area_cm2), 0) from bench where bench.zone_id = zone_week.zone_id)
         """,
     ),
   ]
