@@ -126,6 +126,10 @@ pub fn own_batches(grower: SignedIn<Text>) -> sql.Writable<Batches> {
   Batches.writable(grower.owner())
 }
 
+pub fn managed_batches(manager: Manager) -> sql.Writable<Batches, sql.Everyone> {
+  Batches.whole().for_staff(manager)
+}
+
 // package.stet lets only ledger.stet write to these two.
 pub type Reservations {}
 Reservations is tables.Shared { name = "reservation" }

@@ -8,15 +8,16 @@ import server/http { Created, SignedIn }
 import server/row
 import server/row_ids { Id }
 import server/verbs { Verbs }
-import ./access { Batches }
+import ./access { Batches, Manager }
 import ./calendar { Week }
 import ./crops { Crop }
-import ./ledger { WeekArea }
+import ./ledger { LockedZone, WeekArea }
 import ./space { Pots }
 
 pub fn add_routes(edit router: http.Router<Text>) {
   router.query("GET /batches/:id", show_batch)
   router.change("POST /batches", reserve)
+  router.change("POST /batches/:id/delay", delay)
 }
 
 // About ten years. No batch may reach further ahead, which bounds the work of every request.
@@ -41,8 +42,10 @@ fn with_weeks(edit tx: Tx, batch: Batch) -> BatchWithWeeks {
   BatchWithWeeks { batch: format.Flat(batch), weeks }
 }
 
+fn find(edit tx: Tx, id: Int) -> Batch { error.found(tx.find<Batch>(access.batches(), id)) }
+
 fn show_batch(_: SignedIn<Text>, edit tx: Tx, id: Int) -> BatchWithWeeks {
-  with_weeks(edit tx, error.found(tx.find<Batch>(access.batches(), id)))
+  with_weeks(edit tx, find(edit tx, id))
 }
 
 fn check_reach(weeks_ahead: Int) {
@@ -70,4 +73,35 @@ fn reserve(grower: SignedIn<Text>, edit tx: Tx, new: NewBatch) -> Created<BatchW
     """))
   zone.reserve(edit tx, batch.id.value, space.planted(new.pots, crop.cm2_per_pot, weeks_to_start))
   Created(with_weeks(edit tx, batch))
+}
+
+// Locks the zone of a batch that has weeks left, and returns the batch as it then is.
+fn lock_unfinished(edit tx: Tx, id: Int) -> (LockedZone, Batch) {
+  zone = ledger.lock(edit tx, find(edit tx, id).zone_id)  // A batch never changes its zone.
+  batch = find(edit tx, id)
+  if batch.last_week < zone.this_week {
+    fail error.conflict("the batch has finished", code: "batch_finished")
+  }
+
+  (zone, batch)
+}
+
+type DelayWeeks = Int where 1 <= it <= max_weeks_ahead
+data Delay is Json { weeks: DelayWeeks }
+
+fn delay(manager: Manager, edit tx: Tx, id: Int, wanted: Delay) -> BatchWithWeeks {
+  (zone, batch) = lock_unfinished(edit tx, id)
+  plan = space.delayed(zone.plan_of(edit tx, id), wanted.weeks)
+  check_reach(plan.size - 1)
+  zone.reserve(edit tx, id, plan)
+
+  has_started = batch.start_week <= zone.this_week
+  moved = Batch {
+    ..batch,
+    start_week: if has_started { batch.start_week } else { batch.start_week.plus(wanted.weeks) },
+    last_week: batch.last_week.plus(wanted.weeks),
+  }
+
+  tx.save(access.managed_batches(manager), batch, moved)
+  with_weeks(edit tx, moved)
 }

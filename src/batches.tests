@@ -1,8 +1,8 @@
 import tasks
-import server/scenarios
+import server/scenarios { TestClient }
 import ./helpers {
-  admin, all_rows, book, is_refused, new_crop, new_person, new_zone, overflows, weeks_of,
-  with_server,
+  admin, all_rows, book, is_refused, new_crop, new_person, new_zone, overflows, post_delay,
+  skip_weeks, weeks_of, with_server,
 }
 
 with scenarios
@@ -63,5 +63,105 @@ test "when two growers want the last of the space at once, one gets it and one i
     )
     expect replies.count(reply => reply.status() == 201) == 1
     expect replies.any(reply => overflows(reply, "2027-W11", 600, of: 500))
+  })
+}
+
+// ## Delays
+
+// Gives ann a batch that needs 100, 200 and 500 in weeks 11 to 13, in a zone that has 600. The
+// zone, the crop and the batch all have the id 1.
+fn ann_with_batch() -> TestClient {
+  (ann, zone, crop) = (new_person("ann"), new_zone("North", [600]), new_crop("Fern", [1, 2, 5]))
+  expect book(ann, zone, crop, 100, "2027-W11").int_at("id") == 1
+  ann
+}
+
+test "only a manager delays a batch, and one that hasn't started moves whole" {
+  with_server(() => {
+    ann = ann_with_batch()
+    expect post_delay(ann, 1, 1).status() == 403
+
+    // Its old weeks don't count against it: week 13 couldn't hold both 500 and 200.
+    moved = post_delay(new_person("meg", "manager"), 1, 1)
+    expect weeks_of(moved) == "2027-W12=100 2027-W13=200 2027-W14=500"
+    expect moved.text_at("start_week") == "2027-W12" and moved.text_at("last_week") == "2027-W14"
+    expect moved.int_at("grower_id") == 2 and ann.get("/batches/1").body == moved.body
+  })
+}
+
+test "a batch that has started keeps its past, and holds this week's area while it waits" {
+  with_server(() => {
+    _ = ann_with_batch()
+    skip_weeks(2)
+    first = post_delay(admin(), 1, 1)
+    expect weeks_of(first) == "2027-W11=100 2027-W12=100 2027-W13=200 2027-W14=500"
+
+    skip_weeks(2)
+    second = post_delay(admin(), 1, 2)
+    expect weeks_of(second)
+      == "2027-W11=100 2027-W12=100 2027-W13=200 2027-W14=200 2027-W15=200 2027-W16=500"
+    expect second.text_at("start_week") == "2027-W11" and second.text_at("last_week") == "2027-W16"
+
+    skip_weeks(3)
+    expect weeks_of(post_delay(admin(), 1, 1)).ends_with("2027-W16=500 2027-W17=500")
+    skip_weeks(2)
+    expect is_refused(post_delay(admin(), 1, 1), 409, "batch_finished")
+  })
+}
+
+test "a delay that would overflow names the first such week, and changes nothing" {
+  with_server(() => {
+    ann = ann_with_batch()
+    expect book(ann, 1, new_crop("Ivy", [1, 1]), 450, "2027-W14").status() == 201
+    before = all_rows()
+    expect overflows(post_delay(admin(), 1, 2), "2027-W14", 650, of: 600)
+    expect overflows(post_delay(admin(), 1, 3), "2027-W15", 650, of: 600)
+
+    // Now it's on the benches, so the weeks that it would wait through have to fit too.
+    skip_weeks(3)
+    expect overflows(post_delay(admin(), 1, 10), "2027-W14", 650, of: 600)
+    expect all_rows() == before
+  })
+}
+
+test "a delay is a positive number of weeks, within reach, of a real batch" {
+  with_server(() => {
+    _ = ann_with_batch()
+    for weeks in [0, -1, 521] { expect post_delay(admin(), 1, weeks).status() == 400 }
+    expect post_delay(admin(), 99, 1).status() == 404
+    expect is_refused(post_delay(admin(), 1, 517), 400, "too_far_ahead")
+    expect post_delay(admin(), 1, 516).text_at("last_week") == "2037-W08"
+  })
+}
+
+test "a new schedule is for new batches, and doesn't reach a delayed one" {
+  with_server(() => {
+    ann = ann_with_batch()
+    expect admin().put("/crops/1/schedule", `{"cm2_per_pot":[9]}`).status() == 200
+    expect weeks_of(post_delay(admin(), 1, 1)) == "2027-W12=100 2027-W13=200 2027-W14=500"
+    expect weeks_of(book(ann, 1, 1, 10, "2027-W20")) == "2027-W20=90"
+  })
+}
+
+test "two delays at once add up" {
+  with_server(() => {
+    ann = ann_with_batch()
+    statuses =
+      simulate(only: [], () => tasks.map_index(2, i => post_delay(admin(), 1, i + 1).status()))
+    batch = ann.get("/batches/1")
+    expect statuses == [200, 200] and batch.text_at("start_week") == "2027-W14"
+    expect weeks_of(batch) == "2027-W14=100 2027-W15=200 2027-W16=500"
+  })
+}
+
+test "a delay and a reservation can't both take the same space" {
+  with_server(() => {
+    (ann, ivy) = (ann_with_batch(), new_crop("Ivy", [1]))
+    replies = simulate(only: [], () => tasks.map_index(2, i => {
+      if i == 0 { post_delay(admin(), 1, 1) } else { book(ann, 1, ivy, 101, "2027-W14") }
+    }))
+
+    expect replies.count(reply => reply.status() < 300) == 1
+    expect replies.any(reply => overflows(reply, "2027-W14", 601, of: 600))
   })
 }

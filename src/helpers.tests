@@ -2,7 +2,7 @@
 // and clock. The clock starts on Monday 2027-03-01, which is in week 2027-W09.
 import json
 import server/db { Schema }
-import server/scenarios { Reply, TestClient, as_user }
+import server/scenarios { Reply, TestClient, as_user, day, move_clock }
 import server/test_db
 import ./database
 import ./main
@@ -53,6 +53,12 @@ pub fn book(client: TestClient, zone_id: Int, crop_id: Int, pots: Int, start_wee
   body = json.object().put("zone_id", zone_id).put("crop_id", crop_id).put("pots", pots)
   client.post("/batches", body.put("start_week", start_week).finish())
 }
+
+pub fn post_delay(client: TestClient, batch_id: Int, weeks: Int) -> Reply {
+  client.post("/batches/{batch_id}/delay", json.object().put("weeks", weeks).finish())
+}
+
+pub fn skip_weeks(weeks: Int) { move_clock(day * 7 * weeks) }
 
 // Returns a batch's weeks, as in "2027-W10=100 2027-W11=200".
 pub fn weeks_of(batch: Reply) -> Text {

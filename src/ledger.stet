@@ -48,6 +48,11 @@ pub fn lock(edit tx: Tx, zone_id: Int) -> LockedZone {
   LockedZone { id: zone_id, this_week: calendar.this_week(), capacity_cm2: zone.capacity_cm2 }
 }
 
+// Returns what the batch has from this week on, which is empty once it's over.
+pub fn LockedZone.plan_of(self, edit tx: Tx, batch_id: Int) -> List<Int> {
+  totals(edit tx, access.reservations().where("batch_id = {batch_id}"), @this_week)
+}
+
 // Makes `plan` all that the batch has from this week on, or refuses it. Past weeks are left alone.
 pub fn LockedZone.reserve(self, edit tx: Tx, batch_id: Int, plan: [Int]) {
   of_others = access.reservations().where("zone_id = {@id} and batch_id <> {batch_id}")

@@ -22,6 +22,20 @@ pub fn planted(pots: Pots, schedule: Schedule, weeks_to_start: Size) -> List<Int
   List.filled(weeks_to_start, 0) + schedule.map(per_pot => pots * per_pot)
 }
 
+// Returns the plan of a batch whose remaining weeks come `weeks` later. Until then it stays as it
+// is now: plants that are on a bench keep their area, and a batch that hasn't started needs none.
+pub fn delayed(plan: [Int], weeks: Size) -> List<Int> {
+  require not plan.is_empty()
+  claim result.size == weeks + plan.size
+  claim every week in 0..weeks { result[week] == plan[0] }
+  claim every week in 0..plan.size { result[weeks + week] == plan[week] }
+
+  // The harm: plants that have a place in every week of their life are never left without one.
+  claim if plan.all(area => area > 0) { result.all(area => area > 0) }
+
+  List.filled(weeks, plan[0]) + plan
+}
+
 pub data Overflow { week: Size, needed: Int }
 
 spec fn fits(capacity: Int, others: [Int], plan: [Int], week: Int) -> Bool {

@@ -1,6 +1,9 @@
 expect planted(10, [1, 2, 5], 0) == [10, 20, 50]
 expect planted(10, [1, 2, 5], 2) == [0, 0, 10, 20, 50]
 
+expect delayed([10, 20, 50], 2) == [10, 10, 10, 20, 50]
+expect delayed([0, 10, 20], 2) == [0, 0, 0, 10, 20]
+
 test "a plan may fill a week exactly, and no more" {
   expect first_overflow(100, [60, 50], [40, 50, 100]) is none
   expect first_overflow(100, [60, 50], [40, 51, 101]) == Overflow { week: 1, needed: 101 }
