@@ -130,6 +130,12 @@ pub fn managed_batches(manager: Manager) -> sql.Writable<Batches, sql.Everyone> 
   Batches.whole().for_staff(manager)
 }
 
+// A manager may cancel anyone's batch, and a grower only their own.
+pub fn cancellable_batches(user: MaybeStaff<Text>) -> sql.Writable<Batches, sql.Everyone> {
+  if user.staff is some(manager) { return managed_batches(manager) }
+  Batches.whole().shared().where("grower_id::text = {user.caller.id}")
+}
+
 // package.stet lets only ledger.stet write to these two.
 pub type Reservations {}
 Reservations is tables.Shared { name = "reservation" }

@@ -4,7 +4,7 @@ import format
 import json { Json }
 import sql { Row }
 import server/db { Tx }
-import server/http { Created, SignedIn }
+import server/http { Created, MaybeStaff, SignedIn }
 import server/row
 import server/row_ids { Id }
 import server/verbs { Verbs }
@@ -18,6 +18,7 @@ pub fn add_routes(edit router: http.Router<Text>) {
   router.query("GET /batches/:id", show_batch)
   router.change("POST /batches", reserve)
   router.change("POST /batches/:id/delay", delay)
+  router.change("POST /batches/:id/cancel", cancel)
 }
 
 // About ten years. No batch may reach further ahead, which bounds the work of every request.
@@ -31,6 +32,7 @@ data Batch is Json, Row {
   pots: Int,
   start_week: Week,
   last_week: Week,
+  is_cancelled: Bool,
 }
 
 data BatchWithWeeks is Json { batch: format.Flat<Batch>, weeks: List<WeekArea> }
@@ -79,6 +81,10 @@ fn reserve(grower: SignedIn<Text>, edit tx: Tx, new: NewBatch) -> Created<BatchW
 fn lock_unfinished(edit tx: Tx, id: Int) -> (LockedZone, Batch) {
   zone = ledger.lock(edit tx, find(edit tx, id).zone_id)  // A batch never changes its zone.
   batch = find(edit tx, id)
+  if batch.is_cancelled {
+    fail error.conflict("the batch was cancelled", code: "batch_cancelled")
+  }
+
   if batch.last_week < zone.this_week {
     fail error.conflict("the batch has finished", code: "batch_finished")
   }
@@ -104,4 +110,18 @@ fn delay(manager: Manager, edit tx: Tx, id: Int, wanted: Delay) -> BatchWithWeek
 
   tx.save(access.managed_batches(manager), batch, moved)
   with_weeks(edit tx, moved)
+}
+
+// This frees the batch's space from this week on. Its past weeks stay, as a record.
+fn cancel(user: MaybeStaff<Text>, edit tx: Tx, id: Int) -> BatchWithWeeks {
+  cancellable = access.cancellable_batches(user)
+  if tx.find<Batch>(cancellable, find(edit tx, id).id) is none {
+    fail error.forbidden("only its grower or a manager may cancel a batch")
+  }
+
+  (zone, batch) = lock_unfinished(edit tx, id)
+  zone.reserve(edit tx, id, [])
+  cancelled = Batch { ..batch, is_cancelled: true }
+  tx.save(cancellable, batch, cancelled)
+  with_weeks(edit tx, cancelled)
 }

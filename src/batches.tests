@@ -165,3 +165,44 @@ test "a delay and a reservation can't both take the same space" {
     expect replies.any(reply => overflows(reply, "2027-W14", 601, of: 600))
   })
 }
+
+// ## Cancellations
+
+test "a batch is cancelled by its grower or a manager, which frees its space" {
+  with_server(() => {
+    (ann, bo) = (ann_with_batch(), new_person("bo"))
+    expect bo.post("/batches/1/cancel", "").status() == 403
+    expect bo.post("/batches/99/cancel", "").status() == 404
+    expect overflows(book(bo, 1, 1, 120, "2027-W11"), "2027-W13", 1100, of: 600)
+
+    cancelled = ann.post("/batches/1/cancel", "")
+    expect cancelled.json_at("is_cancelled") == "true" and weeks_of(cancelled) == ""
+    expect is_refused(ann.post("/batches/1/cancel", ""), 409, "batch_cancelled")
+    expect is_refused(post_delay(admin(), 1, 1), 409, "batch_cancelled")
+
+    id = book(bo, 1, 1, 120, "2027-W11").int_at("id")
+    expect admin().post("/batches/{id}/cancel", "").status() == 200
+  })
+}
+
+test "cancelling keeps a batch's past weeks, and is too late once it has finished" {
+  with_server(() => {
+    ann = ann_with_batch()
+    expect book(ann, 1, 1, 10, "2027-W09").int_at("id") == 2
+    skip_weeks(3)
+    expect weeks_of(ann.post("/batches/1/cancel", "")) == "2027-W11=100"
+    expect is_refused(ann.post("/batches/2/cancel", ""), 409, "batch_finished")
+  })
+}
+
+test "a delay doesn't bring back a batch that's cancelled at the same time" {
+  with_server(() => {
+    ann = ann_with_batch()
+    replies = simulate(only: [], () => tasks.map_index(2, i => {
+      if i == 0 { post_delay(admin(), 1, 1) } else { ann.post("/batches/1/cancel", "") }
+    }))
+
+    expect replies[0].status() == 200 or is_refused(replies[0], 409, "batch_cancelled")
+    expect replies[1].status() == 200 and weeks_of(ann.get("/batches/1")) == ""
+  })
+}

@@ -90,5 +90,9 @@ pub Migrations is db.Schema {
         <= (select coalesce(sum(area_cm2), 0) from bench where bench.zone_id = zone_week.zone_id)
         """,
     ),
+    db.step(
+      "add_batch_is_cancelled",
+      "alter table batch add column is_cancelled boolean not null default false",
+    ),
   ]
 }
