@@ -105,7 +105,7 @@ pub Benches is row_ids.Table {
   fn column() -> row_ids.Column { Benches.whole().ids_in("id") }
 }
 
-pub fn benches() -> sql.Rows<Benches> { Benches.rows().read_only() }
+pub fn benches() -> sql.Rows<Benches> { Benches.rows().where("removed_week is null").read_only() }
 pub fn managed_benches(_: Manager) -> sql.Writable<Benches, sql.Everyone> { Benches.rows() }
 
 pub type Batches {}

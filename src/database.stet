@@ -94,5 +94,27 @@ pub Migrations is db.Schema {
       "add_batch_is_cancelled",
       "alter table batch add column is_cancelled boolean not null default false",
     ),
+    // A removed bench keeps its row, since it held batches in the weeks before `removed_week`.
+    db.step(
+      "add_bench_removed_week",
+      """
+        alter table bench add column removed_week iso_week;
+        drop index bench_name;
+        create unique index bench_name on bench (zone_id, name) where removed_week is null;
+        create index bench_by_zone on bench (zone_id, id)
+        """,
+    ),
+    db_rules.drop("week_fits_zone"),
+    db_rules.always(
+      "week_fits_its_benches",
+      "zone_week",
+      """
+        (select coalesce(sum(area_cm2), 0) from reservation
+          where reservation.zone_id = zone_week.zone_id and reservation.week = zone_week.week)
+        <= (select coalesce(sum(area_cm2), 0) from bench
+          where bench.zone_id = zone_week.zone_id
+            and (bench.removed_week is null or bench.removed_week > zone_week.week))
+        """,
+    ),
   ]
 }

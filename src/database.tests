@@ -25,6 +25,7 @@ test "the database itself refuses to overfill a week" {
     expect not commits("insert into reservation values (1, 1, '2027-W11', 41)")
     expect not commits("insert into reservation values (1, 1, '2027-W12', 101)")
     expect not commits("delete from bench where area_cm2 = 60")
+    expect not commits("update bench set removed_week = '2027-W11' where area_cm2 = 60")
     expect all_rows() == before
 
     expect commits("insert into reservation values (1, 1, '2027-W11', 40)")

@@ -56,16 +56,20 @@ pub fn LockedZone.plan_of(self, edit tx: Tx, batch_id: Int) -> List<Int> {
 // Makes `plan` all that the batch has from this week on, or refuses it. Past weeks are left alone.
 pub fn LockedZone.reserve(self, edit tx: Tx, batch_id: Int, plan: [Int]) {
   of_others = access.reservations().where("zone_id = {@id} and batch_id <> {batch_id}")
-  others = totals(edit tx, of_others, @this_week)
-  if space.first_overflow(@capacity_cm2, others, plan) is some(overflow) {
-    fail refusals.zone_full(ZoneFull {
-      week: @this_week.plus(overflow.week),
-      capacity_cm2: @capacity_cm2,
-      needed_cm2: overflow.needed,
-    })
-  }
-
+  check_fits(@this_week, @capacity_cm2, totals(edit tx, of_others, @this_week), plan)
   @write(edit tx, batch_id, plan)
+}
+
+// Refuses to take this much bench area away if what's reserved would no longer fit.
+pub fn LockedZone.check_can_spare(self, edit tx: Tx, area_cm2: Int) {
+  reserved = totals(edit tx, access.reservations().where("zone_id = {@id}"), @this_week)
+  check_fits(@this_week, @capacity_cm2 - area_cm2, [], reserved)
+}
+
+fn check_fits(this_week: Week, capacity_cm2: Int, others: [Int], plan: [Int]) {
+  overflow = space.first_overflow(capacity_cm2, others, plan) else return
+  week = this_week.plus(overflow.week)
+  fail refusals.zone_full(ZoneFull { week, capacity_cm2, needed_cm2: overflow.needed })
 }
 
 data ZoneWeek is Row { zone_id: Int, week: Week }
