@@ -66,6 +66,8 @@ pub Accounts is row_ids.Table {
   fn column() -> row_ids.Column { Accounts.whole().ids_in("id") }
 }
 
+pub fn accounts() -> sql.Rows<Account> { Accounts.readable() }
+
 pub fn managed_accounts(manager: Manager) -> sql.Writable<Accounts, sql.Everyone> {
   Accounts.whole().for_staff(manager)
 }

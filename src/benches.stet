@@ -9,7 +9,7 @@ import server/verbs { Verbs }
 import ./access { Benches, Manager, Name, Paging }
 import ./ledger
 import ./space { BenchArea }
-import ./zones { Zone }
+import ./zones
 
 pub fn add_routes(edit router: http.Router<Text>) {
   router.query("GET /zones/:zone_id/benches", list_benches)
@@ -20,14 +20,14 @@ pub fn add_routes(edit router: http.Router<Text>) {
 data Bench is Json, Row { id: Id<Benches>, zone_id: Int, name: Text, area_cm2: Int }
 
 fn list_benches(_: SignedIn<Text>, edit tx: Tx, zone_id: Int, paging: Paging) -> Page<Bench> {
-  _ = error.found(tx.find<Zone>(zones.with_capacity(), zone_id))
+  _ = zones.find(edit tx, zone_id)
   tx.page<Bench>(access.benches().where("zone_id = {zone_id}"), "id", paging.page())
 }
 
 data NewBench is Json { name: Name, area_cm2: BenchArea }
 
 fn add_bench(manager: Manager, edit tx: Tx, zone_id: Int, new: NewBench) -> Created<Bench> {
-  _ = error.found(tx.find<Zone>(zones.with_capacity(), zone_id))
+  _ = zones.find(edit tx, zone_id)
   added = tx.execute_one<Bench>("""
     insert into {access.managed_benches(manager)} (zone_id, name, area_cm2)
     values ({zone_id}, {new.name}, {new.area_cm2})

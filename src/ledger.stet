@@ -11,7 +11,7 @@ import ./access
 import ./calendar { Week }
 import ./refusals { ZoneFull }
 import ./space
-import ./zones { Zone }
+import ./zones
 
 pub data WeekArea is Json, Row { week: Week, area_cm2: Int }
 pub WeekArea is row_ids.Searchable { skip week }  // A week is text, but it's nobody's own.
@@ -44,7 +44,7 @@ pub fn lock(edit tx: Tx, zone_id: Int) -> LockedZone {
   _ = error.found(tx.find_for_update<ZoneKey>(access.zones_to_lock(), zone_id))
 
   // The wait for the lock may have been long, so the benches and the clock are read after it.
-  zone = error.found(tx.find<Zone>(zones.with_capacity(), zone_id))
+  zone = zones.find(edit tx, zone_id)
   LockedZone { id: zone_id, this_week: calendar.this_week(), capacity_cm2: zone.capacity_cm2 }
 }
 

@@ -14,6 +14,7 @@ import ./batches
 import ./benches
 import ./crops
 import ./database
+import ./forecast
 import ./refusals
 import ./zones
 
@@ -23,6 +24,7 @@ fn add_routes(edit router: http.Router<Text>) {
   benches.add_routes(edit router)
   crops.add_routes(edit router)
   batches.add_routes(edit router)
+  forecast.add_routes(edit router)
   router.health("/healthz", () => true)
 }
 

@@ -68,3 +68,29 @@ pub fn first_overflow(capacity: Int, others: [Int], plan: [Int]) -> Overflow? {
 
   none
 }
+
+// A zone's capacity is the same in every week to come, so the fuller week is the tighter one. Of
+// two that are equally full, it's the sooner.
+spec fn is_tighter(reserved: [Int], week: Int, other: Int) -> Bool {
+  area_in(reserved, week) > area_in(reserved, other)
+    or (area_in(reserved, week) == area_in(reserved, other) and week < other)
+}
+
+// Returns up to `most` of the weeks that have something reserved, with the tightest first.
+pub fn tightest(reserved: [Int], most: Size) -> List<Int> {
+  claim result.size <= most
+  claim every week in result { 0 <= week < reserved.size and reserved[week] > 0 }
+  claim every at in 1..result.size { is_tighter(reserved, result[at - 1], result[at]) }
+
+  // The harm: a week is only left out when the list is full of tighter ones.
+  claim every week in 0..reserved.size {
+    if reserved[week] > 0 and not result.has(week) {
+      result.size == most and every shown in result { is_tighter(reserved, shown, week) }
+    }
+  }
+
+  var weeks = List.filled_by(reserved.size, week => week).filter(week => reserved[week] > 0)
+  weeks.sort_by(week => (-reserved[week], week))
+  weeks.truncate(most)
+  weeks
+}

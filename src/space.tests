@@ -15,3 +15,9 @@ test "only the weeks of a batch's life have to fit" {
   expect first_overflow(100, [120, 0, 120], [0, 100]) is none
   expect first_overflow(100, [120], []) is none
 }
+
+test "the tightest weeks are the fullest, and a tie goes to the sooner" {
+  expect tightest([5, 0, 9, 5, 9], 9) == [2, 4, 0, 3]
+  expect tightest([5, 0, 9, 5, 9], 3) == [2, 4, 0]
+  expect tightest([0, 0], 3).is_empty() and tightest([], 3).is_empty()
+}

@@ -25,6 +25,8 @@ pub fn with_capacity() -> sql.Rows<Zone> {
     """
 }
 
+pub fn find(edit tx: Tx, id: Int) -> Zone { error.found(tx.find<Zone>(with_capacity(), id)) }
+
 fn list_zones(_: SignedIn<Text>, paging: Paging) -> Page<Zone> {
   db.page<Zone>(with_capacity(), "id", paging.page())
 }

@@ -1,0 +1,106 @@
+// Which weeks are tightest in each zone, and whose batches fill them.
+import error
+import json { Json }
+import sql { Row }
+import server/db { Page, PageRequest, Tx }
+import server/http { SignedIn }
+import server/owned
+import server/verbs { Verbs }
+import ./access { Paging }
+import ./calendar { Week }
+import ./ledger
+import ./space
+import ./zones { Zone }
+
+pub fn add_routes(edit router: http.Router<Text>) {
+  router.query("GET /forecast", show_forecast)
+  router.query("GET /zones/:zone_id/weeks/:week/batches", list_holders)
+}
+
+// A batch's share of one week.
+data Holder is Json, Row {
+  batch_id: Int,
+  grower_id: Int,
+  grower: Text,
+  crop: Text,
+  pots: Int,
+  area_cm2: Int,
+}
+
+// Returns the batches that are in a zone in that week, with the largest first.
+fn holders(edit tx: Tx, zone_id: Int, week: Week, wanted: PageRequest) -> Page<Holder> {
+  rows: sql.Rows<Holder> = """
+    select reservation.batch_id, batch.grower_id, account.name as grower, crop.name as crop,
+      batch.pots, reservation.area_cm2
+    from {access.reservations()}
+    join {access.batches()} on batch.id = reservation.batch_id
+    join {access.accounts()} on account.id = batch.grower_id
+    join {access.crops()} on crop.id = batch.crop_id
+    where reservation.zone_id = {zone_id} and reservation.week = {week}
+    """
+  tx.page<Holder>(rows, "area_cm2 desc, batch_id desc", wanted)
+}
+
+fn list_holders(
+  _: SignedIn<Text>,
+  edit tx: Tx,
+  zone_id: Int,
+  week: Week,
+  paging: Paging,
+) -> Page<Holder> {
+  _ = zones.find(edit tx, zone_id)
+  holders(edit tx, zone_id, week, paging.page())
+}
+
+type WeeksShown = Int where 1 <= it <= 52
+
+data Question is http.Query {
+  zone_id: Int? = none,
+  from: Week? = none,
+  to: Week? = none,
+  top: WeeksShown = 5,
+}
+
+// If a week has more batches than this, its page's `next` goes on in `list_holders`.
+const holders_shown = 20
+
+data TightWeek is Json { week: Week, reserved_cm2: Int, free_cm2: Int, batches: Page<Holder> }
+data ZoneForecast is Json { zone: Zone, tightest_weeks: List<TightWeek> }
+
+fn forecast_of(edit tx: Tx, zone: Zone, first: Week, question: Question) -> ZoneForecast {
+  zone_id = zone.id.value
+  var rows = access.reservations().where("zone_id = {zone_id}")
+  if question.to is some(last) { rows = rows.where("week <= {last}") }
+  reserved = ledger.totals(edit tx, rows, first)
+
+  tightest_weeks = space.tightest(reserved, question.top).map(ahead => TightWeek {
+    week: first.plus(ahead),
+    reserved_cm2: reserved[ahead],
+    free_cm2: zone.capacity_cm2 - reserved[ahead],
+    batches: holders(edit tx, zone_id, first.plus(ahead), PageRequest { limit: holders_shown }),
+  })
+
+  ZoneForecast { zone, tightest_weeks }
+}
+
+fn show_forecast(
+  _: SignedIn<Text>,
+  edit tx: Tx,
+  question: Question,
+  paging: owned.Wanted<20>,
+) -> Page<ZoneForecast> {
+  this_week = calendar.this_week()
+  first = question.from else this_week
+  error.check(first >= this_week, "the week in `from` has passed", code: "week_passed")
+  error.check((question.to else first) >= first, "`to` is before the forecast's first week")
+
+  page = match question.zone_id {
+    some(id) => Page { items: [zones.find(edit tx, id)], next: none }
+    none => tx.page<Zone>(zones.with_capacity(), "id", paging.page())
+  }
+
+  Page {
+    items: page.items.map(zone => forecast_of(edit tx, zone, first, question)),
+    next: page.next,
+  }
+}

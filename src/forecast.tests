@@ -1,0 +1,79 @@
+import server/scenarios { Reply }
+import ./helpers { admin, book, new_crop, new_person, new_zone, skip_weeks, with_server }
+
+with scenarios
+
+// Returns the first zone's tightest weeks and their free area, as in "2027-W12=0 2027-W11=300".
+fn free_weeks(reply: Reply) -> Text {
+  weeks = "items.0.tightest_weeks"
+  List
+    .filled_by(reply.int_at("{weeks}.size"), at => {
+      "{reply.text_at("{weeks}.{at}.week")}={reply.int_at("{weeks}.{at}.free_cm2")}"
+    })
+    .join(" ")
+}
+
+// North has 100, 600, 900 and 100 reserved in weeks 10 to 13, of 1000. South has 10 to 50, of 50.
+fn fill_greenhouse() {
+  (north, south) = (new_zone("North", [1000]), new_zone("South", [50]))
+  (fern, ivy) = (new_crop("Fern", [1, 2, 5]), new_crop("Ivy", [4, 4, 1]))
+  (ann, bo) = (new_person("ann"), new_person("bo"))
+  expect book(ann, north, fern, 100, "2027-W10").status() == 201
+  expect book(bo, north, ivy, 100, "2027-W11").status() == 201
+  expect book(bo, south, fern, 10, "2027-W10").status() == 201
+}
+
+test "a grower or a manager sees each zone's tightest weeks, and whose batches fill them" {
+  with_server(() => {
+    fill_greenhouse()
+    _ = new_zone("Bare", [])
+    seen = new_person("cy").get("/forecast")
+    expect seen.body == admin().get("/forecast").body
+    expect free_weeks(seen) == "2027-W12=100 2027-W11=400 2027-W10=900 2027-W13=900"
+    expect seen.int_at("items.0.tightest_weeks.0.reserved_cm2") == 900
+    expect seen.json_at("items.0.tightest_weeks.0.batches.items")
+      == `[{"batch_id":1,"grower_id":2,"grower":"ann","crop":"Fern","pots":100,"area_cm2":500},`
+        + `{"batch_id":2,"grower_id":3,"grower":"bo","crop":"Ivy","pots":100,"area_cm2":400}]`
+    expect seen.text_at("items.1.zone.name") == "South"
+    expect seen.int_at("items.1.tightest_weeks.0.free_cm2") == 0
+    expect seen.int_at("items.2.tightest_weeks.size") == 0
+  })
+}
+
+test "a forecast can be narrowed, and leaves out the past" {
+  with_server(() => {
+    fill_greenhouse()
+    expect free_weeks(admin().get("/forecast?top=1")) == "2027-W12=100"
+    expect free_weeks(admin().get("/forecast?zone_id=2&top=2")) == "2027-W12=0 2027-W11=30"
+    expect free_weeks(admin().get("/forecast?from=2027-W11&to=2027-W11")) == "2027-W11=400"
+    expect free_weeks(admin().get("/forecast?from=9999-W51")) == ""
+    next = admin().get("/forecast?limit=1").text_at("next")
+    expect admin().get("/forecast?after={next}").text_at("items.0.zone.name") == "South"
+
+    expect admin().get("/forecast?zone_id=99").status() == 404
+    for query in ["top=0", "top=53", "from=2027-W08", "to=2027-W08", "from=soon"] {
+      expect admin().get("/forecast?{query}").status() == 400
+    }
+
+    skip_weeks(4)
+    expect free_weeks(admin().get("/forecast")) == "2027-W13=900"
+  })
+}
+
+test "a crowded week shows its largest batches, and where to find the rest" {
+  with_server(() => {
+    (ann, zone, crop) = (new_person("ann"), new_zone("North", [1000]), new_crop("Fern", [1]))
+    for pots in 1..=22 {
+      expect book(ann, zone, crop, pots, "2027-W10").status() == 201
+    }
+
+    (seen, week) = (ann.get("/forecast"), "items.0.tightest_weeks.0")
+    expect seen.int_at("{week}.reserved_cm2") == 253
+      and seen.int_at("{week}.batches.items.size") == 20
+
+    rest =
+      ann.get("/zones/{zone}/weeks/2027-W10/batches?after={seen.text_at("{week}.batches.next")}")
+    expect rest.int_at("items.size") == 2 and rest.int_at("items.0.pots") == 2
+    expect ann.get("/zones/99/weeks/2027-W10/batches").status() == 404
+  })
+}
