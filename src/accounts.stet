@@ -2,16 +2,21 @@
 import error
 import json { Json }
 import server/auth
-import server/db { Tx }
-import server/http { Created }
+import server/db { Page, Tx }
+import server/http { Created, SignedIn }
 import server/verbs { Verbs }
-import ./access { Account, Manager, Name, Role }
+import ./access { Account, Manager, Name, Paging, Role }
 
 pub fn add_routes(edit router: http.Router<Text>) {
+  router.read("GET /accounts", list_accounts)
   router.change("POST /accounts", add_account)
 
   // A token is never stored, so a retry can't be sent the same one. It gets a new one.
   router.change("POST /accounts/:id/token", replace_token, key: :ignored)
+}
+
+fn list_accounts(_: SignedIn<Text>, paging: Paging) -> Page<Account> {
+  db.page<Account>(access.accounts(), "id", paging.page())
 }
 
 data NewAccount is Json { name: Name, role: Role }

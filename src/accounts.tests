@@ -24,3 +24,10 @@ test "each account has its own name" {
     )
   })
 }
+
+test "the list of accounts has names and roles, and nothing of their tokens" {
+  with_server(() => {
+    expect new_person("ann").get("/accounts").json_at("items")
+      == `[{"id":1,"name":"admin","role":"manager"},{"id":2,"name":"ann","role":"grower"}]`
+  })
+}

@@ -3,18 +3,19 @@ import error
 import format
 import json { Json }
 import sql { Row }
-import server/db { Tx }
+import server/db { Page, Tx }
 import server/http { Created, MaybeStaff, SignedIn }
 import server/row
 import server/row_ids { Id }
 import server/verbs { Verbs }
-import ./access { Batches, Manager }
+import ./access { Batches, Manager, Paging }
 import ./calendar { Week }
 import ./crops { Crop }
 import ./ledger { LockedZone, WeekArea }
 import ./space { Pots }
 
 pub fn add_routes(edit router: http.Router<Text>) {
+  router.read("GET /batches", list_batches)
   router.query("GET /batches/:id", show_batch)
   router.change("POST /batches", reserve)
   router.change("POST /batches/:id/delay", delay)
@@ -33,6 +34,15 @@ data Batch is Json, Row {
   start_week: Week,
   last_week: Week,
   is_cancelled: Bool,
+}
+
+data Filter is http.Query { zone_id: Int? = none, grower_id: Int? = none }
+
+fn list_batches(_: SignedIn<Text>, filter: Filter, paging: Paging) -> Page<Batch> {
+  var rows = access.batches()
+  if filter.zone_id is some(id) { rows = rows.where("zone_id = {id}") }
+  if filter.grower_id is some(id) { rows = rows.where("grower_id = {id}") }
+  db.page<Batch>(rows, "id", paging.page())
 }
 
 data BatchWithWeeks is Json { batch: format.Flat<Batch>, weeks: List<WeekArea> }

@@ -53,6 +53,20 @@ test "a reservation needs a real zone and crop, some pots, and a week within rea
   })
 }
 
+test "batches are listed by zone and by grower" {
+  with_server(() => {
+    (ann, bo, crop) = (new_person("ann"), new_person("bo"), new_crop("Fern", [1]))
+    (north, south) = (new_zone("North", [500]), new_zone("South", [500]))
+    expect book(ann, north, crop, 1, "2027-W10").status() == 201
+    for zone in [north, south] { expect book(bo, zone, crop, 1, "2027-W10").status() == 201 }
+
+    expect ann.get("/batches").int_at("items.size") == 3
+    expect ann.get("/batches?grower_id=3").int_at("items.size") == 2
+    found = ann.get("/batches?grower_id=3&zone_id={north}")
+    expect found.int_at("items.size") == 1 and found.int_at("items.0.id") == 2
+  })
+}
+
 test "when two growers want the last of the space at once, one gets it and one is told the week" {
   with_server(() => {
     (zone, crop) = (new_zone("North", [500]), new_crop("Fern", [1, 5]))
