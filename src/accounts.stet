@@ -13,6 +13,7 @@ pub fn add_routes(edit router: http.Router<Text>) {
 
   // A token is never stored, so a retry can't be sent the same one. It gets a new one.
   router.change("POST /accounts/:id/token", replace_token, key: :ignored)
+  router.change("DELETE /accounts/:id/token", revoke_token)
 }
 
 fn list_accounts(_: SignedIn<Text>, paging: Paging) -> Page<Account> {
@@ -36,4 +37,9 @@ fn replace_token(manager: Manager, edit tx: Tx, id: Int) -> http.Response {
     "update {access.managed_accounts(manager)} set token_hash = {token.hash} where id = {id}"
   )
   http.json_with_token(201, "token", token)
+}
+
+// This is for someone who has left. Their batches stay, since the plants do.
+fn revoke_token(manager: Manager, edit tx: Tx, id: Int) {
+  tx.must_change("update {access.managed_accounts(manager)} set token_hash = null where id = {id}")
 }

@@ -31,3 +31,12 @@ test "the list of accounts has names and roles, and nothing of their tokens" {
       == `[{"id":1,"name":"admin","role":"manager"},{"id":2,"name":"ann","role":"grower"}]`
   })
 }
+
+test "a manager revokes a token" {
+  with_server(() => {
+    ann = new_person("ann")
+    expect ann.delete("/accounts/2/token").status() == 403
+    expect admin().delete("/accounts/2/token").status() == 204
+    expect ann.get("/zones").status() == 401
+  })
+}

@@ -1,0 +1,51 @@
+import server/access_test { Customer }
+import server/scenarios
+import server/test_db
+import ./helpers { admin, book, new_crop, new_person, new_zone, post_delay, with_server }
+
+with scenarios
+
+fn set_up_grower(name: Str) -> Customer {
+  (grower, zone, crop) = (new_person(name), new_zone(name, [500, 500, 500]), new_crop(name, [1, 2]))
+  ids = ["2027-W10", "2027-W11", "2027-W11"].map(
+    start => book(grower, zone, crop, 10, start).int_at("id")
+  )
+  _ = post_delay(admin(), ids[0], 1)
+  _ = book(new_person("{name}'s colleague"), zone, new_crop("{name} 2", [3]), 10, "2027-W11")
+  _ = new_zone("{name} 2", [])
+  _ = grower.get("/forecast?from=2027-W10&to=2027-W12")
+  for list in [
+    "/accounts",
+    "/crops",
+    "/forecast",
+    "/zones",
+    "/zones/{zone}/benches",
+    "/zones/{zone}/weeks/2027-W11/batches",
+  ] {
+    _ = grower.get("{list}?after={grower.get("{list}?limit=1").text_at("next")}")
+  }
+
+  grower_id = grower.get("/batches/{ids[0]}").int_at("grower_id")
+  Customer {
+    people: [grower],
+    staff: [admin()],
+    refused: [(grower, "POST PUT PATCH DELETE /* except /batches /batches/:id/cancel")],
+    never_changes: [
+      ([grower], "select * from batch where grower_id <> {grower_id} order by id"),
+      (
+        [grower],
+        """
+          select reservation.* from reservation join batch on batch.id = batch_id
+          where grower_id <> {grower_id} order by batch_id, week
+          """,
+      ),
+    ],
+  }
+}
+
+// This finds each route by itself, including any that's added later. Everything that's read is
+// shared, so what's left to test is who may sign in and who may write.
+test "a grower writes nothing but their own batches" {
+  set_time_limit(5m)
+  access_test.run(with_server, set_up_grower, [:shared("/*")], read_rows: test_db.rows)
+}
