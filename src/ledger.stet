@@ -18,6 +18,12 @@ pub WeekArea is row_ids.Searchable { skip week }  // A week is text, but it's no
 
 // Returns the plan that these rows make, where `first` is the week of its item 0.
 fn plan_from(first: Week, rows: [WeekArea]) -> List<Int> {
+  // No row's area is lost, or put in another week.
+  claim every row in rows { 0 <= row.week.weeks_after(first) < result.size }
+  claim every at in 0..result.size {
+    result[at] == rows.sum(row => if row.week.weeks_after(first) == at { row.area_cm2 } else { 0 })
+  }
+
   var plan = List<Int>()
   for row in rows {
     at = row.week.weeks_after(first)
@@ -55,6 +61,13 @@ pub fn LockedZone.plan_of(self, edit tx: Tx, batch_id: Int) -> List<Int> {
 
 // Makes `plan` all that the batch has from this week on, or refuses it. Past weeks are left alone.
 pub fn LockedZone.reserve(self, edit tx: Tx, batch_id: Int, plan: [Int]) {
+  // What's written is the plan that was checked, against this zone's capacity.
+  claim before LockedZone.write(_, _, written_id, written) {
+    written_id == batch_id
+      and written == plan
+      and check_fits(@this_week, @capacity_cm2, _, written) returned _
+  }
+
   of_others = access.reservations().where("zone_id = {@id} and batch_id <> {batch_id}")
   check_fits(@this_week, @capacity_cm2, totals(edit tx, of_others, @this_week), plan)
   @write(edit tx, batch_id, plan)
@@ -67,6 +80,8 @@ pub fn LockedZone.check_can_spare(self, edit tx: Tx, area_cm2: Int) {
 }
 
 fn check_fits(this_week: Week, capacity_cm2: Int, others: [Int], plan: [Int]) {
+  claim fails == (space.first_overflow(capacity_cm2, others, plan) is not none)
+
   overflow = space.first_overflow(capacity_cm2, others, plan) else return
   week = this_week.plus(overflow.week)
   fail refusals.zone_full(ZoneFull { week, capacity_cm2, needed_cm2: overflow.needed })

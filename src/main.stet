@@ -15,6 +15,7 @@ import ./benches
 import ./crops
 import ./database
 import ./forecast
+import ./ledger
 import ./refusals
 import ./zones
 
@@ -27,6 +28,9 @@ fn add_routes(edit router: http.Router<Text>) {
   forecast.add_routes(edit router)
   router.health("/healthz", () => true)
 }
+
+// Every route that changes a reservation goes through the ledger's check.
+claim never uses ledger.LockedZone.write except [ledger.LockedZone.reserve]
 
 // HOSTS lists the names that the server answers to, and DATABASE_URL names the database.
 pub fn main() {
