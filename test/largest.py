@@ -1,0 +1,38 @@
+#!/usr/bin/env python3
+"""Sends the largest requests that the limits allow, and asks for the largest forecast."""
+from concurrent.futures import ThreadPoolExecutor
+
+from service import call, must, new_grower, new_zone, server, week
+
+WIDE = "\N{HERB}" * 99  # With one more character, this is the longest name.
+
+with server(), ThreadPoolExecutor(4) as pool:
+    grower = new_grower(WIDE + "g")
+
+    def book(zone, crop, pots, start):
+        batch = {"zone_id": zone, "crop_id": crop, "pots": pots, "start_week": week(start)}
+        return call("POST", "/batches", batch, grower)
+
+    # The most pots of the widest crop, with the longest life.
+    giant = must("POST", "/crops", {"name": WIDE + "a", "cm2_per_pot": [1_000_000] * 260})["id"]
+    zones = [new_zone(WIDE + chr(ord("a") + n), [1_000_000_000]) for n in range(20)]
+    status, refusal = book(zones[0], giant, 10_000_000, 2)
+    assert (status, refusal["week"], refusal["needed_cm2"]) == (409, week(2), 10**13), refusal
+
+    # It's pushed out to the last week that can be reserved.
+    status, batch = book(zones[0], giant, 1000, 2)
+    assert status == 201 and len(batch["weeks"]) == 260, batch
+    assert must("POST", f"/batches/{batch['id']}/delay", {"weeks": 259})["last_week"] == week(520)
+    status, refusal = call("DELETE", f"/zones/{zones[0]}/benches/1")
+    assert (status, refusal["week"]) == (409, week(261)), refusal
+    must("POST", f"/batches/{batch['id']}/cancel")
+
+    # A full page of zones, each with the most weeks, each with more batches than are shown.
+    year = must("POST", "/crops", {"name": WIDE + "b", "cm2_per_pot": list(range(1, 53))})["id"]
+    for status, reply in pool.map(lambda zone: book(zone, year, 10, 2), zones * 21):
+        assert status == 201, reply
+    forecast = must("GET", "/forecast?top=52")["items"]
+    assert len(forecast) == 20
+    for zone in forecast:
+        assert [tight["week"] for tight in zone["tightest_weeks"]] == [week(n) for n in range(53, 1, -1)]
+        assert all(len(tight["batches"]["items"]) == 20 for tight in zone["tightest_weeks"])
