@@ -38,8 +38,9 @@ test "a batch that fits at first but not later is refused, and nothing changes" 
 test "a reservation needs a real zone and crop, some pots, and a week within reach" {
   with_server(() => {
     (ann, zone, crop) = (new_person("ann"), new_zone("North", [500]), new_crop("Fern", [1, 2]))
-    expect book(ann, 99, crop, 1, "2027-W10").status() == 404
-    expect book(ann, zone, 99, 1, "2027-W10").status() == 404
+    (no_zone, no_crop) = (book(ann, 99, crop, 1, "2027-W10"), book(ann, zone, 99, 1, "2027-W10"))
+    expect no_zone.status() == 404 and no_zone.text_at("error") == "no zone has that id"
+    expect no_crop.status() == 404 and no_crop.text_at("error") == "no crop has that id"
     for pots in [0, -1, 10_000_001] {
       expect book(ann, zone, crop, pots, "2027-W10").status() == 400
     }

@@ -47,7 +47,8 @@ pub type LockedZone { pub readonly id: Int, pub readonly this_week: Week, capaci
 data ZoneKey is Row { id: Int }
 
 pub fn lock(edit tx: Tx, zone_id: Int) -> LockedZone {
-  _ = error.found(tx.find_for_update<ZoneKey>(access.zones_to_lock(), zone_id))
+  _ = tx.find_for_update<ZoneKey>(access.zones_to_lock(), zone_id)
+    else fail error.not_found("no zone has that id")
 
   // The wait for the lock may have been long, so the benches and the clock are read after it.
   zone = zones.find(edit tx, zone_id)
