@@ -14,3 +14,14 @@
 4. A batch has the space that it needs in every week of its life. A delay leaves no gap under its plants, loses none of its weeks, and doesn't rewrite the past.
 5. Only a manager delays a batch or changes zones, benches, crops and accounts. No grower cancels another's batch.
 6. The forecast never leaves out a week that's tighter than one that it shows.
+
+## Other rules
+- A batch may start this week or later, and has to end within 520 weeks of this one, even after a delay.
+- A batch that has finished or been cancelled can't be delayed or cancelled. It stays in the lists, with the weeks that it had used. A cancelled one keeps the `start_week` and `last_week` that were planned.
+- The tightest week is the one with the least free area, and a tie goes to the sooner. The forecast leaves out past weeks, and weeks with nothing reserved. It shows up to 52 weeks a zone, and 20 zones a page.
+- A bench counts as soon as it's added, and stops counting in the week that it's removed. To resize one, add the new one and then remove the old.
+- A crop's area per pot may shrink as well as grow.
+- A schedule has up to 260 weeks, a pot takes up to 100 m², a batch has up to 10,000,000 pots, and a bench has up to 100,000 m². Nothing limits how many batches a grower has.
+- Accounts, zones and crops each need a name of their own, as do the benches in a zone. Names have up to 100 characters, and are compared exactly. None of these is renamed, and only a bench is removed.
+- Everyone who's signed in sees every batch and every account's name and role.
+- Any manager can issue a token for any account. Revoking one leaves that person's batches in place. ADMIN_TOKEN is only revoked by changing the setting.
