@@ -56,6 +56,20 @@ test "a bench stays while this week or a later one needs it" {
   })
 }
 
+test "only the batches in a bench's own zone keep it there" {
+  with_server(() => {
+    (north, south) = (new_zone("North", [600, 400]), new_zone("South", [900, 100]))
+    (ann, crop) = (new_person("ann"), new_crop("Fern", [6]))
+    expect book(ann, north, crop, 100, "2027-W10").status() == 201
+    expect book(ann, south, crop, 160, "2027-W10").status() == 201
+
+    expect overflows(admin().delete("/zones/{south}/benches/4"), "2027-W10", 960, of: 900)
+    expect admin().delete("/zones/{north}/benches/2").status() == 204
+    listed = ann.get("/zones")
+    expect [0, 1].map(at => listed.int_at("items.{at}.capacity_cm2")) == [600, 1000]
+  })
+}
+
 test "a bench can't be removed and booked at the same time" {
   with_server(() => {
     (ann, zone, crop) = (new_person("ann"), new_zone("North", [600, 400]), new_crop("Fern", [7]))
@@ -69,5 +83,18 @@ test "a bench can't be removed and booked at the same time" {
 
     expect replies.count(reply => reply.status() < 300) == 1
     expect replies.any(reply => overflows(reply, "2027-W10", 700, of: 600))
+  })
+}
+
+test "two benches that can each be spared aren't both removed at once" {
+  with_server(() => {
+    (ann, zone) = (new_person("ann"), new_zone("North", [400, 400]))
+    expect book(ann, zone, new_crop("Fern", [3]), 100, "2027-W10").status() == 201
+    replies = simulate(
+      only: [],
+      () => tasks.map_index(2, i => admin().delete("/zones/{zone}/benches/{i + 1}")),
+    )
+    expect replies.count(reply => reply.status() == 204) == 1
+    expect replies.any(reply => overflows(reply, "2027-W10", 300, of: 0))
   })
 }
