@@ -1,154 +1,302 @@
 // Tests of the whole service.
+import json
 import server/scenarios { Reply, TestClient }
 import ./helpers {
-  admin, book, new_crop, new_person, new_zone, overflows, post_bench, post_delay, skip_weeks,
-  weeks_of, with_server,
+  admin, all_rows, book, is_refused, new_crop, new_person, new_zone, overflows, post_bench,
+  post_delay, skip_weeks, weeks_of, with_server,
 }
 
 with scenarios
 
 // ## A model
-// It makes each change to a copy of the zone, and then adds up every week. It shares no code with
-// the service. Its weeks count from the start of 2027, and no list of actions reaches week 100.
+// It makes each change to a copy of the greenhouse, and then adds up every week. It shares no code
+// with the service. Its weeks count from the start of 2027, and no list of actions reaches
+// week 100.
 
-data Stay { batch_id: Int, week: Int, area: Int }
-data Model { now: Int = 9, benches: List<Int>, stays: List<Stay> = [] }
+// Each of these is added to the service in this order, after the admin, which gives it its id.
+// meg is a manager.
+table Person | id: Int {
+  ann        | 2
+  bo         | 3
+  meg        | 4
+}
+
+table Zone | id: Int {
+  north    | 1
+  south    | 2
+}
+
+table Crop | id: Int {
+  fern     | 1
+  ivy      | 2
+  sage     | 3
+}
+
+const schedules: List<List<Int>> = [[1, 2, 4], [3], [2, 3, 1, 1]]
+
+data Bench { id: Int, zone: Zone, area: Int }
+data Stay { week: Int, area: Int }
+
+// `life` is every week that was planned for it, including any that a cancellation has freed.
+data Batch { id: Int, grower: Person, zone: Zone, life: List<Stay>, cancelled_in: Int? = none }
+
+data Model {
+  now: Int = 9,
+  schedules: List<List<Int>>,
+  benches: List<Bench>,
+  batches: List<Batch> = [],
+}
 
 fn name_of(week: Int) -> Text {
   if week <= 52 { "2027-W{week.zero_pad(2)}" } else { "2028-W{(week - 52).zero_pad(2)}" }
 }
 
-fn Model.used(self, week: Int) -> Int {
-  @stays.filter(stay => stay.week == week).sum(stay => stay.area)
+fn Batch.stays(self) -> List<Stay> { @life.filter(stay => stay.week < (@cancelled_in else 100)) }
+fn Batch.area_in(self, week: Int) -> Int { @stays().filter(s => s.week == week).sum(s => s.area) }
+fn Batch.last_week(self) -> Int { @life[@life.size - 1].week }
+
+fn Batch.delayed(self, now: Int, weeks: Int) -> Batch {
+  life = @life.flat_map(stay => {
+    if stay.week < now { return [stay] }
+    first = if stay.week == now { stay.week } else { stay.week + weeks }
+    List.filled_by(stay.week + weeks + 1 - first, n => Stay { ..stay, week: first + n })
+  })
+
+  Batch { ..self, life }
 }
 
-fn Model.weeks_ahead(self) -> List<Int> { List.filled_by(100 - @now, ahead => @now + ahead) }
+// Returns the code with which a delay or a cancellation is refused, if it's too late for one.
+fn Batch.why_over(self, now: Int) -> Text? {
+  if @cancelled_in is not none { return "batch_cancelled" }
+  if @last_week() < now { "batch_finished" } else { none }
+}
+
+fn Model.capacity(self, zone: Zone) -> Int {
+  @benches.filter(bench => bench.zone == zone).sum(bench => bench.area)
+}
+
+fn Model.used(self, zone: Zone, week: Int) -> Int {
+  @batches.filter(batch => batch.zone == zone).sum(batch => batch.area_in(week))
+}
+
+fn Model.weeks_from(self, first: Int) -> List<Int> {
+  end = @batches.map(batch => batch.last_week() + 1).max() else 0
+  List.filled_by(max(end - first, 0), ahead => first + ahead)
+}
 
 // Takes on a change if it fits, and expects the service to have done the same.
-fn Model.settle(edit self, take changed: Model, reply: Reply) -> Bool {
-  capacity = changed.benches.sum()
-  if changed.weeks_ahead().first_where(week => changed.used(week) > capacity) is some(week) {
-    expect overflows(reply, name_of(week), changed.used(week), of: capacity)
-    return false
+fn Model.settle(edit self, take changed: Model, reply: Reply) {
+  for zone in Zone.all {
+    capacity = changed.capacity(zone)
+    if changed.weeks_from(@now).first_where(week => changed.used(zone, week) > capacity)
+        is some(week) {
+      expect overflows(reply, name_of(week), changed.used(zone, week), of: capacity)
+      return
+    }
   }
 
   expect reply.status() < 300
   self = changed
-  true
 }
-
-fn Model.is_over(self, id: Int) -> Bool {
-  not @stays.any(stay => stay.batch_id == id and stay.week >= @now)
-}
-
-fn Model.delayed(self, id: Int, weeks: Int) -> Model {
-  stays = @stays.flat_map(stay => {
-    if stay.batch_id != id or stay.week < @now { return [stay] }
-    first = if stay.week == @now { stay.week } else { stay.week + weeks }
-    List.filled_by(stay.week + weeks + 1 - first, n => Stay { ..stay, week: first + n })
-  })
-
-  Model { ..self, stays }
-}
-
-fn Model.expect_forecast(self, client: TestClient) {
-  weeks = @weeks_ahead().filter(week => @used(week) > 0).sorted_by(week => -@used(week))
-  seen = client.get("/forecast?top=3")
-  expect seen.int_at("items.0.tightest_weeks.size") == min(weeks.size, 3)
-  for rank, week in weeks.first_items(3) {
-    at = "items.0.tightest_weeks.{rank}"
-    expect seen.text_at("{at}.week") == name_of(week)
-    expect seen.int_at("{at}.free_cm2") == @benches.sum() - @used(week)
-    stays = @stays.filter(stay => stay.week == week).sorted_by(stay => (-stay.area, -stay.batch_id))
-    expect seen.int_at("{at}.batches.items.size") == stays.size
-    for n, stay in stays {
-      expect seen.int_at("{at}.batches.items.{n}.batch_id") == stay.batch_id
-      expect seen.int_at("{at}.batches.items.{n}.area_cm2") == stay.area
-    }
-  }
-}
-
-const schedules: List<List<Int>> = [[1, 2, 4], [3], [2, 3, 1, 1]]
 
 type Few = Int where 0 <= it <= 2
 
+// A batch is named by how many have been accepted since.
 type Action =
-  | reserve(crop: Few, pots: Few, wait: Few)
+  | reserve(by: Person, zone: Zone, crop: Crop, pots: Few, wait: Few)
   | delay(batch: Few, weeks: Few)
-  | cancel(batch: Few)
-  | add_bench
-  | remove_bench
+  | cancel(by: Person, batch: Few)
+  | add_bench(Zone)
+  | remove_bench(Zone)
+  | replace_schedule(crop: Crop, schedule: Few)
   | next_week
 
-type Actions = List<Action> where it.size <= 20
+// Takes an action in both the service and the model. It returns the reply, if it made a request.
+fn Model.act(edit self, clients: [TestClient], step: Int, action: Action) -> Reply? {
+  var changed = copy self
+  manager = clients[Int(Person.meg)]
+  reply = match action {
+    :reserve(by, zone, crop, few, wait) => {
+      (pots, first, schedule) = (few + 1, @now + wait, @schedules[Int(crop)])
+      booked = book(clients[Int(by)], zone.id, crop.id, pots, name_of(first))
+      changed.batches.push(Batch {
+        id: if booked.status() == 201 { booked.int_at("id") } else { 0 },
+        grower: by,
+        zone,
+        life: List.filled_by(schedule.size, age => Stay {
+          week: first + age,
+          area: pots * schedule[age],
+        }),
+      })
 
-fn follow(actions: [Action]) {
-  (ann, zone) = (new_person("ann"), new_zone("North", [8, 4, 4]))
-  crop_ids = schedules.map(schedule => new_crop("{schedule}", schedule))
-  var model = Model { benches: [8, 4, 4] }
-  var bench_ids: List<Int> = [1, 2, 3]
-  var batch_ids = List<Int>()
-  for step, action in actions {
-    match action {
-      :reserve(crop, few, wait) => {
-        (pots, first) = (few + 1, model.now + wait)
-        reply = book(ann, zone, crop_ids[crop], pots, name_of(first))
-        batch_id = if reply.status() == 201 { reply.int_at("id") } else { 0 }
-        var changed = copy model
-        for age, area in schedules[crop] {
-          changed.stays.push(Stay { batch_id, week: first + age, area: pots * area })
-        }
+      booked
+    }
+    :delay(back, few) => {
+      edit batch = changed.batches.get(@batches.size - 1 - back) else return none
+      delayed = post_delay(manager, batch.id, few + 1)
+      if batch.why_over(@now) is some(code) {
+        expect is_refused(delayed, 409, code)
+        return delayed
+      }
 
-        if model.settle(changed, reply) { batch_ids.push(batch_id) }
+      batch = batch.delayed(@now, few + 1)
+      delayed
+    }
+    :cancel(by, back) => {
+      edit batch = changed.batches.get(@batches.size - 1 - back) else return none
+      cancelled = clients[Int(by)].post("/batches/{batch.id}/cancel", "")
+      if by != batch.grower and by != :meg {
+        expect cancelled.status() == 403
+        return cancelled
       }
-      :delay(back, few) => {
-        id = batch_ids.reversed().get(back) else continue
-        reply = post_delay(admin(), id, few + 1)
-        if model.is_over(id) {
-          expect reply.status() == 409
-        } else {
-          _ = model.settle(model.delayed(id, few + 1), reply)
-        }
+
+      if batch.why_over(@now) is some(code) {
+        expect is_refused(cancelled, 409, code)
+        return cancelled
       }
-      :cancel(back) => {
-        id = batch_ids.reversed().get(back) else continue
-        expect ann.post("/batches/{id}/cancel", "").status()
-          == if model.is_over(id) { 409 } else { 200 }
-        now = model.now
-        model.stays.retain(stay => stay.batch_id != id or stay.week < now)
-      }
-      :add_bench => {
-        bench_ids.push(post_bench(admin(), zone, "added {step}", 4).int_at("id"))
-        model.benches.push(4)
-      }
-      :remove_bench => {
-        id = bench_ids.last() else continue
-        changed = Model { ..model, benches: model.benches[..model.benches.size - 1] }
-        if model.settle(changed, admin().delete("/zones/{zone}/benches/{id}")) {
-          _ = bench_ids.pop()
-        }
-      }
-      :next_week => {
-        skip_weeks(1)
-        model.now += 1
+
+      batch.cancelled_in = @now
+      cancelled
+    }
+    :add_bench(zone) => {
+      added = post_bench(manager, zone.id, "added {step}", 4)
+      changed.benches.push(Bench { id: added.int_at("id"), zone, area: 4 })
+      added
+    }
+    :remove_bench(zone) => {
+      at = try @benches.find_last_where(bench => bench.zone == zone)
+      manager.delete("/zones/{zone.id}/benches/{changed.benches.remove(at).id}")
+    }
+    :replace_schedule(crop, which) => {
+      changed.schedules[Int(crop)] = schedules[which]
+      body = json.object().put("cm2_per_pot", schedules[which]).finish()
+      manager.put("/crops/{crop.id}/schedule", body)
+    }
+    :next_week => {
+      skip_weeks(1)
+      @now += 1
+      return none
+    }
+  }
+
+  @settle(changed, reply)
+  reply
+}
+
+fn Model.expect_forecast(self, seen: Reply, first: Int) {
+  for zone in Zone.all {
+    weeks =
+      @weeks_from(first).filter(week => @used(zone, week) > 0).sorted_by(week => -@used(zone, week))
+    tightest = "items.{Int(zone)}.tightest_weeks"
+    expect seen.int_at("{tightest}.size") == min(weeks.size, 3)
+    for rank, week in weeks.first_items(3) {
+      at = "{tightest}.{rank}"
+      expect seen.text_at("{at}.week") == name_of(week)
+      expect seen.int_at("{at}.free_cm2") == @capacity(zone) - @used(zone, week)
+      holders = @batches
+        .filter(batch => batch.zone == zone and batch.area_in(week) > 0)
+        .sorted_by(batch => (-batch.area_in(week), -batch.id))
+      expect seen.int_at("{at}.batches.items.size") == holders.size
+      for n, batch in holders {
+        expect seen.int_at("{at}.batches.items.{n}.batch_id") == batch.id
+        expect seen.text_at("{at}.batches.items.{n}.grower") == batch.grower.name
+        expect seen.int_at("{at}.batches.items.{n}.area_cm2") == batch.area_in(week)
       }
     }
-
-    model.expect_forecast(ann)
-  }
-
-  for id in batch_ids {
-    stays = model.stays.filter(stay => stay.batch_id == id)
-    expect weeks_of(ann.get("/batches/{id}"))
-      == stays.map(stay => "{name_of(stay.week)}={stay.area}").join(" ")
   }
 }
+
+fn Batch.expect_shown(self, seen: Reply) {
+  expect (seen.int_at("grower_id"), seen.int_at("zone_id")) == (@grower.id, @zone.id)
+  expect weeks_of(seen) == @stays().map(stay => "{name_of(stay.week)}={stay.area}").join(" ")
+  expect seen.text_at("start_week") == name_of(@life[0].week)
+  expect seen.text_at("last_week") == name_of(@last_week())
+  expect seen.json_at("is_cancelled") == "{@cancelled_in is not none}"
+}
+
+// Returns the status of each action's request, if it made one.
+fn follow(actions: [Action]) -> List<Int?> {
+  clients = [new_person("ann"), new_person("bo"), new_person("meg", "manager")]
+  _ = (new_zone("North", [8, 4, 4]), new_zone("South", [6, 4]))
+  for crop in Crop.all { _ = new_crop(crop.name, schedules[Int(crop)]) }
+  var model = Model {
+    schedules,
+    benches: [
+      Bench { id: 1, zone: :north, area: 8 },
+      Bench { id: 2, zone: :north, area: 4 },
+      Bench { id: 3, zone: :north, area: 4 },
+      Bench { id: 4, zone: :south, area: 6 },
+      Bench { id: 5, zone: :south, area: 4 },
+    ],
+  }
+
+  var statuses = List<Int?>()
+  for step, action in actions {
+    (rows_before, batches_before) = (all_rows(), copy model.batches)
+    status = model.act(clients, step, action)?.status()
+    if status is some(400..=599) { expect all_rows() == rows_before }
+    statuses.push(status)
+
+    model.expect_forecast(clients[0].get("/forecast?top=3"), model.now)
+    for batch in model.batches.filter(batch => not batches_before.has(batch)) {
+      batch.expect_shown(clients[0].get("/batches/{batch.id}"))
+    }
+  }
+
+  for batch in model.batches { batch.expect_shown(clients[1].get("/batches/{batch.id}")) }
+  later = model.now + 1
+  model.expect_forecast(clients[1].get("/forecast?top=3&from={name_of(later)}"), later)
+  statuses
+}
+
+type Actions = List<Action> where it.size <= 20
 
 test "the service agrees with a plain model" (actions: Actions) {
   set_time_limit(5m)
 
-  // Two batches are there from the start, so that few actions have nothing to act on.
-  with_server(() => follow([Action.reserve(0, 1, 0), :reserve(2, 1, 2)] + actions))
+  // Three batches are there from the start, so that few actions have nothing to act on.
+  first: List<Action> = [
+    :reserve(:ann, :north, :fern, 1, 0),
+    :reserve(:bo, :south, :fern, 1, 1),
+    :reserve(:bo, :north, :sage, 1, 2),
+  ]
+  with_server(() => { _ = follow(first + actions) })
+}
+
+// Generated lists are mostly short, so this one takes batches through their whole lives, and meets
+// each kind of refusal.
+test "the service agrees with the model through a season" {
+  season: List<(Action, Int?)> = [
+    (:reserve(:ann, :north, :fern, 2, 0), 201),
+    (:reserve(:bo, :south, :fern, 1, 0), 201),
+    (:reserve(:meg, :south, :ivy, 0, 2), 409),
+    (:reserve(:meg, :north, :ivy, 0, 2), 201),
+    (:remove_bench(:north), 409),
+    (:cancel(:ann, 1), 403),
+    (:cancel(:bo, 2), 403),
+    (:replace_schedule(:fern, 2), 200),
+    (:next_week, none),
+    (:delay(2, 0), 200),
+    (:remove_bench(:north), 204),
+    (:delay(0, 0), 409),
+    (:add_bench(:north), 201),
+    (:delay(0, 0), 200),
+    (:delay(1, 1), 200),
+    (:reserve(:bo, :north, :fern, 0, 0), 201),
+    (:next_week, none),
+    (:cancel(:meg, 2), 200),
+    (:cancel(:bo, 2), 409),
+    (:remove_bench(:south), 204),
+    (:remove_bench(:south), 204),
+    (:reserve(:ann, :south, :ivy, 0, 0), 409),
+    (:next_week, none),
+    (:next_week, none),
+    (:delay(1, 0), 409),
+    (:cancel(:bo, 0), 200),
+  ]
+  with_server(() => {
+    expect follow(season.map(step => step.0)) == season.map(step => step.1)
+  })
 }
 
 // ## Failures
