@@ -116,5 +116,22 @@ pub Migrations is db.Schema {
             and (bench.removed_week is null or bench.removed_week > zone_week.week))
         """,
     ),
+    // A batch has every week from its start to its last, and no other. A cancelled one has given up
+    // its last week at least, and what it keeps runs from its start. Older builds keep this too.
+    db_rules.always(
+      "batch_has_its_weeks",
+      "batch",
+      """
+        (select case
+            when count(*) = 0 then batch.is_cancelled
+            else min(week) = batch.start_week
+              and (max(week) = batch.last_week) <> batch.is_cancelled
+              and max(week) <= batch.last_week
+              and to_date(max(week), 'IYYY-"W"IW') - to_date(min(week), 'IYYY-"W"IW')
+                = 7 * (count(*) - 1)
+          end
+          from reservation where reservation.batch_id = batch.id)
+        """,
+    ).ignorable(),
   ]
 }

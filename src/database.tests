@@ -1,7 +1,10 @@
 import sql
 import server/scenarios
 import server/test_db
-import ./helpers { all_rows, book, new_crop, new_person, new_zone, with_server }
+import ./helpers {
+  admin, all_rows, book, new_crop, new_person, new_zone, post_delay, weeks_of, with_older_database,
+  with_server,
+}
 
 with scenarios
 
@@ -13,6 +16,14 @@ fn commits(statement: Sql) -> Bool {
   }
 }
 
+// Adds a week to the end of a batch in zone 1, so that only its area could break a rule.
+fn can_extend(batch_id: Int, week: Str, area_cm2: Int) -> Bool {
+  commits("""
+    with longer as (update batch set last_week = {week} where id = {batch_id})
+    insert into reservation values ({batch_id}, 1, {week}, {area_cm2})
+    """)
+}
+
 test "the database itself refuses to overfill a week" {
   with_server(() => {
     (ann, zone, crop) = (new_person("ann"), new_zone("North", [60, 40]), new_crop("Fern", [5]))
@@ -22,12 +33,95 @@ test "the database itself refuses to overfill a week" {
 
     before = all_rows()
     expect not commits("update reservation set area_cm2 = 101 where batch_id = 1")
-    expect not commits("insert into reservation values (1, 1, '2027-W11', 41)")
-    expect not commits("insert into reservation values (1, 1, '2027-W12', 101)")
+    expect not can_extend(1, "2027-W11", 41)
+    expect not can_extend(2, "2027-W12", 101)
     expect not commits("delete from bench where area_cm2 = 60")
     expect not commits("update bench set removed_week = '2027-W11' where area_cm2 = 60")
     expect all_rows() == before
 
-    expect commits("insert into reservation values (1, 1, '2027-W11', 40)")
+    expect can_extend(1, "2027-W11", 40)
+  })
+}
+
+test "the database itself refuses a batch whose weeks aren't its life" {
+  with_server(() => {
+    (ann, zone, crop) = (new_person("ann"), new_zone("North", [100]), new_crop("Fern", [1, 2, 5]))
+    for start in ["2027-W10", "2027-W11"] { expect book(ann, zone, crop, 1, start).status() == 201 }
+
+    before = all_rows()
+    for week in ["2027-W10", "2027-W11", "2027-W12"] {
+      expect not commits("delete from reservation where batch_id = 1 and week = {week}")
+    }
+
+    expect not commits("delete from reservation where batch_id = 1")
+    expect not commits("insert into reservation values (1, 1, '2027-W13', 1)")
+    expect not commits("insert into reservation values (2, 1, '2027-W10', 1)")
+    expect not commits("update reservation set batch_id = 1 where week = '2027-W13'")
+    for week in ["2027-W09", "2027-W11"] {
+      expect not commits("update batch set start_week = {week} where id = 1")
+    }
+
+    for week in ["2027-W11", "2027-W13"] {
+      expect not commits("update batch set last_week = {week} where id = 1")
+    }
+
+    expect not commits("""
+      insert into batch (grower_id, zone_id, crop_id, pots, start_week, last_week)
+      values (2, 1, 1, 1, '2027-W10', '2027-W12')
+      """)
+    expect all_rows() == before
+
+    expect can_extend(1, "2027-W13", 1)
+  })
+}
+
+// Marks batch 1 as cancelled, and frees just these weeks.
+fn can_cancel(freed: [Text]) -> Bool {
+  commits("""
+    with cancelled as (update batch set is_cancelled = true where id = 1)
+    delete from reservation where batch_id = 1 and week::text = any({freed})
+    """)
+}
+
+test "the database itself refuses a cancellation that doesn't free the end of a batch" {
+  with_server(() => {
+    (ann, zone, crop) =
+      (new_person("ann"), new_zone("North", [100]), new_crop("Fern", [1, 2, 5, 5]))
+    expect book(ann, zone, crop, 1, "2027-W10").status() == 201
+    expect not can_cancel([])
+    expect not can_cancel(["2027-W12"])
+    expect not can_cancel(["2027-W10", "2027-W13"])
+    expect not can_cancel(["2027-W11", "2027-W13"])
+
+    expect can_cancel(["2027-W12", "2027-W13"])
+    expect not commits("update batch set is_cancelled = false")
+    expect not commits("update batch set last_week = '2027-W10'")
+  })
+}
+
+test "the database counts a batch's weeks through a year that has 53" {
+  with_server(() => {
+    (ann, zone, crop) = (new_person("ann"), new_zone("North", [100]), new_crop("Fern", [1, 2, 5]))
+    expect weeks_of(book(ann, zone, crop, 1, "2032-W52")) == "2032-W52=1 2032-W53=2 2033-W01=5"
+    expect not commits("delete from reservation where week = '2032-W53'")
+  })
+}
+
+// Batches 1 to 3 are as an older build leaves them: whole, cancelled midway, and cancelled before
+// the start.
+const older_rows: Sql = """
+  insert into zone (name) values ('North');
+  insert into bench (zone_id, name, area_cm2) values (1, 'B0', 100);
+  insert into crop (name, cm2_per_pot) values ('Fern', array[1, 2]);
+  insert into batch (grower_id, zone_id, crop_id, pots, start_week, last_week, is_cancelled)
+    select 1, 1, 1, 1, '2027-W08', '2027-W09', n > 1 from generate_series(1, 3) n;
+  insert into zone_week values (1, '2027-W08'), (1, '2027-W09');
+  insert into reservation values (1, 1, '2027-W08', 1), (1, 1, '2027-W09', 2), (2, 1, '2027-W08', 1)
+  """
+
+test "the rule about a batch's weeks is added to a database that has batches" {
+  with_older_database(12, older_rows, () => {
+    expect not commits("delete from reservation where week = '2027-W09'")
+    expect weeks_of(post_delay(admin(), 1, 1)) == "2027-W08=1 2027-W09=2 2027-W10=2"
   })
 }

@@ -1,6 +1,7 @@
 // What the scenes share. Each runs the real server beside an empty database, on a simulated network
 // and clock. The clock starts on Monday 2027-03-01, which is in week 2027-W09.
 import json
+import sql
 import server/db { Schema }
 import server/scenarios { Reply, TestClient, as_user, day, move_clock }
 import server/test_db
@@ -11,6 +12,17 @@ const admin_token: Str = "the admin's token for tests"
 
 pub fn with_server(scene: fn()) {
   test_db.run(main.main, database.Migrations.steps, settings: ["ADMIN_TOKEN={admin_token}"], scene)
+}
+
+// The database has run only its first migrations, and has these rows. The server runs the rest.
+pub fn with_older_database(migrations: Size, rows: Sql, scene: fn()) {
+  test_db.run(
+    main.main,
+    database.Migrations.steps[..migrations],
+    settings: ["ADMIN_TOKEN={admin_token}"],
+    inserts: [rows],
+    scene,
+  )
 }
 
 pub fn with_token(name: Str, token: Str) -> TestClient {
