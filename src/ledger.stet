@@ -91,16 +91,57 @@ fn check_fits(this_week: Week, capacity_cm2: Int, others: [Int], plan: [Int]) {
 data ZoneWeek is Row { zone_id: Int, week: Week }
 data Reservation is Row { batch_id: Int, zone_id: Int, week: Week, area_cm2: Int }
 
-fn LockedZone.write(self, edit tx: Tx, batch_id: Int, plan: [Int]) {
+// Whether these rows are the plan: one for each week that needs any area, and no others.
+spec fn are_rows_of(zone: LockedZone, batch_id: Int, plan: [Int], rows: [Reservation]) -> Bool {
+  (every row in rows {
+    row.batch_id == batch_id
+      and row.zone_id == zone.id
+      and row.area_cm2 != 0
+      and plan.get(row.week.weeks_after(zone.this_week)) == row.area_cm2
+  })
+    and (every ahead in 0..plan.size {
+      plan[ahead] == 0 or any row in rows { row.week.weeks_after(zone.this_week) == ahead }
+    })
+    and (every at in 1..rows.size { rows[at].week.weeks_after(rows[at - 1].week) > 0 })
+}
+
+fn LockedZone.rows_of(self, batch_id: Int, plan: [Int]) -> List<Reservation> {
+  claim are_rows_of(self, batch_id, plan, result)
+
+  // The harm: nothing is saved for a week that has passed.
+  claim every row in result { row.week >= @this_week }
+
   var rows = List<Reservation>()
   for ahead, area_cm2 in plan {
     if area_cm2 == 0 { continue }
     rows.push(Reservation { batch_id, zone_id: @id, week: @this_week.plus(ahead), area_cm2 })
   }
 
-  reservations = access.reservations_to_write()
-  tx.execute("delete from {reservations} where batch_id = {batch_id} and week >= {@this_week}")
+  rows
+}
+
+fn LockedZone.write(self, edit tx: Tx, batch_id: Int, plan: [Int]) {
+  // The batch's weeks are cleared from this one on, and then the rows of the plan are inserted.
+  claim before clear(_, cleared_id, first) {
+    cleared_id == batch_id and first == @this_week and Tx.insert_all never called
+  }
+
+  claim before Tx.insert_all<access.Reservations, sql.Everyone, Reservation>(_, _, items, _) {
+    clear returned _ and are_rows_of(self, batch_id, plan, items)
+  }
+
+  claim if succeeds {
+    Tx.insert_all<access.Reservations, sql.Everyone, Reservation> returned _
+  }
+
+  rows = @rows_of(batch_id, plan)
+  clear(edit tx, batch_id, @this_week)
   weeks = rows.map(row => ZoneWeek { zone_id: @id, week: row.week })
   _ = tx.insert_all_new_and_count(access.zone_weeks_to_write(), "zone_id, week", weeks)
-  _ = tx.insert_all(reservations, rows)
+  _ = tx.insert_all(access.reservations_to_write(), rows)
+}
+
+fn clear(edit tx: Tx, batch_id: Int, first: Week) {
+  reservations = access.reservations_to_write()
+  tx.execute("delete from {reservations} where batch_id = {batch_id} and week >= {first}")
 }

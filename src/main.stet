@@ -31,6 +31,7 @@ fn add_routes(edit router: http.Router<Text>) {
 
 // Every route that changes a reservation goes through the ledger's check.
 claim never uses ledger.LockedZone.write except [ledger.LockedZone.reserve]
+claim never uses access.reservations_to_write except [ledger.LockedZone.write]
 
 // HOSTS lists the names that the server answers to, and DATABASE_URL names the database.
 pub fn main() {
