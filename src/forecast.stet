@@ -69,9 +69,7 @@ data ZoneForecast is Json { zone: Zone, tightest_weeks: List<TightWeek> }
 
 fn forecast_of(edit tx: Tx, zone: Zone, first: Week, question: Question) -> ZoneForecast {
   zone_id = zone.id.value
-  var rows = access.reservations().where("zone_id = {zone_id}")
-  if question.to is some(last) { rows = rows.where("week <= {last}") }
-  reserved = ledger.totals(edit tx, rows, first)
+  reserved = ledger.totals(edit tx, :zone(zone_id), first, question.to)
 
   tightest_weeks = space.tightest(reserved, question.top).map(ahead => TightWeek {
     week: first.plus(ahead),

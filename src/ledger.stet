@@ -7,7 +7,7 @@ import json { Json }
 import sql { Row }
 import server/db { Tx }
 import server/row_ids
-import ./access
+import ./access { Reservations }
 import ./calendar { Week }
 import ./refusals { ZoneFull }
 import ./space
@@ -34,11 +34,32 @@ fn plan_from(first: Week, rows: [WeekArea]) -> List<Int> {
   plan
 }
 
+// Which reservations to add up. A claim can name one of these, though it can't see into SQL.
+pub type Whose = zone(Int) | batch(Int) | zone_without(zone_id: Int, batch_id: Int)
+
 // Returns what these reservations add up to in each week, from `first` on.
-pub fn totals(edit tx: Tx, rows: sql.Rows<access.Reservations>, first: Week) -> List<Int> {
+pub fn totals(edit tx: Tx, whose: Whose, first: Week, last: Week?) -> List<Int> {
+  claim if succeeds {
+    any Tx.all<WeekArea> returned sums { result == plan_from(first, sums) }
+  }
+
+  var rows = access.reservations().where(match whose {
+    :zone(id) => "zone_id = {id}"
+    :batch(id) => "batch_id = {id}"
+    :zone_without(zone_id, batch_id) => "zone_id = {zone_id} and batch_id <> {batch_id}"
+  })
+
+  if last is some(week) { rows = rows.where("week <= {week}") }
   plan_from(first, tx.all<WeekArea>("""
     select week, sum(area_cm2)::bigint as area_cm2 from {rows} where week >= {first} group by week
     """))
+}
+
+// Whether `plan` was read as all that these reservations hold, from that week on.
+pub spec fn was_read(plan: [Int], whose: Whose, first: Week) -> Bool {
+  any totals(_, summed, from, to) returned found {
+    summed == whose and from == first and to is none and found == plan
+  }
 }
 
 // A zone that nobody else can change until the transaction ends.
@@ -57,31 +78,67 @@ pub fn lock(edit tx: Tx, zone_id: Int) -> LockedZone {
 
 // Returns what the batch has from this week on, which is empty once it's over.
 pub fn LockedZone.plan_of(self, edit tx: Tx, batch_id: Int) -> List<Int> {
-  totals(edit tx, access.reservations().where("batch_id = {batch_id}"), @this_week)
+  claim if succeeds { was_read(result, :batch(batch_id), @this_week) }
+
+  totals(edit tx, :batch(batch_id), @this_week, last: none)
 }
 
 // Makes `plan` all that the batch has from this week on, or refuses it. Past weeks are left alone.
 pub fn LockedZone.reserve(self, edit tx: Tx, batch_id: Int, plan: [Int]) {
-  // What's written is the plan that was checked, against this zone's capacity.
-  claim before LockedZone.write(_, _, written_id, written) {
-    written_id == batch_id
+  // The only check is of this plan, beside the zone's other batches and against its capacity.
+  claim before check_fits(this_week, capacity_cm2, others, checked) {
+    (this_week, capacity_cm2) == (@this_week, @capacity_cm2)
+      and was_read(others, :zone_without(@id, batch_id), @this_week)
+      and checked == plan
+  }
+
+  // What's written is the plan that was checked, and one that passes is written.
+  claim before LockedZone.write(zone, _, written_id, written) {
+    zone == self
+      and written_id == batch_id
       and written == plan
       and check_fits(@this_week, @capacity_cm2, _, written) returned _
   }
 
-  of_others = access.reservations().where("zone_id = {@id} and batch_id <> {batch_id}")
-  check_fits(@this_week, @capacity_cm2, totals(edit tx, of_others, @this_week), plan)
+  claim after check_fits(_, _, _, _) returned _ { LockedZone.write called }
+  claim if succeeds { LockedZone.write returned _ }
+
+  others = totals(edit tx, :zone_without(@id, batch_id), @this_week, last: none)
+  check_fits(@this_week, @capacity_cm2, others, plan)
   @write(edit tx, batch_id, plan)
 }
 
 // Refuses to take this much bench area away if what's reserved would no longer fit.
 pub fn LockedZone.check_can_spare(self, edit tx: Tx, area_cm2: Int) {
-  reserved = totals(edit tx, access.reservations().where("zone_id = {@id}"), @this_week)
+  // The only check is of all that the zone has reserved, against the area that would be left.
+  claim before check_fits(this_week, capacity_cm2, others, reserved) {
+    (this_week, capacity_cm2) == (@this_week, @capacity_cm2 - area_cm2)
+      and others.is_empty()
+      and was_read(reserved, :zone(@id), @this_week)
+  }
+
+  // The harm: area is never given up while a week to come needs it.
+  claim if succeeds {
+    any totals returned reserved {
+      was_read(reserved, :zone(@id), @this_week)
+        and every needed in reserved { needed == 0 or needed + area_cm2 <= @capacity_cm2 }
+    }
+  }
+
+  reserved = totals(edit tx, :zone(@id), @this_week, last: none)
   check_fits(@this_week, @capacity_cm2 - area_cm2, [], reserved)
 }
 
 fn check_fits(this_week: Week, capacity_cm2: Int, others: [Int], plan: [Int]) {
   claim fails == (space.first_overflow(capacity_cm2, others, plan) is not none)
+
+  // The refusal names the first week that would overflow.
+  claim if fails { refusals.zone_full called }
+  claim before refusals.zone_full(full) {
+    space.first_overflow(capacity_cm2, others, plan) is some(first)
+      and full.week.weeks_after(this_week) == first.week
+      and (full.needed_cm2, full.capacity_cm2) == (first.needed, capacity_cm2)
+  }
 
   overflow = space.first_overflow(capacity_cm2, others, plan) else return
   week = this_week.plus(overflow.week)
@@ -126,12 +183,12 @@ fn LockedZone.write(self, edit tx: Tx, batch_id: Int, plan: [Int]) {
     cleared_id == batch_id and first == @this_week and Tx.insert_all never called
   }
 
-  claim before Tx.insert_all<access.Reservations, sql.Everyone, Reservation>(_, _, items, _) {
+  claim before Tx.insert_all<Reservations, sql.Everyone, Reservation>(_, _, items, _) {
     clear returned _ and are_rows_of(self, batch_id, plan, items)
   }
 
   claim if succeeds {
-    Tx.insert_all<access.Reservations, sql.Everyone, Reservation> returned _
+    Tx.insert_all<Reservations, sql.Everyone, Reservation> returned _
   }
 
   rows = @rows_of(batch_id, plan)

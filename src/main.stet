@@ -33,6 +33,14 @@ fn add_routes(edit router: http.Router<Text>) {
 claim never uses ledger.LockedZone.write except [ledger.LockedZone.reserve]
 claim never uses access.reservations_to_write except [ledger.LockedZone.write]
 
+// Nothing else says that a zone is full.
+claim never uses refusals.zone_full except [ledger.check_fits]
+
+claim never uses ledger.check_fits except [
+  ledger.LockedZone.reserve,
+  ledger.LockedZone.check_can_spare,
+]
+
 // HOSTS lists the names that the server answers to, and DATABASE_URL names the database.
 pub fn main() {
   system.private_file_modes()  // so that this machine's other users can't read what it saves
