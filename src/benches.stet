@@ -7,6 +7,7 @@ import server/http { Created, SignedIn }
 import server/row_ids { Id }
 import server/verbs { Verbs }
 import ./access { Benches, Manager, Name, Paging }
+import ./calendar { Week }
 import ./ledger
 import ./space { BenchArea }
 import ./zones
@@ -38,10 +39,32 @@ fn add_bench(manager: Manager, edit tx: Tx, zone_id: Int, new: NewBench) -> Crea
 
 // The bench is gone from this week on, so every batch has to fit without it.
 fn remove_bench(manager: Manager, edit tx: Tx, zone_id: Int, id: Int) {
+  // The bench is looked up under its zone's lock, and goes only once that zone can spare its area.
+  claim before find(_, in_zone, _) { ledger.lock(_, in_zone) returned _ }
+  claim before mark_removed(_, _, removed_id, week) {
+    removed_id == id and any ledger.lock(_, locked_id) returned zone {
+      locked_id == zone_id
+        and week == zone.this_week
+        and any find(_, in_zone, found_id) returned bench {
+          (in_zone, found_id) == (zone_id, id)
+            and ledger.LockedZone.check_can_spare(zone, _, bench.area_cm2) returned _
+        }
+    }
+  }
+
+  claim if succeeds { mark_removed called }
+
   zone = ledger.lock(edit tx, zone_id)
-  bench = error.found(tx.find<Bench>(access.benches().where("zone_id = {zone_id}"), id))
-  zone.check_can_spare(edit tx, bench.area_cm2)
+  zone.check_can_spare(edit tx, find(edit tx, zone_id, id).area_cm2)
+  mark_removed(manager, edit tx, id, zone.this_week)
+}
+
+fn find(edit tx: Tx, zone_id: Int, id: Int) -> Bench {
+  error.found(tx.find<Bench>(access.benches().where("zone_id = {zone_id}"), id))
+}
+
+fn mark_removed(manager: Manager, edit tx: Tx, id: Int, week: Week) {
   tx.must_change(
-    "update {access.managed_benches(manager)} set removed_week = {zone.this_week} where id = {id}"
+    "update {access.managed_benches(manager)} set removed_week = {week} where id = {id}"
   )
 }

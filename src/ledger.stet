@@ -67,11 +67,28 @@ pub type LockedZone { pub readonly id: Int, pub readonly this_week: Week, capaci
 
 data ZoneKey is Row { id: Int }
 
-pub fn lock(edit tx: Tx, zone_id: Int) -> LockedZone {
+fn wait_for_turn(edit tx: Tx, zone_id: Int) {
+  claim if succeeds {
+    Tx.find_for_update<ZoneKey, access.Zones, sql.Everyone, Int>(_, _, zone_id) returned some(_)
+  }
+
   _ = tx.find_for_update<ZoneKey>(access.zones_to_lock(), zone_id)
     else fail error.not_found("no zone has that id")
+}
 
+pub fn lock(edit tx: Tx, zone_id: Int) -> LockedZone {
   // The wait for the lock may have been long, so the benches and the clock are read after it.
+  claim before zones.find { wait_for_turn(_, zone_id) returned _ }
+  claim before calendar.this_week { wait_for_turn(_, zone_id) returned _ }
+  claim if succeeds {
+    result.id == zone_id
+      and calendar.this_week returned result.this_week
+      and any zones.find(_, id) returned found {
+        id == zone_id and found.capacity_cm2 == result.capacity_cm2
+      }
+  }
+
+  wait_for_turn(edit tx, zone_id)
   zone = zones.find(edit tx, zone_id)
   LockedZone { id: zone_id, this_week: calendar.this_week(), capacity_cm2: zone.capacity_cm2 }
 }

@@ -33,6 +33,17 @@ fn add_routes(edit router: http.Router<Text>) {
 claim never uses ledger.LockedZone.write except [ledger.LockedZone.reserve]
 claim never uses access.reservations_to_write except [ledger.LockedZone.write]
 
+// A bench is only added, or removed after its check.
+claim never uses access.managed_benches except [benches.add_bench, benches.mark_removed]
+claim never uses benches.mark_removed except [benches.remove_bench]
+
+// A zone is checked and written in the transaction that locked it.
+claim before ledger.LockedZone.reserve(zone, _, _, _) inside db.change { ledger.lock returned zone }
+
+claim before ledger.LockedZone.check_can_spare(zone, _, _) inside db.change {
+  ledger.lock returned zone
+}
+
 // Nothing else says that a zone is full.
 claim never uses refusals.zone_full except [ledger.check_fits]
 
