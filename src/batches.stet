@@ -10,7 +10,7 @@ import server/row_ids { Id }
 import server/verbs { Verbs }
 import ./access { Batches, Manager, Paging }
 import ./calendar { Week }
-import ./crops { Crop }
+import ./crops
 import ./ledger { LockedZone, WeekArea }
 import ./space { Pots }
 
@@ -71,7 +71,20 @@ fn check_reach(weeks_ahead: Int) {
 data NewBatch is Json { zone_id: Int, crop_id: Int, pots: Pots, start_week: Week }
 
 fn reserve(grower: SignedIn<Text>, edit tx: Tx, new: NewBatch) -> Created<BatchWithWeeks> {
-  crop = tx.find<Crop>(access.crops(), new.crop_id) else fail error.not_found("no crop has that id")
+  // The batch that's added is given the plan that was asked for, in the zone that was asked for.
+  claim before LockedZone.reserve(zone, _, id, plan) {
+    zone.id == new.zone_id
+      and (any Tx.execute_one<Batch> returned some(added) { id == added.id.value })
+      and any crops.find(_, crop_id) returned crop {
+        crop_id == new.crop_id
+          and Size.of(new.start_week.weeks_after(zone.this_week)) is some(weeks_to_start)
+          and plan == space.planted(new.pots, crop.cm2_per_pot, weeks_to_start)
+      }
+  }
+
+  claim if succeeds { LockedZone.reserve returned _ }
+
+  crop = crops.find(edit tx, new.crop_id)
   zone = ledger.lock(edit tx, new.zone_id)
   weeks_to_start = Size.of(new.start_week.weeks_after(zone.this_week))
     else fail error.bad_request("the start week has passed", code: "week_passed")
@@ -89,6 +102,25 @@ fn reserve(grower: SignedIn<Text>, edit tx: Tx, new: NewBatch) -> Created<BatchW
 
 // Locks the zone of a batch that has weeks left, and returns the batch as it then is.
 fn lock_unfinished(edit tx: Tx, id: Int) -> (LockedZone, Batch) {
+  // It's the batch's own zone, and the batch is read again once that's locked.
+  claim before ledger.lock(_, zone_id) {
+    any find(_, found_id) returned found { (found_id, found.zone_id) == (id, zone_id) }
+  }
+
+  claim if succeeds {
+    any ledger.lock returned locked { locked == result.0 }
+  }
+
+  claim if succeeds {
+    after ledger.lock(_, _) returned _ {
+      any find(_, found_id) returned found { (found_id, found) == (id, result.1) }
+    }
+  }
+
+  claim if succeeds {
+    not result.1.is_cancelled and result.1.last_week >= result.0.this_week
+  }
+
   zone = ledger.lock(edit tx, find(edit tx, id).zone_id)  // A batch never changes its zone.
   batch = find(edit tx, id)
   if batch.is_cancelled {
@@ -102,10 +134,27 @@ fn lock_unfinished(edit tx: Tx, id: Int) -> (LockedZone, Batch) {
   (zone, batch)
 }
 
+spec fn is_locked_for(zone: LockedZone, batch_id: Int) -> Bool {
+  any lock_unfinished(_, id) returned locked { id == batch_id and locked.0 == zone }
+}
+
 type DelayWeeks = Int where 1 <= it <= max_weeks_ahead
 data Delay is Json { weeks: DelayWeeks }
 
 fn delay(manager: Manager, edit tx: Tx, id: Int, wanted: Delay) -> BatchWithWeeks {
+  // What the batch holds under the lock is delayed by just the weeks that were asked for.
+  claim before LockedZone.reserve(zone, _, batch_id, plan) {
+    batch_id == id
+      and is_locked_for(zone, id)
+      and any LockedZone.plan_of(read_in, _, read_id) returned held {
+        (read_in, read_id) == (zone, id)
+          and not held.is_empty()
+          and plan == space.delayed(held, wanted.weeks)
+      }
+  }
+
+  claim if succeeds { LockedZone.reserve returned _ }
+
   (zone, batch) = lock_unfinished(edit tx, id)
   plan = space.delayed(zone.plan_of(edit tx, id), wanted.weeks)
   check_reach(plan.size - 1)
@@ -124,6 +173,12 @@ fn delay(manager: Manager, edit tx: Tx, id: Int, wanted: Delay) -> BatchWithWeek
 
 // This frees the batch's space from this week on. Its past weeks stay, as a record.
 fn cancel(user: MaybeStaff<Text>, edit tx: Tx, id: Int) -> BatchWithWeeks {
+  claim before LockedZone.reserve(zone, _, batch_id, plan) {
+    batch_id == id and plan.is_empty() and is_locked_for(zone, id)
+  }
+
+  claim if succeeds { LockedZone.reserve returned _ }
+
   cancellable = access.cancellable_batches(user)
   if tx.find<Batch>(cancellable, find(edit tx, id).id) is none {
     fail error.forbidden("only its grower or a manager may cancel a batch")

@@ -18,6 +18,10 @@ pub fn add_routes(edit router: http.Router<Text>) {
 
 pub data Crop is Json, Row { id: Id<Crops>, name: Text, cm2_per_pot: Schedule }
 
+pub fn find(edit tx: Tx, id: Int) -> Crop {
+  tx.find<Crop>(access.crops(), id) else fail error.not_found("no crop has that id")
+}
+
 fn list_crops(_: SignedIn<Text>, paging: Paging) -> Page<Crop> {
   db.page<Crop>(access.crops(), "id", paging.page())
 }

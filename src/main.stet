@@ -32,6 +32,7 @@ fn add_routes(edit router: http.Router<Text>) {
 // Every route that changes a reservation goes through the ledger's check.
 claim never uses ledger.LockedZone.write except [ledger.LockedZone.reserve]
 claim never uses access.reservations_to_write except [ledger.LockedZone.write]
+claim never uses ledger.LockedZone.reserve except [batches.reserve, batches.delay, batches.cancel]
 
 // A bench is only added, or removed after its check.
 claim never uses access.managed_benches except [benches.add_bench, benches.mark_removed]
