@@ -68,6 +68,22 @@ data TightWeek is Json { week: Week, reserved_cm2: Int, free_cm2: Int, batches: 
 data ZoneForecast is Json { zone: Zone, tightest_weeks: List<TightWeek> }
 
 fn forecast_of(edit tx: Tx, zone: Zone, first: Week, question: Question) -> ZoneForecast {
+  // The weeks shown are the tightest of this zone's totals in the range that was asked about.
+  claim if succeeds {
+    any ledger.totals(_, whose, from, to) returned reserved {
+      whose == :zone(zone.id.value)
+        and from == first
+        and to == question.to
+        and result.zone == zone
+        and result.tightest_weeks.map(shown => shown.week.weeks_after(first))
+          == space.tightest(reserved, question.top)
+        and every shown in result.tightest_weeks {
+          reserved.get(shown.week.weeks_after(first)) == shown.reserved_cm2
+            and shown.reserved_cm2 + shown.free_cm2 == zone.capacity_cm2
+        }
+    }
+  }
+
   zone_id = zone.id.value
   reserved = ledger.totals(edit tx, :zone(zone_id), first, question.to)
 

@@ -20,6 +20,19 @@ import ./refusals
 import ./zones
 
 fn add_routes(edit router: http.Router<Text>) {
+  // Every route that writes is for managers alone, apart from these two.
+  claim before http.Router.adds(_, route, _) {
+    not route.writes
+      or route.entry is :staff
+      or route.text == "POST /batches"
+      or route.text == "POST /batches/:id/cancel"
+  }
+
+  // Only the health check needs no token.
+  claim before http.Router.adds(_, route, _) {
+    route.entry is :credential | :maybe_staff | :staff or route.text == "GET /healthz"
+  }
+
   accounts.add_routes(edit router)
   zones.add_routes(edit router)
   benches.add_routes(edit router)
