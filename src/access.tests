@@ -1,4 +1,5 @@
 import server/access_test { Customer }
+import server/request_search
 import server/scenarios
 import server/test_db
 import ./helpers { admin, book, new_crop, new_person, new_zone, post_delay, with_server }
@@ -48,4 +49,10 @@ fn set_up_grower(name: Str) -> Customer {
 test "a grower writes nothing but their own batches" {
   set_time_limit(5m)
   access_test.run(with_server, set_up_grower, [:shared("/*")], read_rows: test_db.rows)
+}
+
+// The database's rules give a 500 if they're broken, so this tries those too.
+test "no sequence of requests gets a 500" (seed: request_search.Seed) {
+  set_time_limit(5m)
+  request_search.run(with_server, seed, set_up_grower, requests: 250)
 }

@@ -1,5 +1,5 @@
 import tasks
-import server/scenarios { TestClient }
+import server/scenarios { TestClient, day, move_clock }
 import ./helpers {
   admin, all_rows, book, is_refused, new_crop, new_person, new_zone, overflows, post_delay,
   skip_weeks, weeks_of, with_server,
@@ -54,6 +54,18 @@ test "a reservation needs a real zone and crop, some pots, and a week within rea
   })
 }
 
+test "the week turns on Monday at 00:00 UTC" {
+  with_server(() => {
+    (ann, zone, crop) = (new_person("ann"), new_zone("North", [500]), new_crop("Fern", [1]))
+    move_clock(day * 6 + 14h + 58m)  // to Sunday, just after 23:58
+    expect book(ann, zone, crop, 1, "2027-W09").int_at("id") == 1
+
+    move_clock(2m)
+    expect is_refused(book(ann, zone, crop, 1, "2027-W09"), 400, "week_passed")
+    expect is_refused(post_delay(admin(), 1, 1), 409, "batch_finished")
+  })
+}
+
 test "batches are listed by zone and by grower" {
   with_server(() => {
     (ann, bo, crop) = (new_person("ann"), new_person("bo"), new_crop("Fern", [1]))
@@ -63,6 +75,8 @@ test "batches are listed by zone and by grower" {
 
     expect ann.get("/batches").int_at("items.size") == 3
     expect ann.get("/batches?grower_id=3").int_at("items.size") == 2
+    expect ann.get("/batches?grower_id=2").int_at("items.size") == 1
+    expect ann.get("/batches?zone_id={south}").int_at("items.size") == 1
     found = ann.get("/batches?grower_id=3&zone_id={north}")
     expect found.int_at("items.size") == 1 and found.int_at("items.0.id") == 2
   })

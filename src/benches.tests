@@ -9,11 +9,13 @@ with scenarios
 
 test "a zone's capacity is the area of its own benches" {
   with_server(() => {
-    (north, _, _) = (new_zone("North", [600, 400]), new_zone("South", [70]), new_zone("Bare", []))
+    (north, south, _) =
+      (new_zone("North", [600, 400]), new_zone("South", [70]), new_zone("Bare", []))
     ann = new_person("ann")
     listed = ann.get("/zones")
     expect [0, 1, 2].map(at => listed.int_at("items.{at}.capacity_cm2")) == [1000, 70, 0]
     expect ann.get("/zones/{north}/benches").int_at("items.size") == 2
+    expect ann.get("/zones/{south}/benches").int_at("items.size") == 1
     expect ann.get("/zones/99/benches").status() == 404
   })
 }

@@ -60,6 +60,16 @@ test "a forecast can be narrowed, and leaves out the past" {
   })
 }
 
+test "a forecast shows five weeks unless it's asked for more" {
+  with_server(() => {
+    (zone, crop) = (new_zone("North", [10]), new_crop("Fern", [1, 2, 3, 4, 5, 6]))
+    expect book(admin(), zone, crop, 1, "2027-W10").status() == 201
+    expect free_weeks(admin().get("/forecast"))
+      == "2027-W15=4 2027-W14=5 2027-W13=6 2027-W12=7 2027-W11=8"
+    expect free_weeks(admin().get("/forecast?top=52")).ends_with("2027-W11=8 2027-W10=9")
+  })
+}
+
 test "a crowded week shows its largest batches, and where to find the rest" {
   with_server(() => {
     (ann, zone, crop) = (new_person("ann"), new_zone("North", [1000]), new_crop("Fern", [1]))
