@@ -24,4 +24,5 @@
 - A schedule has up to 260 weeks, a pot takes up to 100 m², a batch has up to 10,000,000 pots, and a bench has up to 100,000 m². Nothing limits how many batches a grower has.
 - Accounts, zones and crops each need a name of their own, as do the benches in a zone. Names have up to 100 characters, and are compared exactly. None of these is renamed, and only a bench is removed.
 - Everyone who's signed in sees every batch and every account's name and role.
-- Any manager can issue a token for any account. Revoking one leaves that person's batches in place. ADMIN_TOKEN is only revoked by changing the setting.
+- Any manager can issue a token for any account. Revoking one leaves that person's batches in place. ADMIN_TOKEN is only revoked by changing the setting, and the server doesn't start if it's under 16 bytes.
+- A token is shown once, to the manager who issues it, and only its hash is stored. No reply tells a grower whether someone else has one.

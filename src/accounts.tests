@@ -5,6 +5,7 @@ import server/two_worlds
 import ./helpers {
   admin, book, is_refused, new_crop, new_person, new_zone, with_server, with_token,
 }
+import ./main
 
 with scenarios
 
@@ -54,6 +55,21 @@ test "revoking a token leaves everyone else's, and that person's batches" {
     expect admin().delete("/accounts/3/token").status() == 204
     expect people.map(person => person.get("/zones").status()) == [200, 401, 200]
     expect people[0].get("/batches/{booked.int_at("id")}").body == booked.body
+  })
+}
+
+test "a new token for one person leaves everyone else's" {
+  with_server(() => {
+    people = ["ann", "bo", "cy"].map(name => new_person(name))
+    expect admin().post("/accounts/3/token", "").status() == 201
+    expect people.map(person => person.get("/zones").status()) == [200, 401, 200]
+  })
+}
+
+test "the server doesn't start with an ADMIN_TOKEN that could be guessed" {
+  scenarios.run(main.main, autostart: false, settings: ["ADMIN_TOKEN=fifteen-letters"], () => {
+    ran = scenarios.run_command("")
+    expect ran.exit_code == 2 and ran.stderr.contains("under 16 bytes")
   })
 }
 
