@@ -51,15 +51,32 @@ Areas are whole square centimeters, and weeks are ISO weeks, such as `2027-W09`.
 A list has `items`, and a `next` if there are more, which you pass as `?after=`. Send a write with an `Idempotency-Key` header, and it's safe to send again: it won't book or delay twice.
 
 ## What's proved, and what's tested
-**Proved,** of the calculations in src/space.stet and src/ledger.stet, for any areas that they're given:
+**Proved,** of the arithmetic, for any areas that it's given:
 - A new batch needs its pots times its crop's area in each week of its age, and nothing before it starts.
 - A delay moves every remaining week by just that much, and keeps this week's area until then.
 - The check accepts a batch exactly when each of its weeks fits beside the others, and otherwise finds the first that doesn't.
-- The ledger only writes a batch's weeks after those same weeks have passed the check.
 - The tightest weeks come in order, and none is left out that's tighter than one that's shown.
 
-**Checked on every commit,** by the database: no week of a zone has more reserved than its benches held, or hold.
+**Proved,** of the way from a request to the database:
+- A reservation plans the pots, crop and start week that were asked for, in the zone that was asked for. A delay moves what that batch holds by the weeks that were asked for, and a cancellation leaves it nothing from this week on. Nothing else writes a reservation.
+- Each of those, and a bench's removal, first locks the zone, in the same transaction. The zone's capacity, its totals and the clock are read after that, and a delay or a cancellation reads its batch again.
+- A plan is checked against that zone's capacity, beside the totals of that zone's other batches. If it fits, the ledger goes on to save it. If not, the ledger writes nothing, and refuses it with the first week that would overflow.
+- The rows that are inserted are that plan: one for each week that needs area, and none for a past week.
+- A bench is only marked as removed once its zone's totals have been found to fit without its area, in this week and every later one.
+- A zone's forecast has the tightest weeks of its totals, each with the area that's reserved and free.
+- Every route but the health check needs a token. Every route that writes needs a manager, apart from reserving and cancelling.
 
-**Only tested:** the SQL that feeds those calculations and saves their answers, the calendar, the replies, roles and tokens, that a refusal changes nothing, and that simultaneous changes take turns. The tests include a plain model of a zone, simulated races and crashes, and two real servers on one database.
+**Where the proofs stop.** They know which functions are called, with which values and in what order, but not what a SQL statement finds or changes. So they take on trust that the lock makes others wait, that a capacity and the totals are the right rows added up, and that a write reaches the rows that it names. They count weeks by number, and say nothing of dates. They end before a reply becomes JSON, and don't rule out a panic or a failure of the database, which rolls the change back.
+
+**Checked on every commit,** by the database, whichever program makes it:
+- No week of a zone has more reserved than the area of the benches that hadn't been removed by then.
+- A batch has some area in every week from its `start_week` to its `last_week`, and in no other. A cancelled one keeps only an unbroken run from its start, if anything, and never its last week.
+
+**Only tested:**
+- What each statement does, including that a change leaves past weeks alone, that a refused one leaves nothing behind, and that simultaneous ones take turns.
+- The calendar, the limits, the lists and replies, and a forecast's choice of zones, first week and batches.
+- Whose token a request has, who may cancel a batch, and that no reply to a grower depends on someone else's token.
+
+The tests include a plain model of two zones and three people, random sequences of requests, simulated races and crashes, and two real servers on one database. Each simulated race runs in only some of its possible orders.
 
 Changes to one zone take turns, and each adds up that zone's coming weeks. With 5,000 batches of 26 weeks in one zone, a change took about 0.1 s.
