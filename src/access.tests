@@ -51,8 +51,15 @@ test "a grower writes nothing but their own batches" {
   access_test.run(with_server, set_up_grower, [:shared("/*")], read_rows: test_db.rows)
 }
 
+// The zone is small, so that a few requests can fill it.
+fn set_up_small_zone(name: Str) -> Customer {
+  (grower, zone, crop) = (new_person(name), new_zone(name, [3, 2]), new_crop(name, [1, 2]))
+  _ = post_delay(admin(), book(grower, zone, crop, 1, "2027-W09").int_at("id"), 1)
+  Customer { people: [grower], staff: [admin()] }
+}
+
 // The database's rules give a 500 if they're broken, so this tries those too.
 test "no sequence of requests gets a 500" (seed: request_search.Seed) {
   set_time_limit(5m)
-  request_search.run(with_server, seed, set_up_grower, requests: 250)
+  request_search.run(with_server, seed, set_up_small_zone, requests: 50)
 }
