@@ -1,4 +1,5 @@
 import codec
+import tasks
 import server/scenarios { anonymous }
 import server/test_db
 import server/two_worlds
@@ -108,5 +109,21 @@ test "no reply to a grower or a stranger depends on someone else's token" {
       () => admin().delete("/accounts/2/token"),
     )
     worlds.also_get(["/zones/{zone}/weeks/2027-W10/batches"])
+  })
+}
+
+test "a manager can't undo their own revocation with a request that they began before it" {
+  with_server(() => {
+    meg = new_person("meg", "manager")
+    statuses = tasks.map_index(2, i => {
+      if i == 0 {
+        return meg.with_slow_body(1s).post("/accounts/2/token", "\{}").status()
+      }
+
+      scenarios.wait(300ms)
+      admin().delete("/accounts/2/token").status()
+    })
+
+    expect statuses == [401, 204]
   })
 }
