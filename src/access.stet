@@ -1,10 +1,12 @@
 // Who is calling, and which rows they may reach. A statement can only take a table from one of
 // these functions, so a handler can't write to one without the caller that the function asks for.
 
+import error
 import json { Json }
 import keys
 import sql { Row }
 import server/auth
+import server/db { Tx }
 import server/http { MaybeStaff, SignedIn, Staff }
 import server/owned
 import server/row_ids { Id }
@@ -13,7 +15,10 @@ import server/tables
 // ## Callers
 // A handler's first parameter is `SignedIn` for anyone with a token, or a Manager.
 
-pub type Manager = Staff<Text>
+pub type Manager = Staff<Bearer>
+
+// Whose token a request has. ADMIN_TOKEN isn't stored, so it has no hash.
+pub type Bearer { account_id: Text, token_hash: [u8; 32]? }
 
 // In order of rank, since the library knows a role by its number.
 pub type Role = grower | manager
@@ -26,19 +31,36 @@ const admin_id: Str = "1"
 data TokenOwner is Row { id: Int, role: Role }
 
 // The admin's token is a setting. Every other is stored, as its hash.
-pub fn sign_in(request: http.SignInRequest, admin_token: keys.Key) -> auth.SignIn<Text> {
+pub fn sign_in(request: http.SignInRequest, admin_token: keys.Key) -> auth.SignIn<Bearer> {
   proof = auth.verify_key("ADMIN_TOKEN", request.bearer(), admin_token) catch e {
     return auth.key_unavailable(e)
   }
 
   if proof is not none {
-    return auth.by_proof_lookup(proof, _ => :found(copy admin_id, Int(Role.manager)))
+    admin = Bearer { account_id: admin_id, token_hash: none }
+    return auth.by_proof_lookup_with_id(proof, _ => :found(copy admin, Int(Role.manager)), id_of)
   }
 
-  auth.by_hash(request.bearer(), hash => {
-    owner = Accounts.whole().find_by_token<TokenOwner>("token_hash", hash) else return :unknown
-    :found("{owner.id}", Int(owner.role))
-  })
+  auth.by_hash_with_id(request.bearer(), find_bearer, id_of)
+}
+
+fn id_of(bearer: Bearer) -> Text { bearer.account_id }
+
+fn find_bearer(take hash: [u8; 32]) -> auth.LookupResult<Bearer> {
+  owner = Accounts.whole().find_by_token<TokenOwner>("token_hash", hash) else return :unknown
+  :found(Bearer { account_id: "{owner.id}", token_hash: hash }, Int(owner.role))
+}
+
+// A token may have ended since its request signed in. So this looks again, and locks the account:
+// a revocation waits for a change that got here first, and any later change is refused. The lock
+// isn't a shared one, since a stream of those could keep a revocation waiting.
+pub fn hold_token(edit tx: Tx, bearer: Bearer) {
+  claim if succeeds and bearer.token_hash is not none { Tx.one<Int> returned some(_) }
+
+  hash = bearer.token_hash else return
+  accounts = Accounts.whole().shared()
+  _ = tx.one<Int>("select id from {accounts} where token_hash = {hash} for no key update")
+    else fail error.new(401, "sign in to do this")
 }
 
 // ## Tables
@@ -124,7 +146,7 @@ pub Batches is row_ids.Table {
 
 pub fn batches() -> sql.Rows<Batches> { Batches.whole().shared().read_only() }
 
-pub fn own_batches(grower: SignedIn<Text>) -> sql.Writable<Batches> {
+pub fn own_batches(grower: SignedIn<Bearer>) -> sql.Writable<Batches> {
   Batches.writable(grower.owner())
 }
 
@@ -133,9 +155,9 @@ pub fn managed_batches(manager: Manager) -> sql.Writable<Batches, sql.Everyone> 
 }
 
 // A manager may cancel anyone's batch, and a grower only their own.
-pub fn cancellable_batches(user: MaybeStaff<Text>) -> sql.Writable<Batches, sql.Everyone> {
+pub fn cancellable_batches(user: MaybeStaff<Bearer>) -> sql.Writable<Batches, sql.Everyone> {
   if user.staff is some(manager) { return managed_batches(manager) }
-  Batches.whole().shared().where("grower_id::text = {user.caller.id}")
+  Batches.whole().shared().where("grower_id::text = {user.caller.id.account_id}")
 }
 
 // package.stet lets only ledger.stet write to these two.

@@ -5,9 +5,9 @@ import server/auth
 import server/db { Page, Tx }
 import server/http { Created, SignedIn }
 import server/verbs { Verbs }
-import ./access { Account, Manager, Name, Paging, Role }
+import ./access { Account, Bearer, Manager, Name, Paging, Role }
 
-pub fn add_routes(edit router: http.Router<Text>) {
+pub fn add_routes(edit router: http.Router<Bearer>) {
   router.read("GET /accounts", list_accounts)
   router.change("POST /accounts", add_account)
 
@@ -16,7 +16,7 @@ pub fn add_routes(edit router: http.Router<Text>) {
   router.change("DELETE /accounts/:id/token", revoke_token)
 }
 
-fn list_accounts(_: SignedIn<Text>, paging: Paging) -> Page<Account> {
+fn list_accounts(_: SignedIn<Bearer>, paging: Paging) -> Page<Account> {
   db.page<Account>(access.accounts(), "id", paging.page())
 }
 

@@ -1,10 +1,10 @@
 import codec
 import tasks
-import server/scenarios { anonymous }
+import server/scenarios { TestClient, anonymous, wait }
 import server/test_db
 import server/two_worlds
 import ./helpers {
-  admin, book, is_refused, new_crop, new_person, new_zone, with_server, with_token,
+  admin, all_rows, book, is_refused, new_crop, new_person, new_zone, with_server, with_token,
 }
 import ./main
 
@@ -112,18 +112,99 @@ test "no reply to a grower or a stranger depends on someone else's token" {
   })
 }
 
+// ## A token that ends during a request
+// Sends a request whose body takes a second to arrive, and calls `meanwhile` before it has.
+fn send_slowly(client: TestClient, request: Str, meanwhile: concurrent fn()) -> Int {
+  [method, path, body] = request.words().list() else panic("a method, a path and a body")
+  (reply, _) = tasks.all(
+    () => client.with_slow_body(1s).call(method, path, body),
+    () => {
+      wait(300ms)
+      meanwhile()
+    },
+  )
+
+  reply.status()
+}
+
 test "a manager can't undo their own revocation with a request that they began before it" {
   with_server(() => {
-    meg = new_person("meg", "manager")
-    statuses = tasks.map_index(2, i => {
-      if i == 0 {
-        return meg.with_slow_body(1s).post("/accounts/2/token", "\{}").status()
-      }
-
-      scenarios.wait(300ms)
-      admin().delete("/accounts/2/token").status()
+    status = send_slowly(new_person("meg", "manager"), `POST /accounts/2/token {}`, () => {
+      expect admin().delete("/accounts/2/token").status() == 204
     })
 
-    expect statuses == [401, 204]
+    expect status == 401
+  })
+}
+
+const every_change: List<Text> = [
+  `POST /accounts {"name":"eve","role":"manager"}`,
+  `POST /accounts/3/token {}`,
+  `DELETE /accounts/3/token {}`,
+  `POST /zones {"name":"South"}`,
+  `POST /zones/1/benches {"name":"B9","area_cm2":5}`,
+  `DELETE /zones/1/benches/1 {}`,
+  `POST /crops {"name":"Ivy","cm2_per_pot":[1]}`,
+  `PUT /crops/1/schedule {"cm2_per_pot":[2]}`,
+  `POST /batches {"zone_id":1,"crop_id":1,"pots":1,"start_week":"2027-W10"}`,
+  `POST /batches/1/delay {"weeks":1}`,
+  `POST /batches/1/cancel {}`,
+]
+
+test "no change is made once its token has been revoked or replaced" {
+  set_time_limit(5m)
+  ending = each("DELETE", "POST")
+  with_server(() => {
+    (_, ann) = (new_person("meg", "manager"), new_person("ann"))
+    (zone, crop) = (new_zone("North", [100, 100]), new_crop("Fern", [1]))
+    expect book(ann, zone, crop, 1, "2027-W10").status() == 201
+    for request in every_change {
+      meg = with_token("meg", admin().post("/accounts/2/token", "").text_at("token"))
+      before = all_rows()
+      status = send_slowly(meg, request, () => {
+        expect admin().call(ending, "/accounts/2/token", "").status() < 300
+      })
+
+      expect (request, status) == (request, 401) and all_rows() == before
+
+      // The same request is accepted if the token lasts.
+      renewed = with_token("meg", admin().post("/accounts/2/token", "").text_at("token"))
+      expect send_slowly(renewed, request, () => {}) < 300
+    }
+  })
+}
+
+test "no change that was waiting for its zone is saved after its token's revocation is answered" {
+  set_time_limit(5m)
+  with_server(() => {
+    (ann, zone, crop) = (new_person("ann"), new_zone("North", [100]), new_crop("Fern", [1]))
+    (statuses, listed) = simulate(
+      only: [],
+      () => tasks.all(
+        () => tasks.map_index(6, _ => book(ann, zone, crop, 1, "2027-W10").status()),
+        () => {
+          expect admin().delete("/accounts/2/token").status() == 204
+          admin().get("/batches").int_at("items.size")
+        },
+      ),
+    )
+
+    expect (statuses.count(status => status == 201), statuses.count(status => status == 401))
+      == (listed, 6 - listed)
+    expect admin().get("/batches").int_at("items.size") == listed
+  })
+}
+
+test "when two managers revoke each other at once, one of them is left" {
+  set_time_limit(5m)
+  with_server(() => {
+    managers = [new_person("meg", "manager"), new_person("max", "manager")]
+    statuses = simulate(
+      only: [],
+      () => tasks.map_index(2, i => managers[i].delete("/accounts/{3 - i}/token").status()),
+    )
+    expect statuses.sorted() == [204, 401]
+    expect managers.map(manager => manager.get("/zones").status())
+      == statuses.map(status => if status == 204 { 200 } else { 401 })
   })
 }

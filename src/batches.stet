@@ -8,13 +8,13 @@ import server/http { Created, MaybeStaff, SignedIn }
 import server/row
 import server/row_ids { Id }
 import server/verbs { Verbs }
-import ./access { Batches, Manager, Paging }
+import ./access { Batches, Bearer, Manager, Paging }
 import ./calendar { Week }
 import ./crops
 import ./ledger { LockedZone, WeekArea }
 import ./space { Pots }
 
-pub fn add_routes(edit router: http.Router<Text>) {
+pub fn add_routes(edit router: http.Router<Bearer>) {
   router.read("GET /batches", list_batches)
   router.query("GET /batches/:id", show_batch)
   router.change("POST /batches", reserve)
@@ -38,7 +38,7 @@ data Batch is Json, Row {
 
 data Filter is http.Query { zone_id: Int? = none, grower_id: Int? = none }
 
-fn list_batches(_: SignedIn<Text>, filter: Filter, paging: Paging) -> Page<Batch> {
+fn list_batches(_: SignedIn<Bearer>, filter: Filter, paging: Paging) -> Page<Batch> {
   var rows = access.batches()
   if filter.zone_id is some(id) { rows = rows.where("zone_id = {id}") }
   if filter.grower_id is some(id) { rows = rows.where("grower_id = {id}") }
@@ -56,7 +56,7 @@ fn with_weeks(edit tx: Tx, batch: Batch) -> BatchWithWeeks {
 
 fn find(edit tx: Tx, id: Int) -> Batch { error.found(tx.find<Batch>(access.batches(), id)) }
 
-fn show_batch(_: SignedIn<Text>, edit tx: Tx, id: Int) -> BatchWithWeeks {
+fn show_batch(_: SignedIn<Bearer>, edit tx: Tx, id: Int) -> BatchWithWeeks {
   with_weeks(edit tx, find(edit tx, id))
 }
 
@@ -70,7 +70,7 @@ fn check_reach(weeks_ahead: Int) {
 
 data NewBatch is Json { zone_id: Int, crop_id: Int, pots: Pots, start_week: Week }
 
-fn reserve(grower: SignedIn<Text>, edit tx: Tx, new: NewBatch) -> Created<BatchWithWeeks> {
+fn reserve(grower: SignedIn<Bearer>, edit tx: Tx, new: NewBatch) -> Created<BatchWithWeeks> {
   // The batch that's added is given the plan that was asked for, in the zone that was asked for.
   claim before LockedZone.reserve(zone, _, id, plan) {
     zone.id == new.zone_id
@@ -172,7 +172,7 @@ fn delay(manager: Manager, edit tx: Tx, id: Int, wanted: Delay) -> BatchWithWeek
 }
 
 // This frees the batch's space from this week on. Its past weeks stay, as a record.
-fn cancel(user: MaybeStaff<Text>, edit tx: Tx, id: Int) -> BatchWithWeeks {
+fn cancel(user: MaybeStaff<Bearer>, edit tx: Tx, id: Int) -> BatchWithWeeks {
   claim before LockedZone.reserve(zone, _, batch_id, plan) {
     batch_id == id and plan.is_empty() and is_locked_for(zone, id)
   }

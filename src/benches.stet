@@ -6,13 +6,13 @@ import server/db { Page, Tx }
 import server/http { Created, SignedIn }
 import server/row_ids { Id }
 import server/verbs { Verbs }
-import ./access { Benches, Manager, Name, Paging }
+import ./access { Bearer, Benches, Manager, Name, Paging }
 import ./calendar { Week }
 import ./ledger
 import ./space { BenchArea }
 import ./zones
 
-pub fn add_routes(edit router: http.Router<Text>) {
+pub fn add_routes(edit router: http.Router<Bearer>) {
   router.query("GET /zones/:zone_id/benches", list_benches)
   router.change("POST /zones/:zone_id/benches", add_bench)
   router.change("DELETE /zones/:zone_id/benches/:id", remove_bench)
@@ -20,7 +20,7 @@ pub fn add_routes(edit router: http.Router<Text>) {
 
 data Bench is Json, Row { id: Id<Benches>, zone_id: Int, name: Text, area_cm2: Int }
 
-fn list_benches(_: SignedIn<Text>, edit tx: Tx, zone_id: Int, paging: Paging) -> Page<Bench> {
+fn list_benches(_: SignedIn<Bearer>, edit tx: Tx, zone_id: Int, paging: Paging) -> Page<Bench> {
   _ = zones.find(edit tx, zone_id)
   tx.page<Bench>(access.benches().where("zone_id = {zone_id}"), "id", paging.page())
 }

@@ -6,10 +6,10 @@ import server/db { Page, Tx }
 import server/http { Created, SignedIn }
 import server/row_ids { Id }
 import server/verbs { Verbs }
-import ./access { Crops, Manager, Name, Paging }
+import ./access { Bearer, Crops, Manager, Name, Paging }
 import ./space { Schedule }
 
-pub fn add_routes(edit router: http.Router<Text>) {
+pub fn add_routes(edit router: http.Router<Bearer>) {
   router.read("GET /crops", list_crops)
   router.read("GET /crops/:id", show_crop)
   router.change("POST /crops", add_crop)
@@ -22,11 +22,13 @@ pub fn find(edit tx: Tx, id: Int) -> Crop {
   tx.find<Crop>(access.crops(), id) else fail error.not_found("no crop has that id")
 }
 
-fn list_crops(_: SignedIn<Text>, paging: Paging) -> Page<Crop> {
+fn list_crops(_: SignedIn<Bearer>, paging: Paging) -> Page<Crop> {
   db.page<Crop>(access.crops(), "id", paging.page())
 }
 
-fn show_crop(_: SignedIn<Text>, id: Int) -> Crop { error.found(db.find<Crop>(access.crops(), id)) }
+fn show_crop(_: SignedIn<Bearer>, id: Int) -> Crop {
+  error.found(db.find<Crop>(access.crops(), id))
+}
 
 data NewCrop is Json { name: Name, cm2_per_pot: Schedule }
 

@@ -6,13 +6,13 @@ import server/db { Page, PageRequest, Tx }
 import server/http { SignedIn }
 import server/owned
 import server/verbs { Verbs }
-import ./access { Paging }
+import ./access { Bearer, Paging }
 import ./calendar { Week }
 import ./ledger
 import ./space
 import ./zones { Zone }
 
-pub fn add_routes(edit router: http.Router<Text>) {
+pub fn add_routes(edit router: http.Router<Bearer>) {
   router.query("GET /forecast", show_forecast)
   router.query("GET /zones/:zone_id/weeks/:week/batches", list_holders)
 }
@@ -42,7 +42,7 @@ fn holders(edit tx: Tx, zone_id: Int, week: Week, wanted: PageRequest) -> Page<H
 }
 
 fn list_holders(
-  _: SignedIn<Text>,
+  _: SignedIn<Bearer>,
   edit tx: Tx,
   zone_id: Int,
   week: Week,
@@ -98,7 +98,7 @@ fn forecast_of(edit tx: Tx, zone: Zone, first: Week, question: Question) -> Zone
 }
 
 fn show_forecast(
-  _: SignedIn<Text>,
+  _: SignedIn<Bearer>,
   edit tx: Tx,
   question: Question,
   paging: owned.Wanted<20>,

@@ -8,7 +8,7 @@ import system
 import server/config
 import server/db { Db, Tx }
 import server/http
-import ./access { Role }
+import ./access { Bearer, Role }
 import ./accounts
 import ./batches
 import ./benches
@@ -19,7 +19,7 @@ import ./ledger
 import ./refusals
 import ./zones
 
-fn add_routes(edit router: http.Router<Text>) {
+fn add_routes(edit router: http.Router<Bearer>) {
   // Every route that writes is for managers alone, apart from these two.
   claim before http.Router.adds(_, route, _) {
     not route.writes
@@ -41,6 +41,9 @@ fn add_routes(edit router: http.Router<Text>) {
   forecast.add_routes(edit router)
   router.health("/healthz", () => true)
 }
+
+// Nothing is written until its transaction has made sure of the caller's token.
+claim before Db.write inside db.change { access.hold_token returned _ }
 
 // Every route that changes a reservation goes through the ledger's check.
 claim never uses ledger.LockedZone.write except [ledger.LockedZone.reserve]

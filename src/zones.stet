@@ -6,9 +6,9 @@ import server/db { Page, Tx }
 import server/http { Created, SignedIn }
 import server/row_ids { Id }
 import server/verbs { Verbs }
-import ./access { Manager, Name, Paging, Zones }
+import ./access { Bearer, Manager, Name, Paging, Zones }
 
-pub fn add_routes(edit router: http.Router<Text>) {
+pub fn add_routes(edit router: http.Router<Bearer>) {
   router.read("GET /zones", list_zones)
   router.change("POST /zones", add_zone)
 }
@@ -27,7 +27,7 @@ pub fn with_capacity() -> sql.Rows<Zone> {
 
 pub fn find(edit tx: Tx, id: Int) -> Zone { error.found(tx.find<Zone>(with_capacity(), id)) }
 
-fn list_zones(_: SignedIn<Text>, paging: Paging) -> Page<Zone> {
+fn list_zones(_: SignedIn<Bearer>, paging: Paging) -> Page<Zone> {
   db.page<Zone>(with_capacity(), "id", paging.page())
 }
 
