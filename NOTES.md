@@ -14,6 +14,7 @@
 4. A batch has the space that it needs in every week of its life. A delay leaves no gap under its plants, loses none of its weeks, and doesn't rewrite the past.
 5. Only a manager delays a batch or changes zones, benches, crops and accounts. No grower cancels another's batch.
 6. The forecast never leaves out a week that's tighter than one that it shows.
+7. Once a token's revocation or replacement has been answered, nothing more is saved with that token, even by a request that had already begun.
 
 ## Other rules
 - A batch may start this week or later, and has to end within 520 weeks of this one, even after a delay.
@@ -24,5 +25,5 @@
 - A schedule has up to 260 weeks, a pot takes up to 100 m², a batch has up to 10,000,000 pots, and a bench has up to 100,000 m². Nothing limits how many batches a grower has.
 - Accounts, zones and crops each need a name of their own, as do the benches in a zone. Names have up to 100 characters, and are compared exactly. None of these is renamed, and only a bench is removed.
 - Everyone who's signed in sees every batch and every account's name and role.
-- Any manager can issue a token for any account. Revoking one leaves that person's batches in place. ADMIN_TOKEN is only revoked by changing the setting, and the server doesn't start if it's under 16 bytes.
+- Any manager can issue a token for any account. Revoking one waits for any change that it's making, and leaves that person's batches in place. ADMIN_TOKEN is only revoked by changing the setting, and the server doesn't start if it's under 16 bytes.
 - A token is shown once, to the manager who issues it, and only its hash is stored. No reply tells a grower whether someone else has one.

@@ -65,6 +65,7 @@ A list has `items`, and a `next` if there are more, which you pass as `?after=`.
 - A bench is only marked as removed once its zone's totals have been found to fit without its area, in this week and every later one.
 - A zone's forecast has the tightest weeks of its totals, each with the area that's reserved and free.
 - Every route but the health check needs a token. Every route that writes needs a manager, apart from reserving and cancelling.
+- Nothing is written until its transaction has checked the token again. ADMIN_TOKEN needs no second check.
 
 **Where the proofs stop.** They know which functions are called, with which values and in what order, but not what a SQL statement finds or changes. So they take on trust that the lock makes others wait, that a capacity and the totals are the right rows added up, and that a write reaches the rows that it names. They count weeks by number, and say nothing of dates. They end before a reply becomes JSON, and don't rule out a panic or a failure of the database, which rolls the change back.
 
@@ -75,8 +76,8 @@ A list has `items`, and a `next` if there are more, which you pass as `?after=`.
 **Only tested:**
 - What each statement does, including that a change leaves past weeks alone, that a refused one leaves nothing behind, and that simultaneous ones take turns.
 - The calendar, the limits, the lists and replies, and a forecast's choice of zones, first week and batches.
-- Whose token a request has, who may cancel a batch, and that no reply to a grower depends on someone else's token.
+- Whose token a request has, that a revoked one saves nothing more, who may cancel a batch, and that no reply to a grower depends on someone else's token.
 
 The tests include a plain model of two zones and three people, random sequences of requests, simulated races and crashes, and two real servers on one database. Each simulated race runs in only some of its possible orders.
 
-Changes to one zone take turns, and each adds up that zone's coming weeks. With 5,000 batches of 26 weeks in one zone, a change took about 0.1 s.
+Changes that are made with one issued token take turns. So do changes to one zone, and each of those adds up that zone's coming weeks. With 5,000 batches of 26 weeks in one zone, a change took about 0.1 s.

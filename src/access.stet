@@ -7,15 +7,14 @@ import keys
 import sql { Row }
 import server/auth
 import server/db { Tx }
-import server/http { MaybeStaff, SignedIn, Staff }
+import server/http { MaybeStaff, Staff }
 import server/owned
 import server/row_ids { Id }
 import server/tables
+import server/verbs
 
 // ## Callers
-// A handler's first parameter is `SignedIn` for anyone with a token, or a Manager.
-
-pub type Manager = Staff<Bearer>
+// A handler's first parameter is `SignedIn` if it only reads, and otherwise a Writer or a Manager.
 
 // Whose token a request has. ADMIN_TOKEN isn't stored, so it has no hash.
 pub type Bearer { account_id: Text, token_hash: [u8; 32]? }
@@ -49,6 +48,28 @@ fn id_of(bearer: Bearer) -> Text { bearer.account_id }
 fn find_bearer(take hash: [u8; 32]) -> auth.LookupResult<Bearer> {
   owner = Accounts.whole().find_by_token<TokenOwner>("token_hash", hash) else return :unknown
   :found(Bearer { account_id: "{owner.id}", token_hash: hash }, Int(owner.role))
+}
+
+// A grower or a manager, whose token can't be revoked until their change is over.
+pub check Writer { user: MaybeStaff<Bearer> }
+
+pub Writer is verbs.Caller<Bearer> {
+  checks = ["token"]
+  fn admit(take by: MaybeStaff<Bearer>, _: (), edit tx: Tx) -> Writer {
+    hold_token(edit tx, by.caller.id)
+    Writer { user: by }
+  }
+}
+
+// The same, for a manager alone.
+pub check Manager { staff: Staff<Bearer> }
+
+pub Manager is verbs.Caller<Bearer> {
+  checks = ["token"]
+  fn admit(take by: Staff<Bearer>, _: (), edit tx: Tx) -> Manager {
+    hold_token(edit tx, by.id)
+    Manager { staff: by }
+  }
 }
 
 // A token may have ended since its request signed in. So this looks again, and locks the account:
@@ -91,7 +112,7 @@ pub Accounts is row_ids.Table {
 pub fn accounts() -> sql.Rows<Account> { Accounts.readable() }
 
 pub fn managed_accounts(manager: Manager) -> sql.Writable<Accounts, sql.Everyone> {
-  Accounts.whole().for_staff(manager)
+  Accounts.whole().for_staff(manager.staff)
 }
 
 pub type Zones {}
@@ -146,18 +167,18 @@ pub Batches is row_ids.Table {
 
 pub fn batches() -> sql.Rows<Batches> { Batches.whole().shared().read_only() }
 
-pub fn own_batches(grower: SignedIn<Bearer>) -> sql.Writable<Batches> {
-  Batches.writable(grower.owner())
+pub fn own_batches(grower: Writer) -> sql.Writable<Batches> {
+  Batches.writable(grower.user.caller.owner())
 }
 
 pub fn managed_batches(manager: Manager) -> sql.Writable<Batches, sql.Everyone> {
-  Batches.whole().for_staff(manager)
+  Batches.whole().for_staff(manager.staff)
 }
 
 // A manager may cancel anyone's batch, and a grower only their own.
-pub fn cancellable_batches(user: MaybeStaff<Bearer>) -> sql.Writable<Batches, sql.Everyone> {
-  if user.staff is some(manager) { return managed_batches(manager) }
-  Batches.whole().shared().where("grower_id::text = {user.caller.id.account_id}")
+pub fn cancellable_batches(writer: Writer) -> sql.Writable<Batches, sql.Everyone> {
+  if writer.user.staff is some(staff) { return Batches.whole().for_staff(staff) }
+  Batches.whole().shared().where("grower_id::text = {writer.user.caller.id.account_id}")
 }
 
 // package.stet lets only ledger.stet write to these two.

@@ -4,11 +4,11 @@ import format
 import json { Json }
 import sql { Row }
 import server/db { Page, Tx }
-import server/http { Created, MaybeStaff, SignedIn }
+import server/http { Created, SignedIn }
 import server/row
 import server/row_ids { Id }
 import server/verbs { Verbs }
-import ./access { Batches, Bearer, Manager, Paging }
+import ./access { Batches, Bearer, Manager, Paging, Writer }
 import ./calendar { Week }
 import ./crops
 import ./ledger { LockedZone, WeekArea }
@@ -70,7 +70,7 @@ fn check_reach(weeks_ahead: Int) {
 
 data NewBatch is Json { zone_id: Int, crop_id: Int, pots: Pots, start_week: Week }
 
-fn reserve(grower: SignedIn<Bearer>, edit tx: Tx, new: NewBatch) -> Created<BatchWithWeeks> {
+fn reserve(grower: Writer, edit tx: Tx, new: NewBatch) -> Created<BatchWithWeeks> {
   // The batch that's added is given the plan that was asked for, in the zone that was asked for.
   claim before LockedZone.reserve(zone, _, id, plan) {
     zone.id == new.zone_id
@@ -172,14 +172,14 @@ fn delay(manager: Manager, edit tx: Tx, id: Int, wanted: Delay) -> BatchWithWeek
 }
 
 // This frees the batch's space from this week on. Its past weeks stay, as a record.
-fn cancel(user: MaybeStaff<Bearer>, edit tx: Tx, id: Int) -> BatchWithWeeks {
+fn cancel(writer: Writer, edit tx: Tx, id: Int) -> BatchWithWeeks {
   claim before LockedZone.reserve(zone, _, batch_id, plan) {
     batch_id == id and plan.is_empty() and is_locked_for(zone, id)
   }
 
   claim if succeeds { LockedZone.reserve returned _ }
 
-  cancellable = access.cancellable_batches(user)
+  cancellable = access.cancellable_batches(writer)
   if tx.find<Batch>(cancellable, find(edit tx, id).id) is none {
     fail error.forbidden("only its grower or a manager may cancel a batch")
   }
