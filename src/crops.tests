@@ -1,5 +1,6 @@
+import tasks
 import server/scenarios
-import ./helpers { new_crop, new_person, admin, is_refused, with_server }
+import ./helpers { admin, book, is_refused, new_crop, new_person, new_zone, with_server }
 
 with scenarios
 
@@ -30,5 +31,29 @@ test "a schedule needs a whole, positive area for each of its weeks" {
     }
 
     expect admin().get("/crops").int_at("items.size") == 0
+  })
+}
+
+test "no batch is accepted on a schedule after its replacement is answered" {
+  set_time_limit(5m)
+  with_server(() => {
+    (zone, crop) = (new_zone("North", [1000]), new_crop("Fern", [1]))
+    growers = List.filled_by(6, n => new_person("grower {n}"))
+
+    // These fit on the old schedule, and not on the new one.
+    (statuses, listed) = simulate(
+      only: [],
+      () => tasks.all(
+        () => tasks.map_index(6, i => book(growers[i], zone, crop, 100, "2027-W10").status()),
+        () => {
+          while admin().get("/batches").int_at("items.size") == 0 {}  // The rest wait for the zone.
+          expect admin().put("/crops/{crop}/schedule", `{"cm2_per_pot":[50]}`).status() == 200
+          admin().get("/batches").int_at("items.size")
+        },
+      ),
+    )
+
+    expect (statuses.count(status => status == 201), statuses.count(status => status == 409))
+      == (listed, 6 - listed)
   })
 }
