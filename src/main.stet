@@ -4,6 +4,7 @@
 import cores
 import keys
 import settings
+import sql
 import system
 import server/config
 import server/db { Db, Tx }
@@ -17,6 +18,7 @@ import ./database
 import ./forecast
 import ./ledger
 import ./refusals
+import ./space
 import ./zones
 
 fn add_routes(edit router: http.Router<Bearer>) {
@@ -59,6 +61,13 @@ claim before ledger.LockedZone.reserve(zone, _, _, _) inside db.change { ledger.
 
 claim before ledger.LockedZone.check_can_spare(zone, _, _) inside db.change {
   ledger.lock returned zone
+}
+
+// A batch is planned from a schedule that can't be replaced until its transaction ends.
+claim before space.planted(_, schedule, _) inside db.change {
+  any Tx.find_for_update<crops.Crop, access.Crops, sql.Everyone, Int> returned some(crop) {
+    crop.cm2_per_pot == schedule
+  }
 }
 
 // Nothing else says that a zone is full.
