@@ -15,6 +15,7 @@
 5. Only a manager delays a batch or changes zones, benches, crops and accounts. No grower cancels another's batch.
 6. The forecast never leaves out a week that's tighter than one that it shows.
 7. Once a token's revocation or replacement has been answered, nothing more is saved with that token, even by a request that had already begun.
+8. A batch is accepted on its crop's schedule as it is at that moment, and never on one that has been replaced.
 
 ## Other rules
 - A batch may start this week or later, and has to end within 520 weeks of this one, even after a delay.

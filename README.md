@@ -58,7 +58,7 @@ A list has `items`, and a `next` if there are more, which you pass as `?after=`.
 - The tightest weeks come in order, and none is left out that's tighter than one that's shown.
 
 **Proved,** of the way from a request to the database:
-- A reservation plans the pots, crop and start week that were asked for, in the zone that was asked for. A delay moves what that batch holds by the weeks that were asked for, and a cancellation leaves it nothing from this week on. Nothing else writes a reservation.
+- A reservation plans the pots, crop and start week that were asked for, in the zone that was asked for. Its crop is locked as the schedule is read. A delay moves what that batch holds by the weeks that were asked for, and a cancellation leaves it nothing from this week on. Nothing else writes a reservation.
 - Each of those, and a bench's removal, first locks the zone, in the same transaction. The zone's capacity, its totals and the clock are read after that, and a delay or a cancellation reads its batch again.
 - A plan is checked against that zone's capacity, beside the totals of that zone's other batches. If it fits, the ledger goes on to save it. If not, the ledger writes nothing, and refuses it with the first week that would overflow.
 - The rows that are inserted are that plan: one for each week that needs area, and none for a past week.
@@ -80,4 +80,4 @@ A list has `items`, and a `next` if there are more, which you pass as `?after=`.
 
 The tests include a plain model of two zones and three people, random sequences of requests, simulated races and crashes, and two real servers on one database. Each simulated race runs in only some of its possible orders.
 
-Changes that are made with one issued token take turns. So do changes to one zone, and each of those adds up that zone's coming weeks. With 5,000 batches of 26 weeks in one zone, a change took about 0.1 s.
+Changes that are made with one issued token take turns, and so do reservations of one crop. Changes to one zone take turns too, and each adds up that zone's coming weeks. With 5,000 batches of 26 weeks in one zone, a change took about 0.1 s.

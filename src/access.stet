@@ -136,6 +136,7 @@ pub Crops is row_ids.Table {
 }
 
 pub fn crops() -> sql.Rows<Crops> { Crops.rows().read_only() }
+pub fn crops_to_lock() -> sql.Writable<Crops, sql.Everyone> { Crops.rows() }
 pub fn managed_crops(_: Manager) -> sql.Writable<Crops, sql.Everyone> { Crops.rows() }
 
 pub type Benches {}

@@ -75,7 +75,7 @@ fn reserve(grower: Writer, edit tx: Tx, new: NewBatch) -> Created<BatchWithWeeks
   claim before LockedZone.reserve(zone, _, id, plan) {
     zone.id == new.zone_id
       and (any Tx.execute_one<Batch> returned some(added) { id == added.id.value })
-      and any crops.find(_, crop_id) returned crop {
+      and any crops.lock(_, crop_id) returned crop {
         crop_id == new.crop_id
           and Size.of(new.start_week.weeks_after(zone.this_week)) is some(weeks_to_start)
           and plan == space.planted(new.pots, crop.cm2_per_pot, weeks_to_start)
@@ -84,8 +84,9 @@ fn reserve(grower: Writer, edit tx: Tx, new: NewBatch) -> Created<BatchWithWeeks
 
   claim if succeeds { LockedZone.reserve returned _ }
 
-  crop = crops.find(edit tx, new.crop_id)
+  // The crop comes second, so that a wait for this zone doesn't hold up its batches in others.
   zone = ledger.lock(edit tx, new.zone_id)
+  crop = crops.lock(edit tx, new.crop_id)
   weeks_to_start = Size.of(new.start_week.weeks_after(zone.this_week))
     else fail error.bad_request("the start week has passed", code: "week_passed")
   weeks_to_last = weeks_to_start + crop.cm2_per_pot.size - 1

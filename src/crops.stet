@@ -18,8 +18,14 @@ pub fn add_routes(edit router: http.Router<Bearer>) {
 
 pub data Crop is Json, Row { id: Id<Crops>, name: Text, cm2_per_pot: Schedule }
 
-pub fn find(edit tx: Tx, id: Int) -> Crop {
-  tx.find<Crop>(access.crops(), id) else fail error.not_found("no crop has that id")
+// Returns a crop whose schedule can't be replaced until the transaction ends.
+pub fn lock(edit tx: Tx, id: Int) -> Crop {
+  claim if succeeds {
+    Tx.find_for_update<Crop, Crops, sql.Everyone, Int>(_, _, id) returned some(result)
+  }
+
+  tx.find_for_update<Crop>(access.crops_to_lock(), id)
+    else fail error.not_found("no crop has that id")
 }
 
 fn list_crops(_: SignedIn<Bearer>, paging: Paging) -> Page<Crop> {

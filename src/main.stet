@@ -70,6 +70,8 @@ claim before space.planted(_, schedule, _) inside db.change {
   }
 }
 
+claim never uses access.crops_to_lock except [crops.lock]
+
 // Nothing else says that a zone is full.
 claim never uses refusals.zone_full except [ledger.check_fits]
 
