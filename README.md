@@ -76,7 +76,7 @@ A list has `items`, and a `next` if there are more, which you pass as `?after=`.
 **Only tested:**
 - What each statement does, including that a change leaves past weeks alone, that a refused one leaves nothing behind, and that simultaneous ones take turns.
 - The calendar, the limits, the lists and replies, and a forecast's choice of zones, first week and batches.
-- Whose token a request has, that a revoked one saves nothing more, who may cancel a batch, and that no reply to a grower depends on someone else's token.
+- Whose token a request has and its role, that a revoked one saves nothing more, who may cancel a batch, and that no reply to a grower depends on someone else's token.
 
 The tests include a plain model of two zones and three people, random sequences of requests, simulated races and crashes, and two real servers on one database. Each simulated race runs in only some of its possible orders.
 

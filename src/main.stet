@@ -82,6 +82,9 @@ claim never uses ledger.check_fits except [
 
 // HOSTS lists the names that the server answers to, and DATABASE_URL names the database.
 pub fn main() {
+  // The routes that are for staff need a manager's rank.
+  claim before http.serve(config: given) { given.staff_role == Int(Role.manager) }
+
   system.private_file_modes()  // so that this machine's other users can't read what it saves
   host = settings.host("HOST") else "127.0.0.1"
   port = settings.port("PORT") else 8080
