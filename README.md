@@ -48,7 +48,7 @@ Areas are whole square centimeters, and weeks are ISO weeks, such as `2027-W09`.
 | `GET /zones`, `/zones/:id/benches`, `/crops`, `/crops/:id`, `/accounts` | Anyone | A zone has its `capacity_cm2` |
 | `GET /healthz` | No token needed | Says that the server is up |
 
-A list has `items`, and a `next` if there are more, which you pass as `?after=`. Send a write with an `Idempotency-Key` header, and it's safe to send again: it won't book or delay twice.
+A list has `items`, and a `next` if there are more, which you pass as `?after=`. Send a write with an `Idempotency-Key` header, and for a day it's safe to send again: it won't book or delay twice. After that, the key counts as new.
 
 ## What's proved, and what's tested
 **Proved,** of the arithmetic, for any areas that it's given:

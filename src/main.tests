@@ -1,6 +1,6 @@
 // Tests of the whole service.
 import json
-import server/scenarios { Reply, TestClient }
+import server/scenarios { Reply, TestClient, move_clock }
 import ./helpers {
   admin, all_rows, book, is_refused, new_crop, new_person, new_zone, overflows, post_bench,
   post_delay, skip_weeks, weeks_of, with_server,
@@ -330,5 +330,18 @@ test "whatever fails, a delay happens whole or not at all, and once if it's sent
     expect post_delay(manager, id, 2).status() == 200
     batch = admin().get("/batches/{id}")
     expect weeks_of(batch) == after and batch.text_at("last_week") == "2027-W13"
+  })
+}
+
+test "a key keeps a reservation from being made twice for a day, and no longer" {
+  with_server(() => {
+    (zone, crop) = (new_zone("North", [1000]), new_crop("Fern", [1]))
+    ann = new_person("ann").with_header("idempotency-key", "first")
+    expect book(ann, zone, crop, 100, "2027-W10").int_at("id") == 1
+
+    move_clock(23h)
+    expect book(ann, zone, crop, 100, "2027-W10").int_at("id") == 1
+    move_clock(2h)
+    expect book(ann, zone, crop, 100, "2027-W10").int_at("id") == 2
   })
 }
