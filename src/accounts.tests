@@ -199,10 +199,12 @@ test "when two managers revoke each other at once, one of them is left" {
   set_time_limit(5m)
   with_server(() => {
     managers = [new_person("meg", "manager"), new_person("max", "manager")]
-    statuses = simulate(
-      only: [],
-      () => tasks.map_index(2, i => managers[i].delete("/accounts/{3 - i}/token").status()),
-    )
+
+    // The slow bodies let both sign in before either change begins.
+    statuses = simulate(only: [], () => tasks.map_index(2, i => {
+      managers[i].with_slow_body(1s).call("DELETE", "/accounts/{3 - i}/token", `{}`).status()
+    }))
+
     expect statuses.sorted() == [204, 401]
     expect managers.map(manager => manager.get("/zones").status())
       == statuses.map(status => if status == 204 { 200 } else { 401 })
