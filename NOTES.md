@@ -1,8 +1,10 @@
 # Notes
 
 ## Open questions for the owner
-- **What does a delayed batch hold while it waits?** SPEC.md only says that its remaining weeks move later. Plants that are already on a bench don't vanish, so a batch that has started keeps this week's area for the length of the delay. One that hasn't started holds nothing until its new start. A batch counts as started from the Monday of its first week.
-- **Should a new spacing schedule reach batches that are already reserved?** It doesn't. They keep the areas that they were accepted with, even through a delay.
+- **Should a manager be able to issue a token for any account?** They can, even for admin. So one who's leaving can keep a token in someone else's name, and it works after their own is revoked and ADMIN_TOKEN is changed. No list shows who issued a token. To shut them out, replace every account's token, including admin's. The alternative is that only ADMIN_TOKEN issues tokens, or that revoking a manager ends the tokens that they issued.
+- **Should there be a limit on what one grower reserves?** There's none, so one grower can fill a zone for ten years, until a manager cancels those batches one by one. The alternative is a quota for each grower.
+- **What does a delayed batch hold while it waits?** SPEC.md only says that its remaining weeks move later. Plants that are already on a bench don't vanish, so a batch that has started keeps this week's area for the length of the delay. One that hasn't started holds nothing until its new start. A batch counts as started from the Monday of its first week. So if its plants are late in that week, a delay holds space that stands empty, and may be refused for lack of it. The alternative is for the manager to say whether it has been planted.
+- **Should a new spacing schedule reach batches that are already reserved?** It doesn't. They keep the areas that they were accepted with, even through a delay. So if a schedule was too small by mistake, the forecast goes on showing too much free area, with no warning, until those batches are cancelled and booked again. The alternative is to plan them again, and refuse a schedule that would overflow.
 - **May a manager reserve too?** SPEC.md names only growers, but doesn't forbid it. A manager may, and the batch is then theirs.
 - **Is a zone's bench area one pool?** It is. A batch isn't placed on particular benches, and may span several.
 - **When does a week turn?** On Monday at 00:00 UTC, wherever the greenhouse is.
@@ -26,5 +28,5 @@
 - A schedule has up to 260 weeks, a pot takes up to 100 m², a batch has up to 10,000,000 pots, and a bench has up to 100,000 m². Nothing limits how many batches a grower has.
 - Accounts, zones and crops each need a name of their own, as do the benches in a zone. Names have up to 100 characters, and are compared exactly. None of these is renamed, and only a bench is removed.
 - Everyone who's signed in sees every batch and every account's name and role.
-- Any manager can issue a token for any account. Revoking one waits for any change that it's making, and leaves that person's batches in place. ADMIN_TOKEN is only revoked by changing the setting, and the server doesn't start if it's under 16 bytes.
+- Revoking a token waits for any change that it's making, and leaves that person's batches in place. ADMIN_TOKEN is only revoked by changing the setting, and the server doesn't start if it's under 16 bytes.
 - A token is shown once, to the manager who issues it, and only its hash is stored. No reply tells a grower whether someone else has one.
