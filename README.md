@@ -65,7 +65,7 @@ A list has `items`, and a `next` if there are more, which you pass as `?after=`.
 - A bench is only marked as removed once its zone's totals have been found to fit without its area, in this week and every later one.
 - A zone's forecast has the tightest weeks of its totals, each with the area that's reserved and free.
 - Every route but the health check needs a token. Every route that writes needs a manager, apart from reserving and cancelling.
-- Nothing is written until its transaction has checked the token again. ADMIN_TOKEN needs no second check.
+- No route writes until its transaction has checked the token again. ADMIN_TOKEN needs no second check.
 
 **Where the proofs stop.** They know which functions are called, with which values and in what order, but not what a SQL statement finds or changes. So they take on trust that the lock makes others wait, that a capacity and the totals are the right rows added up, and that a write reaches the rows that it names. They count weeks by number, and say nothing of dates. They end before a reply becomes JSON, and don't rule out a panic or a failure of the database, which rolls the change back.
 
