@@ -1,10 +1,12 @@
 import codec
+import sql
 import tasks
-import server/scenarios { TestClient, anonymous, wait }
+import server/scenarios { Reply, TestClient, anonymous, wait }
 import server/test_db
 import server/two_worlds
 import ./helpers {
-  admin, all_rows, book, is_refused, new_crop, new_person, new_zone, with_server, with_token,
+  admin, all_rows, book, is_refused, new_account, new_crop, new_person, new_zone,
+  with_older_database, with_server, with_token,
 }
 import ./main
 
@@ -109,6 +111,49 @@ test "no reply to a grower or a stranger depends on someone else's token" {
       () => admin().delete("/accounts/2/token"),
     )
     worlds.also_get(["/zones/{zone}/weeks/2027-W10/batches"])
+  })
+}
+
+// ## Who may issue a token
+// Adds the managers meg (account 2) and max (3), who have tokens from ADMIN_TOKEN, and the growers
+// ann (4), bob (5) and cy (6), who have none. Returns the managers.
+fn new_team() -> (TestClient, TestClient) {
+  managers = (new_person("meg", "manager"), new_person("max", "manager"))
+  for name in ["ann", "bob", "cy"] { _ = new_account(name, "grower") }
+  managers
+}
+
+fn ask_for_token(issuer: TestClient, id: Int) -> Reply { issuer.post("/accounts/{id}/token", "") }
+
+fn sign_ins(clients: [TestClient]) -> List<Int> {
+  clients.map(client => client.get("/zones").status())
+}
+
+test "only ADMIN_TOKEN issues a manager's token, and nobody issues admin's" {
+  with_server(() => {
+    (meg, max) = new_team()
+    added = meg.post("/accounts", `{"name":"eve","role":"manager"}`).int_at("id")
+    for id in [1, 2, 3, added] { expect (id, ask_for_token(meg, id).status()) == (id, 403) }
+    expect sign_ins([meg, max]) == [200, 200]
+    expect ask_for_token(meg, 99).status() == 404
+
+    expect ask_for_token(admin(), 1).status() == 403
+    expect ask_for_token(admin(), 3).status() == 201
+  })
+}
+
+// The version before had 13 migrations. It issued each of these a token, which is their name twice.
+const older_accounts: Sql = """
+  insert into account (name, role) values ('meg', 'manager'), ('max', 'manager'), ('ann', 'grower');
+  update account set token_hash = sha256(convert_to(name || name, 'UTF8'))
+  """
+
+fn with_older_token(name: Str) -> TestClient { with_token(name, name.repeat(2)) }
+
+test "admin's token from the version before stops working, and the others go on" {
+  with_older_database(13, older_accounts, () => {
+    expect sign_ins(["admin", "meg", "max", "ann"].map(name => with_older_token(name)))
+      == [401, 200, 200, 200]
   })
 }
 

@@ -31,9 +31,12 @@ pub fn with_token(name: Str, token: Str) -> TestClient {
 
 pub fn admin() -> TestClient { with_token("admin", admin_token) }
 
+pub fn new_account(name: Str, role: Str) -> Int {
+  admin().post("/accounts", json.object().put("name", name).put("role", role).finish()).int_at("id")
+}
+
 pub fn new_person(name: Str, role: Str = "grower") -> TestClient {
-  body = json.object().put("name", name).put("role", role).finish()
-  id = admin().post("/accounts", body).int_at("id")
+  id = new_account(name, role)
   with_token(name, admin().post("/accounts/{id}/token", "").text_at("token"))
 }
 
