@@ -72,6 +72,8 @@ pub Manager is verbs.Caller<Bearer> {
   }
 }
 
+pub fn Manager.has_admin_token(self) -> Bool { @staff.id.token_hash is none }
+
 // A token may have ended since its request signed in. So this looks again, and locks the account:
 // a revocation waits for a change that got here first, and any later change is refused. The lock
 // isn't a shared one, since a stream of those could keep a revocation waiting.

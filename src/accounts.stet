@@ -1,6 +1,7 @@
 // Managers add accounts, and hand out their tokens.
 import error
 import json { Json }
+import sql
 import server/auth
 import server/db { Page, Tx }
 import server/http { Created, SignedIn }
@@ -32,6 +33,14 @@ fn add_account(manager: Manager, edit tx: Tx, new: NewAccount) -> Created<Accoun
 
 // The account's last token stops working.
 fn replace_token(manager: Manager, edit tx: Tx, id: Int) -> http.Response {
+  // Whoever issues a token has seen it. So only ADMIN_TOKEN gets a manager's, and nobody admin's.
+  claim before auth.new_token {
+    id != 1
+      and any Tx.find<Account, sql.Rows<Account>, Int>(_, _, found_id) returned some(owner) {
+        found_id == id and (owner.role == :grower or manager.has_admin_token())
+      }
+  }
+
   token = auth.new_token()
   tx.must_change(
     "update {access.managed_accounts(manager)} set token_hash = {token.hash} where id = {id}"

@@ -47,6 +47,13 @@ fn add_routes(edit router: http.Router<Bearer>) {
 // Nothing is written until its transaction has made sure of the caller's token.
 claim before Db.write inside db.change { access.hold_token returned _ }
 
+// Only these write an account, and the one that issues a token claims who may have whose.
+claim never uses access.managed_accounts except [
+  accounts.add_account,
+  accounts.replace_token,
+  accounts.revoke_token,
+]
+
 // Every route that changes a reservation goes through the ledger's check.
 claim never uses ledger.LockedZone.write except [ledger.LockedZone.reserve]
 claim never uses access.reservations_to_write except [ledger.LockedZone.write]
