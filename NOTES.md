@@ -1,7 +1,6 @@
 # Notes
 
 ## Open questions for the owner
-- **Should a manager be able to issue a token for any account?** They can, even for admin. So one who's leaving can keep a token in someone else's name, and it works after their own is revoked and ADMIN_TOKEN is changed. No list shows who issued a token. To shut them out, replace every account's token, including admin's. The alternative is that only ADMIN_TOKEN issues tokens, or that revoking a manager ends the tokens that they issued.
 - **Should there be a limit on what one grower reserves?** There's none, so one grower can fill a zone for ten years, until a manager cancels those batches one by one. The alternative is a quota for each grower.
 - **What does a delayed batch hold while it waits?** SPEC.md only says that its remaining weeks move later. Plants that are already on a bench don't vanish, so a batch that has started keeps this week's area for the length of the delay. One that hasn't started holds nothing until its new start. A batch counts as started from the Monday of its first week. So if its plants are late in that week, a delay holds space that stands empty, and may be refused for lack of it. The alternative is for the manager to say whether it has been planted.
 - **Should a new spacing schedule reach batches that are already reserved?** It doesn't. They keep the areas that they were accepted with, even through a delay. So if a schedule was too small by mistake, the forecast goes on showing too much free area, with no warning, until those batches are cancelled and booked again. The alternative is to plan them again, and refuse a schedule that would overflow.
@@ -18,6 +17,7 @@
 6. The forecast never leaves out a week that's tighter than one that it shows.
 7. Once a token's revocation or replacement has been answered, nothing more is saved with that token, even by a request that had already begun.
 8. A batch is accepted on its crop's schedule as it is at that moment, and never on one that has been replaced.
+9. Nobody gets a manager's token except from ADMIN_TOKEN.
 
 ## Other rules
 - A batch may start this week or later, and has to end within 520 weeks of this one, even after a delay.
@@ -29,4 +29,6 @@
 - Accounts, zones and crops each need a name of their own, as do the benches in a zone. Names have up to 100 characters, and are compared exactly. None of these is renamed, and only a bench is removed.
 - Everyone who's signed in sees every batch and every account's name and role.
 - Revoking a token waits for any change that it's making, and leaves that person's batches in place. ADMIN_TOKEN is only revoked by changing the setting, and the server doesn't start if it's under 16 bytes.
+- Without ADMIN_TOKEN, a manager who asks for a manager's token gets 403, even for their own account, and the token that it has goes on working.
+- Nobody issues a token for admin (403), and any that it had from an older version has ended. Revoking admin's answers 204, and ends nothing.
 - A token is shown once, to the manager who issues it, and only its hash is stored. No reply tells a grower whether someone else has one.

@@ -17,15 +17,15 @@ import server/verbs
 // A handler's first parameter is `SignedIn` if it only reads, and otherwise a Writer or a Manager.
 
 // Whose token a request has. ADMIN_TOKEN isn't stored, so it has no hash.
-pub type Bearer { account_id: Text, token_hash: [u8; 32]? }
+pub type Bearer { account_id: Int, token_hash: [u8; 32]? }
 
 // In order of rank, since the library knows a role by its number.
 pub type Role = grower | manager
 pub Role is Json
 pub Role is Row
 
-// The first migration adds this account, which is a manager.
-const admin_id: Str = "1"
+// The first migration adds this account, which is a manager. Only ADMIN_TOKEN signs in as it.
+const admin_id = 1
 
 data TokenOwner is Row { id: Int, role: Role }
 
@@ -43,11 +43,11 @@ pub fn sign_in(request: http.SignInRequest, admin_token: keys.Key) -> auth.SignI
   auth.by_hash_with_id(request.bearer(), find_bearer, id_of)
 }
 
-fn id_of(bearer: Bearer) -> Text { bearer.account_id }
+fn id_of(bearer: Bearer) -> Text { "{bearer.account_id}" }
 
 fn find_bearer(take hash: [u8; 32]) -> auth.LookupResult<Bearer> {
   owner = Accounts.whole().find_by_token<TokenOwner>("token_hash", hash) else return :unknown
-  :found(Bearer { account_id: "{owner.id}", token_hash: hash }, Int(owner.role))
+  :found(Bearer { account_id: owner.id, token_hash: hash }, Int(owner.role))
 }
 
 // A grower or a manager, whose token can't be revoked until their change is over.
@@ -117,6 +117,15 @@ pub fn managed_accounts(manager: Manager) -> sql.Writable<Accounts, sql.Everyone
   Accounts.whole().for_staff(manager.staff)
 }
 
+// An account never changes its role, so this needs no lock.
+pub fn check_may_issue(edit tx: Tx, manager: Manager, account_id: Int) {
+  owner = error.found(tx.find<Account>(accounts(), account_id))
+  if account_id == admin_id { fail error.forbidden("admin only signs in with ADMIN_TOKEN") }
+  if owner.role == :manager and not manager.has_admin_token() {
+    fail error.forbidden("only ADMIN_TOKEN issues a manager's token")
+  }
+}
+
 pub type Zones {}
 Zones is tables.Shared { name = "zone" }
 
@@ -181,7 +190,7 @@ pub fn managed_batches(manager: Manager) -> sql.Writable<Batches, sql.Everyone> 
 // A manager may cancel anyone's batch, and a grower only their own.
 pub fn cancellable_batches(writer: Writer) -> sql.Writable<Batches, sql.Everyone> {
   if writer.user.staff is some(staff) { return Batches.whole().for_staff(staff) }
-  Batches.whole().shared().where("grower_id::text = {writer.user.caller.id.account_id}")
+  Batches.whole().shared().where("grower_id = {writer.user.caller.id.account_id}")
 }
 
 // package.stet lets only ledger.stet write to these two.

@@ -41,6 +41,7 @@ fn replace_token(manager: Manager, edit tx: Tx, id: Int) -> http.Response {
       }
   }
 
+  access.check_may_issue(edit tx, manager, id)
   token = auth.new_token()
   tx.must_change(
     "update {access.managed_accounts(manager)} set token_hash = {token.hash} where id = {id}"

@@ -76,14 +76,6 @@ test "the server doesn't start with an ADMIN_TOKEN that could be guessed" {
   })
 }
 
-test "ADMIN_TOKEN outlasts the revoking of the admin's stored token" {
-  with_server(() => {
-    issued = with_token("issued", admin().post("/accounts/1/token", "").text_at("token"))
-    expect issued.delete("/accounts/1/token").status() == 204
-    expect (issued.get("/zones").status(), admin().get("/zones").status()) == (401, 200)
-  })
-}
-
 test "a token isn't stored in its account, and a retry with the same key gets a new one" {
   with_server(() => {
     _ = new_person("ann")
@@ -125,6 +117,10 @@ fn new_team() -> (TestClient, TestClient) {
 
 fn ask_for_token(issuer: TestClient, id: Int) -> Reply { issuer.post("/accounts/{id}/token", "") }
 
+fn issue(issuer: TestClient, id: Int) -> TestClient {
+  with_token("account {id}", ask_for_token(issuer, id).text_at("token"))
+}
+
 fn sign_ins(clients: [TestClient]) -> List<Int> {
   clients.map(client => client.get("/zones").status())
 }
@@ -139,6 +135,15 @@ test "only ADMIN_TOKEN issues a manager's token, and nobody issues admin's" {
 
     expect ask_for_token(admin(), 1).status() == 403
     expect ask_for_token(admin(), 3).status() == 201
+  })
+}
+
+test "revoking admin's token ends nothing" {
+  with_server(() => {
+    (meg, max) = new_team()
+    ann = issue(admin(), 4)
+    expect meg.delete("/accounts/1/token").status() == 204
+    expect sign_ins([admin(), meg, max, ann]) == [200, 200, 200, 200]
   })
 }
 

@@ -133,5 +133,13 @@ pub Migrations is db.Schema {
           from reservation where reservation.batch_id = batch.id)
         """,
     ).ignorable(),
+    // An older build lets any manager issue any token, so it mustn't start again.
+    db.step(
+      "admin_has_no_token",
+      """
+        update account set token_hash = null where id = 1;
+        alter table account add constraint admin_has_no_token check (id <> 1 or token_hash is null)
+        """,
+    ).block_rollback(),
   ]
 }

@@ -107,6 +107,14 @@ test "the database counts a batch's weeks through a year that has 53" {
   })
 }
 
+test "the database itself refuses a token for admin" {
+  with_server(() => {
+    _ = new_person("meg", "manager")
+    expect not commits("update account set token_hash = 'x' where id = 1")
+    expect commits("update account set token_hash = 'x' where id = 2")
+  })
+}
+
 // Batches 1 to 3 are as an older build leaves them: whole, cancelled midway, and cancelled before
 // the start.
 const older_rows: Sql = """
