@@ -162,6 +162,49 @@ test "admin's token from the version before stops working, and the others go on"
   })
 }
 
+// ## A manager who leaves
+test "a manager who has left can do nothing with the tokens that they kept" {
+  with_server(() => {
+    (meg, _) = new_team()
+    expect ask_for_token(meg, 1).status() == 403
+    kept = issue(meg, 4)
+    (zone, crop) = (new_zone("North", [100]), new_crop("Fern", [1]))
+    expect book(kept, zone, crop, 10, "2027-W10").status() == 201
+
+    expect admin().delete("/accounts/2/token").status() == 204
+    expect kept.post("/batches/1/cancel", "").status() == 401
+    expect ask_for_token(kept, 2).status() == 401
+  })
+}
+
+test "revoking a manager ends the tokens that they issued, and leaves the batches" {
+  with_server(() => {
+    (meg, max) = new_team()
+    (ann, bob, cy) = (issue(meg, 4), issue(max, 5), issue(admin(), 6))
+    (zone, crop) = (new_zone("North", [100]), new_crop("Fern", [1]))
+    booked = book(ann, zone, crop, 10, "2027-W10")
+
+    expect max.delete("/accounts/2/token").status() == 204
+    expect sign_ins([meg, ann, max, bob, cy]) == [401, 401, 200, 200, 200]
+    expect max.get("/batches/1").body == booked.body
+    expect issue(max, 4).post("/batches/1/cancel", "").status() == 200
+  })
+}
+
+test "a manager's new token signs no grower out, and a revocation reaches back past it" {
+  with_server(() => {
+    (meg, max) = new_team()
+    (ann, _) = (issue(meg, 4), issue(meg, 5))
+    bob = issue(max, 5)
+    renewed = issue(admin(), 2)
+    expect sign_ins([meg, ann]) == [401, 200]
+
+    cy = issue(renewed, 6)
+    expect admin().delete("/accounts/2/token").status() == 204
+    expect sign_ins([ann, cy, bob]) == [401, 401, 200]
+  })
+}
+
 // ## A token that ends during a request
 // Sends a request whose body takes a second to arrive, and calls `meanwhile` before it has.
 fn send_slowly(client: TestClient, request: Str, meanwhile: concurrent fn()) -> Int {
