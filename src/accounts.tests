@@ -205,6 +205,72 @@ test "a manager's new token signs no grower out, and a revocation reaches back p
   })
 }
 
+// ## A model of tokens
+// It remembers every token that there has been, since whoever saw one may have kept it. It begins
+// with `older_accounts`, and bob, who has no token.
+table Who | id: Int | is_manager: Bool {
+  admin   | 1       | true
+  meg     | 2       | true
+  max     | 3       | true
+  ann     | 4       | false
+  bob     | 5       | false
+}
+
+// ADMIN_TOKEN and the tokens from the version before have no issuer.
+data Token { client: TestClient, owner: Who, issuer: Who? = none, works: Bool = true }
+
+// `by` uses the last token that they were given, even if it has ended.
+type Step = issue(by: Who, owner: Who) | revoke(by: Who, owner: Who)
+
+// Takes a step in both the service and the model.
+fn take_step(edit tokens: List<Token>, step: Step) {
+  (:issue(by, owner) | :revoke(by, owner)) = step
+  used = copy (tokens.last_where(token => token.owner == by) else return)
+  is_issue = step is :issue(_, _)
+  reply =
+    used.client.call(if is_issue { "POST" } else { "DELETE" }, "/accounts/{owner.id}/token", "")
+
+  if not used.works {
+    expect reply.status() == 401
+  } else if not by.is_manager {
+    expect reply.status() == 403
+  } else if not is_issue {
+    expect reply.status() == 204
+    for edit token in tokens {
+      if owner != :admin and (token.owner == owner or token.issuer == owner) { token.works = false }
+    }
+  } else if owner == :admin or (owner.is_manager and by != :admin) {
+    expect reply.status() == 403
+  } else {
+    expect reply.status() == 201
+    for edit token in tokens {
+      if token.owner == owner { token.works = false }
+    }
+
+    tokens.push(Token { client: with_token(owner.name, reply.text_at("token")), owner, issuer: by })
+  }
+}
+
+type Steps = List<Step> where it.size <= 12
+
+test "just the tokens that a plain model expects sign in" (steps: Steps) {
+  set_time_limit(5m)
+  with_older_database(13, older_accounts, () => {
+    _ = new_account("bob", "grower")
+    var tokens: List<Token> = [Token { client: admin(), owner: :admin }]
+    for owner in [Who.meg, Who.max, Who.ann] {
+      tokens.push(Token { client: with_older_token(owner.name), owner })
+    }
+
+    // meg has issued a token from the start, and is revoked in the end, whatever comes between.
+    for step in [Step.issue(:meg, :bob)] + steps + [Step.revoke(:admin, :meg)] {
+      take_step(edit tokens, step)
+      expect sign_ins(tokens.map(token => token.client))
+        == tokens.map(token => if token.works { 200 } else { 401 })
+    }
+  })
+}
+
 // ## A token that ends during a request
 // Sends a request whose body takes a second to arrive, and calls `meanwhile` before it has.
 fn send_slowly(client: TestClient, request: Str, meanwhile: concurrent fn()) -> Int {
@@ -301,5 +367,111 @@ test "when two managers revoke each other at once, one of them is left" {
     expect statuses.sorted() == [204, 401]
     expect managers.map(manager => manager.get("/zones").status())
       == statuses.map(status => if status == 204 { 200 } else { 401 })
+  })
+}
+
+// ## A manager who leaves during a request
+// Revokes meg, and returns how many batches there are once that has been answered.
+fn revoke_meg() -> Int {
+  expect admin().delete("/accounts/2/token").status() == 204
+  admin().get("/batches").int_at("items.size")
+}
+
+// Returns the status of a sign-in with the token that a reply gave.
+fn sign_in_with(issued: Reply) -> Int {
+  with_token("issued", issued.text_at("token")).get("/zones").status()
+}
+
+test "nothing that a manager issued outlasts their revocation, when all act at once" {
+  set_time_limit(5m)
+  with_server(() => {
+    (meg, _) = new_team()
+    (ann, zone, crop) = (issue(meg, 4), new_zone("North", [100]), new_crop("Fern", [1]))
+    (bookings, for_bob, listed) = simulate(
+      only: [],
+      () => tasks.all(
+        () => tasks.map_index(6, _ => book(ann, zone, crop, 1, "2027-W10")),
+        () => ask_for_token(meg, 5),
+        () => revoke_meg(),
+      ),
+    )
+
+    booked = bookings.filter(reply => reply.status() != 401)
+    expect booked.size == listed and admin().get("/batches").int_at("items.size") == listed
+    for reply in booked {
+      expect reply.status() == 201
+        and admin().get("/batches/{reply.int_at("id")}").body == reply.body
+    }
+
+    expect for_bob.status() == 401 or sign_in_with(for_bob) == 401
+    expect sign_ins([meg, ann]) == [401, 401]
+  })
+}
+
+// A simulation tries few orders, so this forces one. It locks a row for a second, in which `first`
+// gets as far as it can, and then so does `second`.
+fn while_locked<A: Owned, B: Owned>(
+  row: Sql,
+  first: concurrent fn() -> A,
+  second: concurrent fn() -> B,
+) -> (A, B) {
+  (_, a, b) = tasks.all(
+    () => {
+      with db.Pool = db.new_pool(), db.Db = test_db.of_scene() {
+        db.transaction_no_retry(tx => {
+          _ = tx.execute_and_count(db.unchecked(row))
+          wait(1s)
+        })
+      }
+    },
+    () => {
+      wait(300ms)
+      first()
+    },
+    () => {
+      wait(600ms)
+      second()
+    },
+  )
+
+  (a, b)
+}
+
+const lock_bob: Sql = "update account set name = name where id = 5"
+
+test "a manager's revocation ends a token that they're in the middle of issuing" {
+  with_server(() => {
+    (meg, _) = new_team()
+    (for_bob, _) = while_locked(lock_bob, () => ask_for_token(meg, 5), () => revoke_meg())
+    expect sign_in_with(for_bob) == 401
+  })
+}
+
+test "a manager's revocation waits for a change that's using a token that they issued" {
+  with_server(() => {
+    (meg, _) = new_team()
+    (ann, zone, crop) = (issue(meg, 4), new_zone("North", [100]), new_crop("Fern", [1]))
+    (status, listed) = while_locked(
+      "update zone set name = name",
+      () => book(ann, zone, crop, 1, "2027-W10").status(),
+      () => revoke_meg(),
+    )
+
+    expect (status, listed) == (201, 1)
+  })
+}
+
+test "a manager's revocation leaves a token that someone else issues at that moment" {
+  is_issued_first = each(true, false)
+  with_server(() => {
+    (meg, max) = new_team()
+    from_meg = issue(meg, 5)
+    from_max = if is_issued_first {
+      while_locked(lock_bob, () => ask_for_token(max, 5), () => revoke_meg()).0
+    } else {
+      while_locked(lock_bob, () => revoke_meg(), () => ask_for_token(max, 5)).1
+    }
+
+    expect sign_in_with(from_max) == 200 and sign_ins([meg, from_meg]) == [401, 401]
   })
 }
