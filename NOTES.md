@@ -15,9 +15,11 @@
 4. A batch has the space that it needs in every week of its life. A delay leaves no gap under its plants, loses none of its weeks, and doesn't rewrite the past.
 5. Only a manager delays a batch or changes zones, benches, crops and accounts. No grower cancels another's batch.
 6. The forecast never leaves out a week that's tighter than one that it shows.
-7. Once a token's revocation or replacement has been answered, nothing more is saved with that token, even by a request that had already begun.
+7. Once a token's revocation or replacement has been answered, nothing more is saved with that token, even by a request that had already begun. That includes a token that ends with its issuer's.
 8. A batch is accepted on its crop's schedule as it is at that moment, and never on one that has been replaced.
 9. Nobody gets a manager's token except from ADMIN_TOKEN.
+10. Once a manager's revocation has been answered, no token that they issued signs in or saves anything, even if it was being issued or used at that moment. That leaves out tokens from before issuers were recorded.
+11. A revocation ends no token but that person's own and those that they issued.
 
 ## Other rules
 - A batch may start this week or later, and has to end within 520 weeks of this one, even after a delay.
@@ -28,7 +30,10 @@
 - A schedule has up to 260 weeks, a pot takes up to 100 m², a batch has up to 10,000,000 pots, and a bench has up to 100,000 m². Nothing limits how many batches a grower has.
 - Accounts, zones and crops each need a name of their own, as do the benches in a zone. Names have up to 100 characters, and are compared exactly. None of these is renamed, and only a bench is removed.
 - Everyone who's signed in sees every batch and every account's name and role.
-- Revoking a token waits for any change that it's making, and leaves that person's batches in place. ADMIN_TOKEN is only revoked by changing the setting, and the server doesn't start if it's under 16 bytes.
+- A grower who has had a new token from someone else keeps it when the manager who issued their last one is revoked.
+- Replacing a manager's token ends only that one. Revoking them later ends what they issued with any of their tokens.
+- A token from before issuers were recorded ends only when its own account's token is revoked or replaced.
+- A revocation waits for any change that's being made with a token that it ends, and leaves everyone's batches in place. ADMIN_TOKEN is only revoked by changing the setting, and the server doesn't start if it's under 16 bytes.
 - Without ADMIN_TOKEN, a manager who asks for a manager's token gets 403, even for their own account, and the token that it has goes on working.
 - Nobody issues a token for admin (403), and any that it had from an older version has ended. Revoking admin's answers 204, and ends nothing.
 - A token is shown once, to the manager who issues it, and only its hash is stored. No reply tells a grower whether someone else has one.

@@ -45,7 +45,7 @@ Areas are whole square centimeters, and weeks are ISO weeks, such as `2027-W09`.
 | `PUT /crops/:id/schedule` | Manager | `cm2_per_pot` |
 | `POST /accounts` | Manager | `name`, and a `role` of `grower` or `manager` |
 | `POST /accounts/:id/token` | Manager | Issues a token in place of the last. Only ADMIN_TOKEN issues a manager's, and nobody issues admin's |
-| `DELETE /accounts/:id/token` | Manager | Revokes anyone's token |
+| `DELETE /accounts/:id/token` | Manager | Revokes anyone's token, and with a manager's, every token that they issued |
 | `GET /zones`, `/zones/:id/benches`, `/crops`, `/crops/:id`, `/accounts` | Anyone | A zone has its `capacity_cm2` |
 | `GET /healthz` | No token needed | Says that the server is up |
 

@@ -25,7 +25,7 @@ pub Role is Json
 pub Role is Row
 
 // The first migration adds this account, which is a manager. Only ADMIN_TOKEN signs in as it.
-const admin_id = 1
+pub const admin_id = 1
 
 data TokenOwner is Row { id: Int, role: Role }
 
@@ -72,6 +72,7 @@ pub Manager is verbs.Caller<Bearer> {
   }
 }
 
+pub fn Manager.account_id(self) -> Int { @staff.id.account_id }
 pub fn Manager.has_admin_token(self) -> Bool { @staff.id.token_hash is none }
 
 // A token may have ended since its request signed in. So this looks again, and locks the account:

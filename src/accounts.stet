@@ -31,7 +31,7 @@ fn add_account(manager: Manager, edit tx: Tx, new: NewAccount) -> Created<Accoun
   Created(added else fail error.conflict("an account has that name", code: "name_taken"))
 }
 
-// The account's last token stops working.
+// The account's last token stops working. Any that its owner issued go on.
 fn replace_token(manager: Manager, edit tx: Tx, id: Int) -> http.Response {
   // Whoever issues a token has seen it. So only ADMIN_TOKEN gets a manager's, and nobody admin's.
   claim before auth.new_token {
@@ -43,13 +43,23 @@ fn replace_token(manager: Manager, edit tx: Tx, id: Int) -> http.Response {
 
   access.check_may_issue(edit tx, manager, id)
   token = auth.new_token()
-  tx.must_change(
-    "update {access.managed_accounts(manager)} set token_hash = {token.hash} where id = {id}"
-  )
+  tx.must_change("""
+    update {access.managed_accounts(manager)}
+    set token_hash = {token.hash}, token_issued_by = {manager.account_id()} where id = {id}
+    """)
   http.json_with_token(201, "token", token)
 }
 
-// This is for someone who has left. Their batches stay, since the plants do.
+// This is for someone who has left, and may have kept any token that they issued. So those end too.
+// Everyone's batches stay, since the plants do.
 fn revoke_token(manager: Manager, edit tx: Tx, id: Int) {
-  tx.must_change("update {access.managed_accounts(manager)} set token_hash = null where id = {id}")
+  if id == access.admin_id { return }  // It has no token, and what ADMIN_TOKEN issued stays.
+
+  // These can't be one statement. The first waits for a token that they're issuing, and only a
+  // statement that begins after that wait can see it.
+  accounts = access.managed_accounts(manager)
+  tx.must_change("update {accounts} set token_hash = null, token_issued_by = null where id = {id}")
+  tx.execute(
+    "update {accounts} set token_hash = null, token_issued_by = null where token_issued_by = {id}"
+  )
 }

@@ -141,5 +141,24 @@ pub Migrations is db.Schema {
         alter table account add constraint admin_has_no_token check (id <> 1 or token_hash is null)
         """,
     ).block_rollback(),
+    // A token from before this step has no issuer. An older build wouldn't record one, or end a
+    // token with its issuer's.
+    db.step(
+      "add_account_token_issued_by",
+      """
+        alter table account add column token_issued_by bigint references account
+          check (token_issued_by is null or token_hash is not null);
+        create index account_by_issuer on account (token_issued_by)
+        """,
+    ).block_rollback(),
+    // No token outlasts the revocation of the manager who issued it. Account 1 is ADMIN_TOKEN.
+    db_rules.always(
+      "token_ends_with_its_issuer",
+      "account",
+      """
+        token_issued_by is null or token_issued_by = 1 or exists (select 1 from account issuer
+          where issuer.id = account.token_issued_by and issuer.token_hash is not null)
+        """,
+    ),
   ]
 }

@@ -115,6 +115,19 @@ test "the database itself refuses a token for admin" {
   })
 }
 
+test "the database itself refuses a token that outlasts its issuer's" {
+  with_server(() => {
+    (meg, _) = (new_person("meg", "manager"), new_person("ann"))
+    expect meg.post("/accounts/3/token", "").status() == 201
+    expect not commits("update account set token_hash = null, token_issued_by = null where id = 2")
+    expect not commits("update account set token_hash = null where id = 3")
+
+    expect commits("update account set token_hash = null, token_issued_by = null")
+    expect not commits("update account set token_hash = 'x', token_issued_by = 2 where id = 3")
+    expect commits("update account set token_hash = 'x', token_issued_by = 1 where id = 3")
+  })
+}
+
 // Batches 1 to 3 are as an older build leaves them: whole, cancelled midway, and cancelled before
 // the start.
 const older_rows: Sql = """
