@@ -36,4 +36,5 @@
 - A revocation waits for any change that's being made with a token that it ends, and leaves everyone's batches in place. ADMIN_TOKEN is only revoked by changing the setting, and the server doesn't start if it's under 16 bytes.
 - Without ADMIN_TOKEN, a manager who asks for a manager's token gets 403, even for their own account, and the token that it has goes on working.
 - Nobody issues a token for admin (403), and any that it had from an older version has ended. Revoking admin's answers 204, and ends nothing.
+- In a manager's list of accounts, ADMIN_TOKEN issues as account 1, which itself shows `has_token` false. A token from before issuers were recorded shows no `token_issued_by`.
 - A token is shown once, to the manager who issues it, and only its hash is stored. No reply tells a grower whether someone else has one.

@@ -46,7 +46,8 @@ Areas are whole square centimeters, and weeks are ISO weeks, such as `2027-W09`.
 | `POST /accounts` | Manager | `name`, and a `role` of `grower` or `manager` |
 | `POST /accounts/:id/token` | Manager | Issues a token in place of the last. Only ADMIN_TOKEN issues a manager's, and nobody issues admin's |
 | `DELETE /accounts/:id/token` | Manager | Revokes anyone's token, and with a manager's, every token that they issued |
-| `GET /zones`, `/zones/:id/benches`, `/crops`, `/crops/:id`, `/accounts` | Anyone | A zone has its `capacity_cm2` |
+| `GET /accounts` | Anyone | A manager also sees `has_token`, and while there's one, `token_issued_by`, the issuer's account id |
+| `GET /zones`, `/zones/:id/benches`, `/crops`, `/crops/:id` | Anyone | A zone has its `capacity_cm2` |
 | `GET /healthz` | No token needed | Says that the server is up |
 
 A list has `items`, and a `next` if there are more, which you pass as `?after=`. Send a write with an `Idempotency-Key` header, and for a day it's safe to send again: it won't book or delay twice. After that, the key counts as new.

@@ -14,7 +14,8 @@ import server/tables
 import server/verbs
 
 // ## Callers
-// A handler's first parameter is `SignedIn` if it only reads, and otherwise a Writer or a Manager.
+// A handler's first parameter is `SignedIn` or `MaybeStaff` if it only reads, and otherwise a
+// Writer or a Manager.
 
 // Whose token a request has. ADMIN_TOKEN isn't stored, so it has no hash.
 pub type Bearer { account_id: Int, token_hash: [u8; 32]? }
@@ -113,6 +114,25 @@ pub Accounts is row_ids.Table {
 }
 
 pub fn accounts() -> sql.Rows<Account> { Accounts.readable() }
+
+// `token_issued_by` is none if there's no token, or it's from before issuers were recorded.
+pub data AccountForManager is Json, Row {
+  id: Id<Accounts>,
+  name: Text,
+  role: Role,
+  has_token: Bool,
+  token_issued_by: Int?,
+}
+
+// Only a manager is told who has a token, so this is none for a grower.
+pub fn accounts_for_manager(user: MaybeStaff<Bearer>) -> sql.Rows<AccountForManager>? {
+  claim (result is none) == (user.staff is none)
+
+  all = Accounts.whole().for_staff(try user.staff)
+  rows: sql.Rows<AccountForManager> =
+    "select id, name, role, token_hash is not null as has_token, token_issued_by from {all}"
+  rows
+}
 
 pub fn managed_accounts(manager: Manager) -> sql.Writable<Accounts, sql.Everyone> {
   Accounts.whole().for_staff(manager.staff)

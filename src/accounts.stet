@@ -3,10 +3,10 @@ import error
 import json { Json }
 import sql
 import server/auth
-import server/db { Page, Tx }
-import server/http { Created, SignedIn }
+import server/db { Tx }
+import server/http { Created, MaybeStaff }
 import server/verbs { Verbs }
-import ./access { Account, Bearer, Manager, Name, Paging, Role }
+import ./access { Account, AccountForManager, Bearer, Manager, Name, Paging, Role }
 
 pub fn add_routes(edit router: http.Router<Bearer>) {
   router.read("GET /accounts", list_accounts)
@@ -17,8 +17,12 @@ pub fn add_routes(edit router: http.Router<Bearer>) {
   router.change("DELETE /accounts/:id/token", revoke_token)
 }
 
-fn list_accounts(_: SignedIn<Bearer>, paging: Paging) -> Page<Account> {
-  db.page<Account>(access.accounts(), "id", paging.page())
+fn list_accounts(user: MaybeStaff<Bearer>, paging: Paging) -> http.Response {
+  if access.accounts_for_manager(user) is some(rows) {
+    return http.json(200, json.encode(db.page<AccountForManager>(rows, "id", paging.page())))
+  }
+
+  http.json(200, json.encode(db.page<Account>(access.accounts(), "id", paging.page())))
 }
 
 data NewAccount is Json { name: Name, role: Role }

@@ -1,4 +1,5 @@
 import codec
+import json
 import sql
 import tasks
 import server/scenarios { Reply, TestClient, anonymous, wait }
@@ -34,7 +35,7 @@ test "each account has its own name" {
   })
 }
 
-test "the list of accounts has names and roles, and nothing of their tokens" {
+test "a grower's list of accounts has names and roles, and nothing of their tokens" {
   with_server(() => {
     expect new_person("ann").get("/accounts").json_at("items")
       == `[{"id":1,"name":"admin","role":"manager"},{"id":2,"name":"ann","role":"grower"}]`
@@ -205,6 +206,54 @@ test "a manager's new token signs no grower out, and a revocation reaches back p
   })
 }
 
+// ## Who needs a new token
+// Returns what a manager's list says of each account's token: its issuer's id, "unknown" or "none".
+fn listed_issuers(manager: TestClient) -> List<Text> {
+  json.parse(manager.get("/accounts").body).at("items").items().map(account => {
+    match (account.at("has_token").bool(), account.at("token_issued_by").opt_int()) {
+      (true, some(id)) => "{id}"
+      (true, none) => "unknown"
+      (false, none) => "none"
+      (false, some(_)) => panic("an issuer with no token")
+    }
+  })
+}
+
+test "a manager's list says who has a token and who issued it, and a grower's doesn't" {
+  with_server(() => {
+    (meg, max) = new_team()
+    (_, bob, _) = (issue(meg, 4), issue(max, 5), issue(admin(), 6))
+    expect listed_issuers(max) == ["none", "1", "1", "2", "3", "1"]
+    before = bob.get("/accounts")
+
+    expect max.delete("/accounts/2/token").status() == 204
+    expect listed_issuers(max) == ["none", "none", "1", "none", "3", "1"]
+    expect max.get("/accounts").json_at("items.3")
+      == `{"id":4,"name":"ann","role":"grower","has_token":false}`
+    expect max.get("/accounts").json_at("items.4")
+      == `{"id":5,"name":"bob","role":"grower","has_token":true,"token_issued_by":3}`
+    expect before.json_at("items.4") == `{"id":5,"name":"bob","role":"grower"}`
+    expect bob.get("/accounts").body == before.body
+  })
+}
+
+test "a manager's list comes in pages" {
+  with_server(() => {
+    (meg, _) = new_team()
+    last = meg.get("/accounts?after={meg.get("/accounts?limit=5").text_at("next")}")
+    expect last.body == `{"items":[{"id":6,"name":"cy","role":"grower","has_token":false}]}`
+  })
+}
+
+test "a token from the version before shows no issuer, and outlasts a manager's revocation" {
+  with_older_database(13, older_accounts, () => {
+    expect listed_issuers(admin()) == ["none", "unknown", "unknown", "unknown"]
+    expect admin().delete("/accounts/2/token").status() == 204
+    expect sign_ins([with_older_token("meg"), with_older_token("ann")]) == [401, 200]
+    expect listed_issuers(admin()) == ["none", "none", "unknown", "unknown"]
+  })
+}
+
 // ## A model of tokens
 // It remembers every token that there has been, since whoever saw one may have kept it. It begins
 // with `older_accounts`, and bob, who has no token.
@@ -251,6 +300,12 @@ fn take_step(edit tokens: List<Token>, step: Step) {
   }
 }
 
+fn listed_issuer(tokens: [Token], who: Who) -> Text {
+  if who == :admin { return "none" }
+  token = tokens.first_where(token => token.owner == who and token.works) else return "none"
+  if token.issuer is some(issuer) { "{issuer.id}" } else { "unknown" }
+}
+
 type Steps = List<Step> where it.size <= 12
 
 test "just the tokens that a plain model expects sign in" (steps: Steps) {
@@ -267,6 +322,7 @@ test "just the tokens that a plain model expects sign in" (steps: Steps) {
       take_step(edit tokens, step)
       expect sign_ins(tokens.map(token => token.client))
         == tokens.map(token => if token.works { 200 } else { 401 })
+      expect listed_issuers(admin()) == Who.all.map(who => listed_issuer(tokens, who))
     }
   })
 }
