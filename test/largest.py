@@ -36,3 +36,15 @@ with server(), ThreadPoolExecutor(4) as pool:
     for zone in forecast:
         assert [tight["week"] for tight in zone["tightest_weeks"]] == [week(n) for n in range(53, 1, -1)]
         assert all(len(tight["batches"]["items"]) == 20 for tight in zone["tightest_weeks"])
+
+    # A manager who has issued more than a full page of tokens is revoked.
+    manager = must("POST", "/accounts", {"name": WIDE + "m", "role": "manager"})["id"]
+    token = must("POST", f"/accounts/{manager}/token")["token"]
+    list(pool.map(lambda n: new_grower(f"{WIDE[:97]}{n:03}", token), range(300)))
+
+    def listed_issuers():
+        return [account.get("token_issued_by") for account in must("GET", "/accounts?limit=100")["items"]]
+
+    assert listed_issuers() == [None, 1, 1] + [manager] * 97
+    must("DELETE", f"/accounts/{manager}/token")
+    assert listed_issuers() == [None, 1] + [None] * 98

@@ -40,9 +40,9 @@ def must(method, path, body=None, **options):
     return reply
 
 
-def new_grower(name):
+def new_grower(name, issuer=ADMIN):
     account = must("POST", "/accounts", {"name": name, "role": "grower"})
-    return must("POST", f"/accounts/{account['id']}/token")["token"]
+    return must("POST", f"/accounts/{account['id']}/token", token=issuer)["token"]
 
 
 def new_zone(name, benches_cm2):
