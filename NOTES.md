@@ -1,12 +1,7 @@
 # Notes
 
 ## Open questions for the owner
-- **Should there be a limit on what one grower reserves?** There's none, so one grower can fill a zone for ten years, until a manager cancels those batches one by one. The alternative is a quota for each grower.
-- **What does a delayed batch hold while it waits?** SPEC.md only says that its remaining weeks move later. Plants that are already on a bench don't vanish, so a batch that has started keeps this week's area for the length of the delay. One that hasn't started holds nothing until its new start. A batch counts as started from the Monday of its first week. So if its plants are late in that week, a delay holds space that stands empty, and may be refused for lack of it. The alternative is for the manager to say whether it has been planted.
-- **Should a new spacing schedule reach batches that are already reserved?** It doesn't. They keep the areas that they were accepted with, even through a delay. So if a schedule was too small by mistake, the forecast goes on showing too much free area, with no warning, until those batches are cancelled and booked again. The alternative is to plan them again, and refuse a schedule that would overflow.
-- **May a manager reserve too?** SPEC.md names only growers, but doesn't forbid it. A manager may, and the batch is then theirs.
-- **Is a zone's bench area one pool?** It is. A batch isn't placed on particular benches, and may span several.
-- **When does a week turn?** On Monday at 00:00 UTC, wherever the greenhouse is.
+None.
 
 ## What must always hold
 1. No zone is ever promised more bench area in a week than it has, even when people act at once.
@@ -22,12 +17,18 @@
 11. A revocation ends no token but that person's own and those that they issued.
 
 ## Other rules
+- A grower has no quota.
+- A manager may reserve too, and the batch is then theirs.
+- A zone's bench area is one pool. A batch isn't placed on particular benches, and may span several.
+- Weeks turn on Monday at 00:00 UTC, wherever the greenhouse is.
+- A batch has started from the Monday of its first week, and from then on holds this week's area through a delay. One that hasn't started holds nothing until its new start. One whose plants never came is cancelled and booked again.
+- A new schedule leaves reserved batches alone. They keep the areas that they were accepted with, even through a delay.
 - A batch may start this week or later, and has to end within 520 weeks of this one, even after a delay.
 - A batch that has finished or been cancelled can't be delayed or cancelled. It stays in the lists, with the weeks that it had used. A cancelled one keeps the `start_week` and `last_week` that were planned.
 - The tightest week is the one with the least free area, and a tie goes to the sooner. The forecast leaves out past weeks, and weeks with nothing reserved. It shows up to 52 weeks a zone, and 20 zones a page.
 - A bench counts as soon as it's added, and stops counting in the week that it's removed. To resize one, add the new one and then remove the old.
 - A crop's area per pot may shrink as well as grow.
-- A schedule has up to 260 weeks, a pot takes up to 100 m², a batch has up to 10,000,000 pots, and a bench has up to 100,000 m². Nothing limits how many batches a grower has.
+- A schedule has up to 260 weeks, a pot takes up to 100 m², a batch has up to 10,000,000 pots, and a bench has up to 100,000 m².
 - Accounts, zones and crops each need a name of their own, as do the benches in a zone. Names have up to 100 characters, and are compared exactly. None of these is renamed, and only a bench is removed.
 - Everyone who's signed in sees every batch and every account's name and role.
 - A grower who has had a new token from someone else keeps it when the manager who issued their last one is revoked.

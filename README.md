@@ -1,6 +1,6 @@
 # Bench space forecast service
 
-An HTTP service on Postgres, where greenhouse growers reserve bench space for crops that spread as they grow. A batch is accepted only if every week of its life fits its zone. NOTES.md has the rules, and the questions that SPEC.md left open.
+An HTTP service on Postgres, where greenhouse growers reserve bench space for crops that spread as they grow. A batch is accepted only if every week of its life fits its zone. NOTES.md has the rules.
 
 ## Running it
 Build it with `stet build`, which writes tmp/main, or with `stet release` to ship it. Set DATABASE_URL to a database on Postgres 14 or later, where it creates its own tables. Any number of copies can share that. It listens on 127.0.0.1:8080, unless you set HOST or PORT, and HOSTS lists any names that it's called by.
@@ -42,7 +42,7 @@ Areas are whole square centimeters, and weeks are ISO weeks, such as `2027-W09`.
 | `POST /zones/:id/benches` | Manager | `name`, `area_cm2` |
 | `DELETE /zones/:id/benches/:id` | Manager | Removes it, if every batch still fits |
 | `POST /crops` | Manager | `name`, and `cm2_per_pot`, which has an area for each week of its age |
-| `PUT /crops/:id/schedule` | Manager | `cm2_per_pot` |
+| `PUT /crops/:id/schedule` | Manager | `cm2_per_pot`. Batches that are already reserved keep their areas, until they're cancelled and booked again |
 | `POST /accounts` | Manager | `name`, and a `role` of `grower` or `manager` |
 | `POST /accounts/:id/token` | Manager | Issues a token in place of the last. Only ADMIN_TOKEN issues a manager's, and nobody issues admin's |
 | `DELETE /accounts/:id/token` | Manager | Revokes anyone's token, and with a manager's, every token that they issued |
