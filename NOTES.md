@@ -31,7 +31,7 @@ None.
 - A schedule has up to 260 weeks, a pot takes up to 100 m², a batch has up to 10,000,000 pots, and a bench has up to 100,000 m².
 - Accounts, zones and crops each need a name of their own, as do the benches in a zone. Names have up to 100 characters, and are compared exactly. None of these is renamed, and only a bench is removed.
 - Everyone who's signed in sees every batch and every account's name and role.
-- A grower who has had a new token from someone else keeps it when the manager who issued their last one is revoked.
+- A grower who has had a new token from someone else keeps it when the manager who issued their earlier one is revoked.
 - Replacing a manager's token ends only that one. Revoking them later ends what they issued with any of their tokens.
 - A token from before issuers were recorded ends only when its own account's token is revoked or replaced.
 - A revocation waits for any change that's being made with a token that it ends, and leaves everyone's batches in place. ADMIN_TOKEN is only revoked by changing the setting, and the server doesn't start if it's under 16 bytes.

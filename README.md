@@ -52,6 +52,13 @@ Areas are whole square centimeters, and weeks are ISO weeks, such as `2027-W09`.
 
 A list has `items`, and a `next` if there are more, which you pass as `?after=`. Send a write with an `Idempotency-Key` header, and for a day it's safe to send again: it won't book or delay twice. After that, the key counts as new.
 
+## When someone leaves
+Revoke their token. Whoever issues a token has seen it, so revoking a manager also ends every token that they issued. `GET /accounts` then shows who needs a new one. There are two limits:
+- **Replace older tokens once.** A token from before issuers were recorded shows `has_token` with no `token_issued_by`, and ends only when its own account's token is revoked or replaced. When you upgrade, stop every older copy of the server first. Those can't start again afterward.
+- **When someone who knew ADMIN_TOKEN leaves, change it, and replace the tokens that it issued,** which show `token_issued_by` 1.
+
+In both cases, do the managers first, and revoke each one's token before you issue the new one. Someone with a copy of it may have issued growers' tokens in that manager's name, and a replacement alone leaves those working.
+
 ## What's proved, and what's tested
 **Proved,** of the arithmetic, for any areas that it's given:
 - A new batch needs its pots times its crop's area in each week of its age, and nothing before it starts.
@@ -68,18 +75,21 @@ A list has `items`, and a `next` if there are more, which you pass as `?after=`.
 - A zone's forecast has the tightest weeks of its totals, each with the area that's reserved and free.
 - Every route but the health check needs a token. Every route that writes needs a manager, apart from reserving and cancelling.
 - No route writes until its transaction has checked the token again. ADMIN_TOKEN needs no second check.
+- No token is issued for admin. One for any other account is only issued after that account has been looked up, and found to be a grower's unless the caller has ADMIN_TOKEN.
 
 **Where the proofs stop.** They know which functions are called, with which values and in what order, but not what a SQL statement finds or changes. So they take on trust that the lock makes others wait, that a capacity and the totals are the right rows added up, and that a write reaches the rows that it names. They count weeks by number, and say nothing of dates. They end before a reply becomes JSON, and don't rule out a panic or a failure of the database, which rolls the change back.
 
 **Checked on every commit,** by the database, whichever program makes it:
 - No week of a zone has more reserved than the area of the benches that hadn't been removed by then.
 - A batch has some area in every week from its `start_week` to its `last_week`, and in no other. A cancelled one keeps only an unbroken run from its start, if anything, and never its last week.
+- admin has no stored token, and no token's recorded issuer is a manager whose own has been revoked.
 
 **Only tested:**
 - What each statement does, including that a change leaves past weeks alone, that a refused one leaves nothing behind, and that simultaneous ones take turns.
 - The calendar, the limits, the lists and replies, and a forecast's choice of zones, first week and batches.
-- Whose token a request has and its role, that a revoked one saves nothing more, who may cancel a batch, and that no reply to a grower depends on someone else's token.
+- Whose token a request has, its role and whether it's ADMIN_TOKEN, that a revoked one saves nothing more, who may cancel a batch, and that no reply to a grower depends on someone else's token.
+- That a token's issuer is recorded and listed, and that a revocation ends just that person's token and those that they issued, even one that's being issued or used.
 
-The tests include a plain model of two zones and three people, random sequences of requests, simulated races and crashes, and two real servers on one database. Each simulated race runs in only some of its possible orders.
+The tests include a plain model of two zones and three people, another of who holds which token, random sequences of requests, simulated races and crashes, and two real servers on one database. Each simulated race runs in only some of its possible orders.
 
-Changes that are made with one issued token take turns, and so do reservations of one crop. Changes to one zone take turns too, and each adds up that zone's coming weeks. With 5,000 batches of 26 weeks in one zone, a change took about 0.1 s.
+Changes that are made with one issued token take turns, and so do reservations of one crop. Changes to one zone take turns too, and each adds up that zone's coming weeks. With 5,000 batches of 26 weeks in one zone, a change took about 0.1 s. Revoking a manager who had issued 10,000 tokens took about 0.6 s.
