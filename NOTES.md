@@ -5,10 +5,10 @@ None.
 
 ## What must always hold
 1. No zone is ever promised more bench area in a week than it has, even when people act at once.
-2. A reservation or a delay that fits is never refused for lack of space.
-3. A refused change leaves everything as it was, and names the first week that would overflow.
-4. A batch has the space that it needs in every week of its life. A delay leaves no gap under its plants, loses none of its weeks, and doesn't rewrite the past.
-5. Only a manager delays a batch or changes zones, benches, crops and accounts. No grower cancels another's batch.
+2. A reservation, a move or a delay that fits is never refused for lack of space, even when people act at once.
+3. A refused change leaves everything as it was, and names the first week that would overflow, with its zone.
+4. In every week of its life a batch is in exactly one zone, with all the area that it needs. A delay leaves no gap under its plants, loses none of its weeks, and doesn't rewrite the past. No move changes an area, or a week that has passed.
+5. Only a manager delays a batch or changes zones, benches, crops and accounts. No grower moves or cancels another's batch.
 6. The forecast never leaves out a week that's tighter than one that it shows.
 7. Once a token's revocation or replacement has been answered, nothing more is saved with that token, even by a request that had already begun. That includes a token that ends with its issuer's.
 8. A batch is accepted on its crop's schedule as it is at that moment, and never on one that has been replaced.
@@ -21,10 +21,13 @@ None.
 - A manager may reserve too, and the batch is then theirs.
 - A zone's bench area is one pool. A batch isn't placed on particular benches, and may span several.
 - Weeks turn on Monday at 00:00 UTC, wherever the greenhouse is.
-- A batch has started from the Monday of its first week, and from then on holds this week's area through a delay. One that hasn't started holds nothing until its new start. One whose plants never came is cancelled and booked again.
-- A new schedule leaves reserved batches alone. They keep the areas that they were accepted with, even through a delay.
+- A batch has started from the Monday of its first week, and from then on holds this week's zone and area through a delay. One that hasn't started holds nothing until its new start. One whose plants never came is cancelled and booked again.
+- A new schedule leaves reserved batches alone. They keep the areas that they were accepted with, even through a delay or a move.
 - A batch may start this week or later, and has to end within 520 weeks of this one, even after a delay.
-- A batch that has finished or been cancelled can't be delayed or cancelled. It stays in the lists, with the weeks that it had used. A cancelled one keeps the `start_week` and `last_week` that were planned.
+- A batch that has finished or been cancelled can't be moved, delayed or cancelled. It stays in the lists, with the weeks that it had used. A cancelled one keeps the `zone_id`, `start_week` and `last_week` that were planned.
+- A move puts the whole batch in one zone, from its week until the next move. A list of moves replaces all that was planned from its first week on, and a delay pushes each remaining week later with its zone.
+- A batch's `zone_id` is the zone of its start week. It's listed for that zone, and for any that has one of its `weeks`.
+- A move that's wrong in several ways gets the first of these: 403, 404 for a zone, 409 for a cancelled or finished batch, `week_passed` for any move in the list, `bad_move`, and `zone_full`. A booking's zones, crop, start week and reach are checked before its moves' weeks.
 - The tightest week is the one with the least free area, and a tie goes to the sooner. The forecast leaves out past weeks, and weeks with nothing reserved. It shows up to 52 weeks a zone, and 20 zones a page.
 - A bench counts as soon as it's added, and stops counting in the week that it's removed. To resize one, add the new one and then remove the old.
 - A crop's area per pot may shrink as well as grow.
