@@ -11,8 +11,8 @@ import server/verbs { Verbs }
 import ./access { Batches, Bearer, Manager, Paging, Writer }
 import ./calendar { Week }
 import ./crops
-import ./ledger { LockedZone, WeekArea }
-import ./space { Pots }
+import ./ledger { BatchWeek, LockedZones }
+import ./space { Place, Pots }
 
 pub fn add_routes(edit router: http.Router<Bearer>) {
   router.read("GET /batches", list_batches)
@@ -45,13 +45,10 @@ fn list_batches(_: SignedIn<Bearer>, filter: Filter, paging: Paging) -> Page<Bat
   db.page<Batch>(rows, "id", paging.page())
 }
 
-data BatchWithWeeks is Json { batch: format.Flat<Batch>, weeks: List<WeekArea> }
+data BatchWithWeeks is Json { batch: format.Flat<Batch>, weeks: List<BatchWeek> }
 
 fn with_weeks(edit tx: Tx, batch: Batch) -> BatchWithWeeks {
-  weeks = tx.all<WeekArea>(
-    "select week, area_cm2 from {access.reservations()} where batch_id = {batch.id} order by week"
-  )
-  BatchWithWeeks { batch: format.Flat(batch), weeks }
+  BatchWithWeeks { batch: format.Flat(batch), weeks: ledger.weeks_of(edit tx, batch.id.value) }
 }
 
 fn find(edit tx: Tx, id: Int) -> Batch { error.found(tx.find<Batch>(access.batches(), id)) }
@@ -72,71 +69,79 @@ data NewBatch is Json { zone_id: Int, crop_id: Int, pots: Pots, start_week: Week
 
 fn reserve(grower: Writer, edit tx: Tx, new: NewBatch) -> Created<BatchWithWeeks> {
   // The batch that's added is given the plan that was asked for, in the zone that was asked for.
-  claim before LockedZone.reserve(zone, _, id, plan) {
-    zone.id == new.zone_id
+  claim before LockedZones.reserve(locked, _, id, plan) {
+    (any ledger.lock(_, ids) returned found { ids == [new.zone_id] and found == locked })
       and (any Tx.execute_one<Batch> returned some(added) { id == added.id.value })
       and any crops.lock(_, crop_id) returned crop {
         crop_id == new.crop_id
-          and Size.of(new.start_week.weeks_after(zone.this_week)) is some(weeks_to_start)
-          and plan == space.planted(new.pots, crop.cm2_per_pot, weeks_to_start)
+          and Size.of(new.start_week.weeks_after(locked.this_week)) is some(weeks_to_start)
+          and plan == space.planted(new.pots, crop.cm2_per_pot, weeks_to_start, new.zone_id)
       }
   }
 
-  claim if succeeds { LockedZone.reserve returned _ }
+  claim if succeeds { LockedZones.reserve returned _ }
 
   // The crop comes second, so that a wait for this zone doesn't hold up its batches in others.
-  zone = ledger.lock(edit tx, new.zone_id)
+  locked = ledger.lock(edit tx, [new.zone_id])
   crop = crops.lock(edit tx, new.crop_id)
-  weeks_to_start = Size.of(new.start_week.weeks_after(zone.this_week))
+  weeks_to_start = Size.of(new.start_week.weeks_after(locked.this_week))
     else fail error.bad_request("the start week has passed", code: "week_passed")
   weeks_to_last = weeks_to_start + crop.cm2_per_pot.size - 1
   check_reach(weeks_to_last)
 
-  last_week = zone.this_week.plus(weeks_to_last)
+  last_week = locked.this_week.plus(weeks_to_last)
   batch = row.required(tx.execute_one<Batch>("""
     insert into {access.own_batches(grower)} (zone_id, crop_id, pots, start_week, last_week)
-    values ({zone.id}, {crop.id}, {new.pots}, {new.start_week}, {last_week}) returning *
+    values ({new.zone_id}, {crop.id}, {new.pots}, {new.start_week}, {last_week}) returning *
     """))
-  zone.reserve(edit tx, batch.id.value, space.planted(new.pots, crop.cm2_per_pot, weeks_to_start))
+  plan = space.planted(new.pots, crop.cm2_per_pot, weeks_to_start, new.zone_id)
+  locked.reserve(edit tx, batch.id.value, plan)
   Created(with_weeks(edit tx, batch))
 }
 
-// Locks the zone of a batch that has weeks left, and returns the batch as it then is.
-fn lock_unfinished(edit tx: Tx, id: Int) -> (LockedZone, Batch) {
-  // It's the batch's own zone, and the batch is read again once that's locked.
-  claim before ledger.lock(_, zone_id) {
-    any find(_, found_id) returned found { (found_id, found.zone_id) == (id, zone_id) }
+// A batch that nobody else can change until the transaction ends, and what it has from this week
+// on.
+data Held { batch: Batch, locked: LockedZones, plan: List<Place> }
+
+// Locks a batch that has weeks left, and then its zones.
+fn lock_unfinished(edit tx: Tx, rows: sql.Writable<Batches, sql.Everyone>, id: Int) -> Held {
+  // The batch is locked before its weeks are read, so its zones can't change while it waits for
+  // them.
+  claim before ledger.weeks_of {
+    Tx.find_for_update<Batch, Batches, sql.Everyone, Int>(_, _, id) returned some(_)
   }
 
   claim if succeeds {
-    any ledger.lock returned locked { locked == result.0 }
+    Tx.find_for_update<Batch, Batches, sql.Everyone, Int>(_, _, id) returned some(result.batch)
   }
 
+  // The plan is the batch's own, and every zone that it has a week in is locked.
   claim if succeeds {
-    after ledger.lock(_, _) returned _ {
-      any find(_, found_id) returned found { (found_id, found) == (id, result.1) }
+    any ledger.weeks_of(_, read_id) returned weeks {
+      read_id == id
+        and result.plan == ledger.plan_from(result.locked.this_week, weeks)
+        and any ledger.lock(_, zone_ids) returned locked {
+          locked == result.locked and every week in weeks { zone_ids.has(week.zone_id) }
+        }
     }
   }
 
   claim if succeeds {
-    not result.1.is_cancelled and result.1.last_week >= result.0.this_week
+    not result.batch.is_cancelled and result.batch.last_week >= result.locked.this_week
   }
 
-  zone = ledger.lock(edit tx, find(edit tx, id).zone_id)  // A batch never changes its zone.
-  batch = find(edit tx, id)
+  batch = error.found(tx.find_for_update<Batch>(rows, id))
+  weeks = ledger.weeks_of(edit tx, id)
+  locked = ledger.lock(edit tx, weeks.map(week => week.zone_id))
   if batch.is_cancelled {
     fail error.conflict("the batch was cancelled", code: "batch_cancelled")
   }
 
-  if batch.last_week < zone.this_week {
+  if batch.last_week < locked.this_week {
     fail error.conflict("the batch has finished", code: "batch_finished")
   }
 
-  (zone, batch)
-}
-
-spec fn is_locked_for(zone: LockedZone, batch_id: Int) -> Bool {
-  any lock_unfinished(_, id) returned locked { id == batch_id and locked.0 == zone }
+  Held { batch, plan: ledger.plan_from(locked.this_week, weeks), locked }
 }
 
 type DelayWeeks = Int where 1 <= it <= max_weeks_ahead
@@ -144,49 +149,51 @@ data Delay is Json { weeks: DelayWeeks }
 
 fn delay(manager: Manager, edit tx: Tx, id: Int, wanted: Delay) -> BatchWithWeeks {
   // What the batch holds under the lock is delayed by just the weeks that were asked for.
-  claim before LockedZone.reserve(zone, _, batch_id, plan) {
-    batch_id == id
-      and is_locked_for(zone, id)
-      and any LockedZone.plan_of(read_in, _, read_id) returned held {
-        (read_in, read_id) == (zone, id)
-          and not held.is_empty()
-          and plan == space.delayed(held, wanted.weeks)
-      }
+  claim before LockedZones.reserve(locked, _, batch_id, plan) {
+    batch_id == id and any lock_unfinished(_, _, held_id) returned held {
+      held_id == id
+        and held.locked == locked
+        and not held.plan.is_empty()
+        and plan == space.delayed(held.plan, wanted.weeks)
+    }
   }
 
-  claim if succeeds { LockedZone.reserve returned _ }
+  claim if succeeds { LockedZones.reserve returned _ }
 
-  (zone, batch) = lock_unfinished(edit tx, id)
-  plan = space.delayed(zone.plan_of(edit tx, id), wanted.weeks)
-  check_reach(plan.size - 1)
-  zone.reserve(edit tx, id, plan)
+  managed = access.managed_batches(manager)
+  Held { batch, locked, plan } = lock_unfinished(edit tx, managed, id)
+  later = space.delayed(plan, wanted.weeks)
+  check_reach(later.size - 1)
+  locked.reserve(edit tx, id, later)
 
-  has_started = batch.start_week <= zone.this_week
-  moved = Batch {
+  has_started = batch.start_week <= locked.this_week
+  delayed = Batch {
     ..batch,
     start_week: if has_started { batch.start_week } else { batch.start_week.plus(wanted.weeks) },
     last_week: batch.last_week.plus(wanted.weeks),
   }
 
-  tx.save(access.managed_batches(manager), batch, moved)
-  with_weeks(edit tx, moved)
+  tx.save(managed, batch, delayed)
+  with_weeks(edit tx, delayed)
 }
 
 // This frees the batch's space from this week on. Its past weeks stay, as a record.
 fn cancel(writer: Writer, edit tx: Tx, id: Int) -> BatchWithWeeks {
-  claim before LockedZone.reserve(zone, _, batch_id, plan) {
-    batch_id == id and plan.is_empty() and is_locked_for(zone, id)
+  claim before LockedZones.reserve(locked, _, batch_id, plan) {
+    batch_id == id and plan.is_empty() and any lock_unfinished(_, _, held_id) returned held {
+      held_id == id and held.locked == locked
+    }
   }
 
-  claim if succeeds { LockedZone.reserve returned _ }
+  claim if succeeds { LockedZones.reserve returned _ }
 
   cancellable = access.cancellable_batches(writer)
   if tx.find<Batch>(cancellable, find(edit tx, id).id) is none {
     fail error.forbidden("only its grower or a manager may cancel a batch")
   }
 
-  (zone, batch) = lock_unfinished(edit tx, id)
-  zone.reserve(edit tx, id, [])
+  Held { batch, locked, .. } = lock_unfinished(edit tx, cancellable, id)
+  locked.reserve(edit tx, id, [])
   cancelled = Batch { ..batch, is_cancelled: true }
   tx.save(cancellable, batch, cancelled)
   with_weeks(edit tx, cancelled)

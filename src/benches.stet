@@ -40,23 +40,26 @@ fn add_bench(manager: Manager, edit tx: Tx, zone_id: Int, new: NewBench) -> Crea
 // The bench is gone from this week on, so every batch has to fit without it.
 fn remove_bench(manager: Manager, edit tx: Tx, zone_id: Int, id: Int) {
   // The bench is looked up under its zone's lock, and goes only once that zone can spare its area.
-  claim before find(_, in_zone, _) { ledger.lock(_, in_zone) returned _ }
+  claim before find(_, in_zone, _) {
+    any ledger.lock(_, ids) returned _ { ids == [in_zone] }
+  }
+
   claim before mark_removed(_, _, removed_id, week) {
-    removed_id == id and any ledger.lock(_, locked_id) returned zone {
-      locked_id == zone_id
-        and week == zone.this_week
+    removed_id == id and any ledger.lock(_, ids) returned locked {
+      ids == [zone_id]
+        and week == locked.this_week
         and any find(_, in_zone, found_id) returned bench {
           (in_zone, found_id) == (zone_id, id)
-            and ledger.LockedZone.check_can_spare(zone, _, bench.area_cm2) returned _
+            and ledger.LockedZones.check_can_spare(locked, _, zone_id, bench.area_cm2) returned _
         }
     }
   }
 
   claim if succeeds { mark_removed called }
 
-  zone = ledger.lock(edit tx, zone_id)
-  zone.check_can_spare(edit tx, find(edit tx, zone_id, id).area_cm2)
-  mark_removed(manager, edit tx, id, zone.this_week)
+  locked = ledger.lock(edit tx, [zone_id])
+  locked.check_can_spare(edit tx, zone_id, find(edit tx, zone_id, id).area_cm2)
+  mark_removed(manager, edit tx, id, locked.this_week)
 }
 
 fn find(edit tx: Tx, zone_id: Int, id: Int) -> Bench {

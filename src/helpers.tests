@@ -84,11 +84,20 @@ pub fn weeks_of(batch: Reply) -> Text {
     .join(" ")
 }
 
+// Returns the zone of each of a batch's weeks.
+pub fn zones_of(batch: Reply) -> List<Int> {
+  List.filled_by(batch.int_at("weeks.size"), at => batch.int_at("weeks.{at}.zone_id"))
+}
+
 pub fn overflows(reply: Reply, week: Str, needed_cm2: Int, of: Int) -> Bool {
   is_refused(reply, 409, "zone_full")
     and reply.text_at("week") == week
     and reply.int_at("needed_cm2") == needed_cm2
     and reply.int_at("capacity_cm2") == of
+}
+
+pub fn overflows_zone(reply: Reply, zone_id: Int, week: Str, needed_cm2: Int, of: Int) -> Bool {
+  overflows(reply, week, needed_cm2, of) and reply.int_at("zone_id") == zone_id
 }
 
 // Every row that a change to a zone's space may touch.

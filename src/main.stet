@@ -55,23 +55,28 @@ claim never uses access.managed_accounts except [
 ]
 
 // Every route that changes a reservation goes through the ledger's check.
-claim never uses ledger.LockedZone.write except [ledger.LockedZone.reserve]
-claim never uses access.reservations_to_write except [ledger.LockedZone.write]
-claim never uses ledger.LockedZone.reserve except [batches.reserve, batches.delay, batches.cancel]
+claim never uses ledger.LockedZones.write except [ledger.LockedZones.reserve]
+claim never uses access.reservations_to_write except [ledger.LockedZones.write]
+claim never uses ledger.LockedZones.reserve except [batches.reserve, batches.delay, batches.cancel]
 
 // A bench is only added, or removed after its check.
 claim never uses access.managed_benches except [benches.add_bench, benches.mark_removed]
 claim never uses benches.mark_removed except [benches.remove_bench]
 
 // A zone is checked and written in the transaction that locked it.
-claim before ledger.LockedZone.reserve(zone, _, _, _) inside db.change { ledger.lock returned zone }
-
-claim before ledger.LockedZone.check_can_spare(zone, _, _) inside db.change {
-  ledger.lock returned zone
+claim before ledger.LockedZones.reserve(locked, _, _, _) inside db.change {
+  ledger.lock returned locked
 }
 
+claim before ledger.LockedZones.check_can_spare(locked, _, _, _) inside db.change {
+  ledger.lock returned locked
+}
+
+// A transaction locks all of its zones in one call, which puts them in order.
+claim before ledger.lock inside db.change { ledger.lock never called }
+
 // A batch is planned from a schedule that can't be replaced until its transaction ends.
-claim before space.planted(_, schedule, _) inside db.change {
+claim before space.planted(_, schedule, _, _) inside db.change {
   any Tx.find_for_update<crops.Crop, access.Crops, sql.Everyone, Int> returned some(crop) {
     crop.cm2_per_pot == schedule
   }
@@ -83,8 +88,8 @@ claim never uses access.crops_to_lock except [crops.lock]
 claim never uses refusals.zone_full except [ledger.check_fits]
 
 claim never uses ledger.check_fits except [
-  ledger.LockedZone.reserve,
-  ledger.LockedZone.check_can_spare,
+  ledger.LockedZones.reserve,
+  ledger.LockedZones.check_can_spare,
 ]
 
 // HOSTS lists the names that the server answers to, and DATABASE_URL names the database.

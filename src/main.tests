@@ -2,8 +2,8 @@
 import json
 import server/scenarios { Reply, TestClient, move_clock }
 import ./helpers {
-  admin, all_rows, book, is_refused, new_crop, new_person, new_zone, overflows, post_bench,
-  post_delay, skip_weeks, weeks_of, with_server,
+  admin, all_rows, book, is_refused, new_crop, new_person, new_zone, overflows_zone, post_bench,
+  post_delay, skip_weeks, weeks_of, with_server, zones_of,
 }
 
 with scenarios
@@ -90,7 +90,7 @@ fn Model.settle(edit self, take changed: Model, reply: Reply) {
     capacity = changed.capacity(zone)
     if changed.weeks_from(@now).first_where(week => changed.used(zone, week) > capacity)
         is some(week) {
-      expect overflows(reply, name_of(week), changed.used(zone, week), of: capacity)
+      expect overflows_zone(reply, zone.id, name_of(week), changed.used(zone, week), of: capacity)
       return
     }
   }
@@ -209,6 +209,7 @@ fn Model.expect_forecast(self, seen: Reply, first: Int) {
 fn Batch.expect_shown(self, seen: Reply) {
   expect (seen.int_at("grower_id"), seen.int_at("zone_id")) == (@grower.id, @zone.id)
   expect weeks_of(seen) == @stays().map(stay => "{name_of(stay.week)}={stay.area}").join(" ")
+  expect zones_of(seen) == @stays().map(_ => @zone.id)
   expect seen.text_at("start_week") == name_of(@life[0].week)
   expect seen.text_at("last_week") == name_of(@last_week())
   expect seen.json_at("is_cancelled") == "{@cancelled_in is not none}"

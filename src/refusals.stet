@@ -5,7 +5,7 @@ import server/http
 import ./calendar { Week }
 
 // `needed_cm2` is what all of the zone's batches would need in that week, after the change.
-pub data ZoneFull { week: Week, capacity_cm2: Int, needed_cm2: Int }
+pub data ZoneFull { zone_id: Int, week: Week, capacity_cm2: Int, needed_cm2: Int }
 
 const attachment_name: Str = "zone_full"
 
@@ -14,6 +14,7 @@ pub fn zone_full(full: ZoneFull) -> error.Error {
   body = json.object()
     .put("error", "the zone would overflow in week {full.week}")
     .put("code", "zone_full")
+    .put("zone_id", full.zone_id)
     .put("week", full.week)
     .put("capacity_cm2", full.capacity_cm2)
     .put("needed_cm2", full.needed_cm2)

@@ -1,7 +1,7 @@
 // The arithmetic of bench space. Nothing here touches the database or the clock.
 //
-// A plan is a list of areas, one for each week: item 0 is this week's, item 1 is next week's, and
-// so on. It needs nothing after its end. What a whole zone has reserved is a plan too.
+// A plan is a list of places, one for each week: item 0 is this week's, item 1 is next week's, and
+// so on. It needs nothing after its end. A zone's totals are a list of areas, in the same order.
 
 // Every area is a whole number of square centimeters. These limits are far beyond any greenhouse's.
 pub type BenchArea = Int where 1 <= it <= 1_000_000_000
@@ -11,59 +11,82 @@ pub type Pots = Int where 1 <= it <= 10_000_000
 // A crop's area per pot, for each week of its age. Its size is the crop's life.
 pub type Schedule = List<PotArea> where 1 <= it.size <= 260, "must have 1 to 260 weeks"
 
-spec fn area_in(plan: [Int], week: Int) -> Int { plan.get(week) else 0 }
+// Where a batch is in one week, and how much it needs there. Before it starts, its area is 0.
+pub data Place { zone_id: Int, area: Int }
 
-// Returns the plan of a new batch.
-pub fn planted(pots: Pots, schedule: Schedule, weeks_to_start: Size) -> List<Int> {
+spec fn area_in(totals: [Int], week: Int) -> Int { totals.get(week) else 0 }
+
+// Returns the plan of a new batch that stays in one zone.
+pub fn planted(pots: Pots, schedule: Schedule, weeks_to_start: Size, zone_id: Int) -> List<Place> {
   claim result.size == weeks_to_start + schedule.size
-  claim every week in 0..weeks_to_start { result[week] == 0 }
-  claim every age in 0..schedule.size { result[weeks_to_start + age] == pots * schedule[age] }
+  claim every week in 0..weeks_to_start { result[week].area == 0 }
+  claim every age in 0..schedule.size { result[weeks_to_start + age].area == pots * schedule[age] }
+  claim every place in result { place.zone_id == zone_id }
 
-  List.filled(weeks_to_start, 0) + schedule.map(per_pot => pots * per_pot)
+  List.filled(weeks_to_start, Place { zone_id, area: 0 })
+    + schedule.map(per_pot => Place { zone_id, area: pots * per_pot })
 }
 
 // Returns the plan of a batch whose remaining weeks come `weeks` later. Until then it stays as it
-// is now: plants that are on a bench keep their area, and a batch that hasn't started needs none.
-pub fn delayed(plan: [Int], weeks: Size) -> List<Int> {
+// is now: plants that are on a bench keep their place, and a batch that hasn't started needs none.
+pub fn delayed(plan: [Place], weeks: Size) -> List<Place> {
   require not plan.is_empty()
   claim result.size == weeks + plan.size
   claim every week in 0..weeks { result[week] == plan[0] }
   claim every week in 0..plan.size { result[weeks + week] == plan[week] }
 
   // The harm: plants that have a place in every week of their life are never left without one.
-  claim if plan.all(area => area > 0) { result.all(area => area > 0) }
+  claim if plan.all(place => place.area > 0) { result.all(place => place.area > 0) }
 
   List.filled(weeks, plan[0]) + plan
 }
 
-pub data Overflow { week: Size, needed: Int }
+// A zone's bench area, and the totals of its other batches.
+pub data Room { capacity: Int, others: List<Int> }
 
-spec fn fits(capacity: Int, others: [Int], plan: [Int], week: Int) -> Bool {
-  area_in(plan, week) == 0 or area_in(others, week) + area_in(plan, week) <= capacity
+pub data Overflow { week: Size, zone_id: Int, capacity: Int, needed: Int }
+
+spec fn fits(rooms: Map<Int, Room>, place: Place, week: Int) -> Bool {
+  place.area == 0
+    or (rooms.get(place.zone_id) is some(room)
+      and area_in(room.others, week) + place.area <= room.capacity)
 }
 
-// Returns the first week in which the plan needs more than the other batches have left.
-pub fn first_overflow(capacity: Int, others: [Int], plan: [Int]) -> Overflow? {
+// Returns the first week in which the plan needs more than the other batches have left in that
+// week's zone. `rooms` has each of the plan's zones, by its id.
+pub fn first_overflow(rooms: Map<Int, Room>, plan: [Place]) -> Overflow? {
   claim if result is none {
-    every week: Int { fits(capacity, others, plan, week) }
+    every week in 0..plan.size { fits(rooms, plan[week], week) }
   }
 
   claim if result is some(found) {
-    not fits(capacity, others, plan, found.week)
-      and found.needed == area_in(others, found.week) + area_in(plan, found.week)
-      and every week in 0..found.week { fits(capacity, others, plan, week) }
+    plan.get(found.week) is some(place)
+      and not fits(rooms, place, found.week)
+      and found.zone_id == place.zone_id
+      and rooms.get(place.zone_id) is some(room)
+      and found.capacity == room.capacity
+      and found.needed == area_in(room.others, found.week) + place.area
+      and every week in 0..found.week { fits(rooms, plan[week], week) }
   }
 
-  // The harm: a plan that's accepted never overfills a week that wasn't overfull before.
-  claim every week: Int {
-    if result is none and area_in(others, week) <= capacity {
-      area_in(others, week) + area_in(plan, week) <= capacity
+  // The harm: a plan that's accepted never overfills any zone's week that wasn't overfull before.
+  claim every zone_id, room in rooms {
+    every week in 0..plan.size {
+      if result is none
+          and plan[week].zone_id == zone_id
+          and area_in(room.others, week) <= room.capacity {
+        area_in(room.others, week) + plan[week].area <= room.capacity
+      }
     }
   }
 
-  for week, area in plan {
-    needed = area + (others.get(week) else 0)
-    if area != 0 and needed > capacity { return Overflow { week, needed } }
+  for week, place in plan {
+    if place.area == 0 { continue }
+    room = rooms.get(place.zone_id) else panic("each of a plan's zones has a room")
+    needed = place.area + (room.others.get(week) else 0)
+    if needed > room.capacity {
+      return Overflow { week, zone_id: place.zone_id, capacity: room.capacity, needed }
+    }
   }
 
   none

@@ -27,6 +27,13 @@ pub fn with_capacity() -> sql.Rows<Zone> {
 
 pub fn find(edit tx: Tx, id: Int) -> Zone { error.found(tx.find<Zone>(with_capacity(), id)) }
 
+// Returns these zones' capacities, by id. Adding a bench takes no lock, so this is one statement,
+// which sees them all as they were at one moment.
+pub fn capacities(edit tx: Tx, ids: [Int]) -> Map<Int, Int> {
+  found = tx.all<Zone>("select * from {with_capacity()} zone where id = any({ids})")
+  Map.of(found, zone => (zone.id.value, zone.capacity_cm2))
+}
+
 fn list_zones(_: SignedIn<Bearer>, paging: Paging) -> Page<Zone> {
   db.page<Zone>(with_capacity(), "id", paging.page())
 }
