@@ -1,4 +1,4 @@
-// A batch is a grower's pots of one crop, which start together in one zone.
+// A batch is a grower's pots of one crop, which start together and move between zones together.
 import error
 import format
 import json { Json }
@@ -12,6 +12,7 @@ import ./access { Batches, Bearer, Manager, Paging, Writer }
 import ./calendar { Week }
 import ./crops
 import ./ledger { BatchWeek, LockedZones }
+import ./moves { Move }
 import ./space { Place, Pots }
 
 pub fn add_routes(edit router: http.Router<Bearer>) {
@@ -40,7 +41,13 @@ data Filter is http.Query { zone_id: Int? = none, grower_id: Int? = none }
 
 fn list_batches(_: SignedIn<Bearer>, filter: Filter, paging: Paging) -> Page<Batch> {
   var rows = access.batches()
-  if filter.zone_id is some(id) { rows = rows.where("zone_id = {id}") }
+  if filter.zone_id is some(id) {
+    rows = rows.where_any([
+      "zone_id = {id}",
+      "id in (select batch_id from {access.reservations()} where reservation.zone_id = {id})",
+    ])
+  }
+
   if filter.grower_id is some(id) { rows = rows.where("grower_id = {id}") }
   db.page<Batch>(rows, "id", paging.page())
 }
@@ -65,24 +72,36 @@ fn check_reach(weeks_ahead: Int) {
   )
 }
 
-data NewBatch is Json { zone_id: Int, crop_id: Int, pots: Pots, start_week: Week }
+data NewBatch is Json {
+  zone_id: Int,
+  crop_id: Int,
+  pots: Pots,
+  start_week: Week,
+  moves: List<Move> = [],
+}
 
 fn reserve(grower: Writer, edit tx: Tx, new: NewBatch) -> Created<BatchWithWeeks> {
-  // The batch that's added is given the plan that was asked for, in the zone that was asked for.
+  // The batch that's added is given the plan that was asked for, in the zones that were asked for.
   claim before LockedZones.reserve(locked, _, id, plan) {
-    (any ledger.lock(_, ids) returned found { ids == [new.zone_id] and found == locked })
+    (any ledger.lock(_, ids) returned found {
+      ids == [new.zone_id] + new.moves.map(move => move.zone_id) and found == locked
+    })
       and (any Tx.execute_one<Batch> returned some(added) { id == added.id.value })
       and any crops.lock(_, crop_id) returned crop {
         crop_id == new.crop_id
           and Size.of(new.start_week.weeks_after(locked.this_week)) is some(weeks_to_start)
-          and plan == space.planted(new.pots, crop.cm2_per_pot, weeks_to_start, new.zone_id)
+          and plan == moves.applied(
+            space.planted(new.pots, crop.cm2_per_pot, weeks_to_start, new.zone_id),
+            new.moves,
+            locked.this_week,
+          )
       }
   }
 
   claim if succeeds { LockedZones.reserve returned _ }
 
-  // The crop comes second, so that a wait for this zone doesn't hold up its batches in others.
-  locked = ledger.lock(edit tx, [new.zone_id])
+  // The crop comes second, so that a wait for these zones doesn't hold up its batches in others.
+  locked = ledger.lock(edit tx, [new.zone_id] + new.moves.map(move => move.zone_id))
   crop = crops.lock(edit tx, new.crop_id)
   weeks_to_start = Size.of(new.start_week.weeks_after(locked.this_week))
     else fail error.bad_request("the start week has passed", code: "week_passed")
@@ -90,12 +109,14 @@ fn reserve(grower: Writer, edit tx: Tx, new: NewBatch) -> Created<BatchWithWeeks
   check_reach(weeks_to_last)
 
   last_week = locked.this_week.plus(weeks_to_last)
+  moves.check_weeks(new.moves, locked.this_week, first: new.start_week.plus(1), last: last_week)
+
   batch = row.required(tx.execute_one<Batch>("""
     insert into {access.own_batches(grower)} (zone_id, crop_id, pots, start_week, last_week)
     values ({new.zone_id}, {crop.id}, {new.pots}, {new.start_week}, {last_week}) returning *
     """))
   plan = space.planted(new.pots, crop.cm2_per_pot, weeks_to_start, new.zone_id)
-  locked.reserve(edit tx, batch.id.value, plan)
+  locked.reserve(edit tx, batch.id.value, moves.applied(plan, new.moves, locked.this_week))
   Created(with_weeks(edit tx, batch))
 }
 

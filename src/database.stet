@@ -160,5 +160,24 @@ pub Migrations is db.Schema {
           where issuer.id = account.token_issued_by and issuer.token_hash is not null)
         """,
     ),
+    // A batch's weeks may now be in other zones than its own. An older build's delay would put them
+    // all back in that one, so it mustn't start again.
+    db.step(
+      "let_batches_move",
+      """
+        alter table reservation drop constraint reservation_zone_id_batch_id_fkey,
+          add foreign key (batch_id) references batch;
+        create index reservation_by_zone on reservation (zone_id, batch_id)
+        """,
+    ).block_rollback(),
+    db_rules.always(
+      "batch_starts_in_its_zone",
+      "batch",
+      """
+        not exists (select 1 from reservation
+          where reservation.batch_id = batch.id and reservation.week = batch.start_week
+            and reservation.zone_id <> batch.zone_id)
+        """,
+    ),
   ]
 }

@@ -99,6 +99,21 @@ test "the database itself refuses a cancellation that doesn't free the end of a 
   })
 }
 
+test "the database itself keeps a batch's start week in its own zone, and each week in just one" {
+  with_server(() => {
+    (ann, crop) = (new_person("ann"), new_crop("Fern", [1, 2]))
+    for name in ["North", "South"] {
+      expect book(ann, new_zone(name, [100]), crop, 1, "2027-W10").status() == 201
+    }
+
+    expect not commits("update batch set zone_id = 2 where id = 1")
+    expect not commits("update reservation set zone_id = 2 where week = '2027-W10'")
+    expect not commits("insert into reservation values (1, 2, '2027-W11', 1)")
+    expect not commits("insert into reservation values (99, 2, '2027-W11', 1)")
+    expect commits("update reservation set zone_id = 2 where week = '2027-W11'")
+  })
+}
+
 test "the database counts a batch's weeks through a year that has 53" {
   with_server(() => {
     (ann, zone, crop) = (new_person("ann"), new_zone("North", [100]), new_crop("Fern", [1, 2, 5]))

@@ -1,6 +1,6 @@
 // What the scenes share. Each runs the real server beside an empty database, on a simulated network
 // and clock. The clock starts on Monday 2027-03-01, which is in week 2027-W09.
-import json
+import json { Json }
 import sql
 import server/db { Schema }
 import server/scenarios { Reply, TestClient, as_user, day, move_clock }
@@ -67,6 +67,20 @@ pub fn new_zone(name: Str, benches_cm2: [Int]) -> Int {
 pub fn book(client: TestClient, zone_id: Int, crop_id: Int, pots: Int, start_week: Str) -> Reply {
   body = json.object().put("zone_id", zone_id).put("crop_id", crop_id).put("pots", pots)
   client.post("/batches", body.put("start_week", start_week).finish())
+}
+
+pub data SentMove is Json { week: Text, zone_id: Int }
+
+pub fn book_moving(
+  client: TestClient,
+  zone_id: Int,
+  crop_id: Int,
+  pots: Int,
+  start_week: Str,
+  moves: [SentMove],
+) -> Reply {
+  body = json.object().put("zone_id", zone_id).put("crop_id", crop_id).put("pots", pots)
+  client.post("/batches", body.put("start_week", start_week).put("moves", moves).finish())
 }
 
 pub fn post_delay(client: TestClient, batch_id: Int, weeks: Int) -> Reply {
