@@ -208,8 +208,8 @@ pub fn managed_batches(manager: Manager) -> sql.Writable<Batches, sql.Everyone> 
   Batches.whole().for_staff(manager.staff)
 }
 
-// A manager may cancel anyone's batch, and a grower only their own.
-pub fn cancellable_batches(writer: Writer) -> sql.Writable<Batches, sql.Everyone> {
+// A manager may move or cancel anyone's batch, and a grower only their own.
+pub fn changeable_batches(writer: Writer) -> sql.Writable<Batches, sql.Everyone> {
   if writer.user.staff is some(staff) { return Batches.whole().for_staff(staff) }
   Batches.whole().shared().where("grower_id = {writer.user.caller.id.account_id}")
 }

@@ -2,7 +2,10 @@ import server/access_test { Customer }
 import server/request_search
 import server/scenarios
 import server/test_db
-import ./helpers { admin, book, new_crop, new_person, new_zone, post_delay, with_server }
+import ./helpers {
+  SentMove, admin, book, book_moving, new_crop, new_person, new_zone, post_delay, post_moves,
+  with_server,
+}
 
 with scenarios
 
@@ -14,6 +17,12 @@ fn set_up_grower(name: Str) -> Customer {
   _ = post_delay(admin(), ids[0], 1)
   _ = book(new_person("{name}'s colleague"), zone, new_crop("{name} 2", [3]), 10, "2027-W11")
   _ = new_zone("{name} 2", [])
+  there_and_back = [
+    SentMove { week: "2027-W11", zone_id: new_zone("{name} 3", [500]) },
+    SentMove { week: "2027-W12", zone_id: zone },
+  ]
+  _ = book_moving(grower, zone, new_crop("{name} 3", [1, 1, 1]), 10, "2027-W10", there_and_back)
+  _ = post_moves(grower, ids[1], there_and_back)
   _ = grower.get("/forecast?from=2027-W10&to=2027-W12")
   for list in [
     "/accounts",
@@ -30,7 +39,9 @@ fn set_up_grower(name: Str) -> Customer {
   Customer {
     people: [grower],
     staff: [admin()],
-    refused: [(grower, "POST PUT PATCH DELETE /* except /batches /batches/:id/cancel")],
+    refused: [
+      (grower, "POST PUT PATCH DELETE /* except /batches /batches/:id/move /batches/:id/cancel"),
+    ],
     never_changes: [
       ([grower], "select * from batch where grower_id <> {grower_id} order by id"),
       (
@@ -54,7 +65,9 @@ test "a grower writes nothing but their own batches" {
 // The zone is small, so that a few requests can fill it.
 fn set_up_small_zone(name: Str) -> Customer {
   (grower, zone, crop) = (new_person(name), new_zone(name, [3, 2]), new_crop(name, [1, 2]))
-  _ = post_delay(admin(), book(grower, zone, crop, 1, "2027-W09").int_at("id"), 1)
+  id = book(grower, zone, crop, 1, "2027-W09").int_at("id")
+  _ = post_delay(admin(), id, 1)
+  _ = post_moves(grower, id, [SentMove { week: "2027-W11", zone_id: new_zone("{name} 2", [3]) }])
   Customer { people: [grower], staff: [admin()] }
 }
 

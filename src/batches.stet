@@ -19,6 +19,7 @@ pub fn add_routes(edit router: http.Router<Bearer>) {
   router.read("GET /batches", list_batches)
   router.query("GET /batches/:id", show_batch)
   router.change("POST /batches", reserve)
+  router.change("POST /batches/:id/move", move_batch)
   router.change("POST /batches/:id/delay", delay)
   router.change("POST /batches/:id/cancel", cancel)
 }
@@ -124,8 +125,13 @@ fn reserve(grower: Writer, edit tx: Tx, new: NewBatch) -> Created<BatchWithWeeks
 // on.
 data Held { batch: Batch, locked: LockedZones, plan: List<Place> }
 
-// Locks a batch that has weeks left, and then its zones.
-fn lock_unfinished(edit tx: Tx, rows: sql.Writable<Batches, sql.Everyone>, id: Int) -> Held {
+// Locks a batch that has weeks left, and then its zones and any that it's going to.
+fn lock_unfinished(
+  edit tx: Tx,
+  rows: sql.Writable<Batches, sql.Everyone>,
+  id: Int,
+  going_to: [Int] = [],
+) -> Held {
   // The batch is locked before its weeks are read, so its zones can't change while it waits for
   // them.
   claim before ledger.weeks_of {
@@ -136,13 +142,15 @@ fn lock_unfinished(edit tx: Tx, rows: sql.Writable<Batches, sql.Everyone>, id: I
     Tx.find_for_update<Batch, Batches, sql.Everyone, Int>(_, _, id) returned some(result.batch)
   }
 
-  // The plan is the batch's own, and every zone that it has a week in is locked.
+  // The plan is the batch's own, and every zone that it has a week in or is going to is locked.
   claim if succeeds {
     any ledger.weeks_of(_, read_id) returned weeks {
       read_id == id
         and result.plan == ledger.plan_from(result.locked.this_week, weeks)
         and any ledger.lock(_, zone_ids) returned locked {
-          locked == result.locked and every week in weeks { zone_ids.has(week.zone_id) }
+          locked == result.locked
+            and (every zone_id in going_to { zone_ids.has(zone_id) })
+            and every week in weeks { zone_ids.has(week.zone_id) }
         }
     }
   }
@@ -153,7 +161,7 @@ fn lock_unfinished(edit tx: Tx, rows: sql.Writable<Batches, sql.Everyone>, id: I
 
   batch = error.found(tx.find_for_update<Batch>(rows, id))
   weeks = ledger.weeks_of(edit tx, id)
-  locked = ledger.lock(edit tx, weeks.map(week => week.zone_id))
+  locked = ledger.lock(edit tx, weeks.map(week => week.zone_id) + going_to)
   if batch.is_cancelled {
     fail error.conflict("the batch was cancelled", code: "batch_cancelled")
   }
@@ -165,13 +173,49 @@ fn lock_unfinished(edit tx: Tx, rows: sql.Writable<Batches, sql.Everyone>, id: I
   Held { batch, plan: ledger.plan_from(locked.this_week, weeks), locked }
 }
 
+data NewMoves is Json { moves: List<Move> }
+
+fn move_batch(writer: Writer, edit tx: Tx, id: Int, wanted: NewMoves) -> BatchWithWeeks {
+  // Just the moves that were asked for are made, to what the batch holds under the lock, and only
+  // if they're within its life.
+  claim before LockedZones.reserve(locked, _, batch_id, plan) {
+    batch_id == id and any lock_unfinished(id: held_id) returned held {
+      held_id == id
+        and held.locked == locked
+        and plan == moves.applied(held.plan, wanted.moves, locked.this_week)
+        and moves.check_weeks(
+          wanted.moves, locked.this_week, held.batch.start_week, held.batch.last_week,
+        ) returned _
+    }
+  }
+
+  claim if succeeds { LockedZones.reserve returned _ }
+
+  changeable = access.changeable_batches(writer)
+  if tx.find<Batch>(changeable, find(edit tx, id).id) is none {
+    fail error.forbidden("only its grower or a manager may move a batch")
+  }
+
+  going_to = wanted.moves.map(move => move.zone_id)
+  Held { batch, locked, plan } = lock_unfinished(edit tx, changeable, id, going_to)
+  first =
+    wanted.moves.first() else fail error.bad_request("the list has no moves", code: "bad_move")
+  moves.check_weeks(wanted.moves, locked.this_week, first: batch.start_week, last: batch.last_week)
+  locked.reserve(edit tx, id, moves.applied(plan, wanted.moves, locked.this_week))
+
+  zone_id = if first.week == batch.start_week { first.zone_id } else { batch.zone_id }
+  moved = Batch { ..batch, zone_id }
+  tx.save(changeable, batch, moved)
+  with_weeks(edit tx, moved)
+}
+
 type DelayWeeks = Int where 1 <= it <= max_weeks_ahead
 data Delay is Json { weeks: DelayWeeks }
 
 fn delay(manager: Manager, edit tx: Tx, id: Int, wanted: Delay) -> BatchWithWeeks {
   // What the batch holds under the lock is delayed by just the weeks that were asked for.
   claim before LockedZones.reserve(locked, _, batch_id, plan) {
-    batch_id == id and any lock_unfinished(_, _, held_id) returned held {
+    batch_id == id and any lock_unfinished(id: held_id) returned held {
       held_id == id
         and held.locked == locked
         and not held.plan.is_empty()
@@ -201,21 +245,21 @@ fn delay(manager: Manager, edit tx: Tx, id: Int, wanted: Delay) -> BatchWithWeek
 // This frees the batch's space from this week on. Its past weeks stay, as a record.
 fn cancel(writer: Writer, edit tx: Tx, id: Int) -> BatchWithWeeks {
   claim before LockedZones.reserve(locked, _, batch_id, plan) {
-    batch_id == id and plan.is_empty() and any lock_unfinished(_, _, held_id) returned held {
-      held_id == id and held.locked == locked
-    }
+    batch_id == id
+      and plan.is_empty()
+      and any lock_unfinished(id: held_id) returned held { held_id == id and held.locked == locked }
   }
 
   claim if succeeds { LockedZones.reserve returned _ }
 
-  cancellable = access.cancellable_batches(writer)
-  if tx.find<Batch>(cancellable, find(edit tx, id).id) is none {
+  changeable = access.changeable_batches(writer)
+  if tx.find<Batch>(changeable, find(edit tx, id).id) is none {
     fail error.forbidden("only its grower or a manager may cancel a batch")
   }
 
-  Held { batch, locked, .. } = lock_unfinished(edit tx, cancellable, id)
+  Held { batch, locked, .. } = lock_unfinished(edit tx, changeable, id)
   locked.reserve(edit tx, id, [])
   cancelled = Batch { ..batch, is_cancelled: true }
-  tx.save(cancellable, batch, cancelled)
+  tx.save(changeable, batch, cancelled)
   with_weeks(edit tx, cancelled)
 }

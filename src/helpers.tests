@@ -83,6 +83,10 @@ pub fn book_moving(
   client.post("/batches", body.put("start_week", start_week).put("moves", moves).finish())
 }
 
+pub fn post_moves(client: TestClient, batch_id: Int, moves: [SentMove]) -> Reply {
+  client.post("/batches/{batch_id}/move", json.object().put("moves", moves).finish())
+}
+
 pub fn post_delay(client: TestClient, batch_id: Int, weeks: Int) -> Reply {
   client.post("/batches/{batch_id}/delay", json.object().put("weeks", weeks).finish())
 }

@@ -22,11 +22,12 @@ import ./space
 import ./zones
 
 fn add_routes(edit router: http.Router<Bearer>) {
-  // Every route that writes is for managers alone, apart from these two.
+  // Every route that writes is for managers alone, apart from these three.
   claim before http.Router.adds(_, route, _) {
     not route.writes
       or route.entry is :staff
       or route.text == "POST /batches"
+      or route.text == "POST /batches/:id/move"
       or route.text == "POST /batches/:id/cancel"
   }
 
@@ -57,7 +58,13 @@ claim never uses access.managed_accounts except [
 // Every route that changes a reservation goes through the ledger's check.
 claim never uses ledger.LockedZones.write except [ledger.LockedZones.reserve]
 claim never uses access.reservations_to_write except [ledger.LockedZones.write]
-claim never uses ledger.LockedZones.reserve except [batches.reserve, batches.delay, batches.cancel]
+
+claim never uses ledger.LockedZones.reserve except [
+  batches.reserve,
+  batches.move_batch,
+  batches.delay,
+  batches.cancel,
+]
 
 // A bench is only added, or removed after its check.
 claim never uses access.managed_benches except [benches.add_bench, benches.mark_removed]

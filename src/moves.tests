@@ -1,7 +1,8 @@
+import sql
 import server/scenarios { Reply, TestClient }
 import ./helpers {
   SentMove, admin, all_rows, book_moving, is_refused, new_crop, new_person, new_zone,
-  overflows_zone, post_delay, skip_weeks, with_server, zones_of,
+  overflows_zone, post_delay, post_moves, skip_weeks, with_older_database, with_server, zones_of,
 }
 
 with scenarios
@@ -113,11 +114,13 @@ test "a batch keeps a bench only where it has weeks left, and a cancelled one ke
     (ann, _) = set_up()
     id = plant_warm_then_cool(ann, 200).int_at("id")
     skip_weeks(3)
+    expect is_refused(post_moves(ann, id, [to(cool, 2)]), 400, "week_passed")
     expect admin().delete("/zones/{warm}/benches/1").status() == 204
     expect overflows_zone(admin().delete("/zones/{cool}/benches/2"), cool, week(3), 45_000, of: 0)
 
     expect has_weeks(ann.post("/batches/{id}/cancel", ""), 1, [warm, warm], [20_000, 20_000])
     expect (listed_in(warm), listed_in(cool)) == (1, 0)
+    expect is_refused(post_moves(ann, id, [to(cool, 4)]), 409, "batch_cancelled")
     expect admin().delete("/zones/{cool}/benches/2").status() == 204
   })
 }
@@ -162,5 +165,95 @@ test "a zone's list has each batch once across its pages, even one that only was
     expect [0, 1].map(at => second.int_at("items.{at}.id")) == [4, 5]
     expect second.int_at("items.size") == 2
     expect ann.get("/batches?zone_id={cool}&grower_id=2").int_at("items.size") == 1
+  })
+}
+
+// ## Moving a batch that's booked
+
+test "its grower or a manager moves a batch, which keeps its areas" {
+  with_server(() => {
+    (ann, bob) = set_up()
+    id = plant_warm_then_cool(ann, 100).int_at("id")
+    expect admin().put("/crops/1/schedule", `{"cm2_per_pot":[1,1]}`).status() == 200
+    before = all_rows()
+    expect overflows_zone(post_moves(ann, id, [to(warm, 3)]), warm, week(4), 40_000, of: 30_000)
+    (postponed, areas) = ([to(warm, 3), to(cool, 4)], [10_000, 10_000, 22_500, 40_000])
+    expect post_moves(bob, id, postponed).status() == 403
+    expect all_rows() == before
+
+    moved = post_moves(ann, id, postponed)
+    expect moved.status() == 200 and has_weeks(moved, 1, [warm, warm, warm, cool], areas)
+
+    whole = post_moves(new_person("meg", "manager"), id, [to(cool, 1)])
+    expect whole.int_at("zone_id") == cool and has_weeks(whole, 1, [cool, cool, cool, cool], areas)
+    expect listed_in(warm) == 0 and bob.get("/batches/{id}").body == whole.body
+  })
+}
+
+test "a move needs a real batch and zone, and ascending weeks that the batch has left" {
+  with_server(() => {
+    (ann, _) = set_up()
+    id = plant_warm_then_cool(ann, 10).int_at("id")
+    before = all_rows()
+    bad: List<List<SentMove>> = [
+      [],
+      [to(cool, 0)],
+      [to(cool, 5)],
+      [to(cool, 2), to(warm, 2)],
+      [to(cool, 4), to(warm, 3)],
+    ]
+    for moves in bad {
+      expect is_refused(post_moves(ann, id, moves), 400, "bad_move")
+    }
+
+    expect is_refused(post_moves(ann, id, [to(cool, 5), to(cool, -1)]), 400, "week_passed")
+    expect post_moves(ann, id, [to(cool, 2), to(99, 3)]).status() == 404
+    expect post_moves(ann, 99, [to(cool, 2)]).status() == 404
+    expect all_rows() == before
+
+    skip_weeks(4)
+    expect zones_of(post_moves(ann, id, [to(warm, 4)])) == [warm, warm, cool, warm]
+    skip_weeks(1)
+    expect is_refused(post_moves(ann, id, [to(cool, 5)]), 409, "batch_finished")
+  })
+}
+
+test "a move that's sent again with its key doesn't undo a later one, and a revoked token makes none" {
+  with_server(() => {
+    (ann, _) = set_up()
+    id = plant_warm_then_cool(ann, 10).int_at("id")
+    keyed = ann.with_header("idempotency-key", "first")
+    first = post_moves(keyed, id, [to(cool, 1)])
+    expect first.status() == 200 and post_moves(ann, id, [to(warm, 1)]).status() == 200
+    expect post_moves(keyed, id, [to(cool, 1)]).body == first.body
+
+    expect admin().delete("/accounts/2/token").status() == 204
+    expect post_moves(ann, id, [to(cool, 1)]).status() == 401
+    expect zones_of(admin().get("/batches/{id}")) == [warm, warm, warm, warm]
+  })
+}
+
+// ann's 50 pots started in Cool last week.
+const rows_before_moves: Sql = """
+  insert into account (name, role) values ('ann', 'grower');
+  insert into zone (name) values ('Warm'), ('Cool');
+  insert into bench (zone_id, name, area_cm2) values (1, 'B0', 30000), (2, 'B0', 100000);
+  insert into crop (name, cm2_per_pot) values ('Geranium', array[100, 100, 225, 400]);
+  insert into zone_week values (2, '2027-W08'), (2, '2027-W09'), (2, '2027-W10'), (2, '2027-W11');
+  with booked as (insert into batch (grower_id, zone_id, crop_id, pots, start_week, last_week)
+    values (2, 2, 1, 50, '2027-W08', '2027-W11'))
+  insert into reservation values (1, 2, '2027-W08', 5000), (1, 2, '2027-W09', 5000),
+    (1, 2, '2027-W10', 11250), (1, 2, '2027-W11', 20000)
+  """
+
+test "a batch from before there were moves keeps its zone, and can be moved" {
+  with_older_database(16, rows_before_moves, () => {
+    ann = helpers.with_token("ann", admin().post("/accounts/2/token", "").text_at("token"))
+    areas = [5000, 5000, 11_250, 20_000]
+    expect has_weeks(ann.get("/batches/1"), -1, [cool, cool, cool, cool], areas)
+    expect forecast(cool) == [(week(2), 80_000), (week(1), 88_750), (week(0), 95_000)]
+
+    moved = post_moves(ann, 1, [to(warm, 0)])
+    expect moved.int_at("zone_id") == cool and has_weeks(moved, -1, [cool, warm, warm, warm], areas)
   })
 }
