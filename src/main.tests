@@ -2,8 +2,8 @@
 import json
 import server/scenarios { Reply, TestClient, move_clock }
 import ./helpers {
-  admin, all_rows, book, is_refused, new_crop, new_person, new_zone, overflows_zone, post_bench,
-  post_delay, skip_weeks, weeks_of, with_server, zones_of,
+  SentMove, admin, all_rows, book, book_moving, is_refused, new_crop, new_person, new_zone,
+  overflows_zone, post_bench, post_delay, post_moves, skip_weeks, weeks_of, with_server, zones_of,
 }
 
 with scenarios
@@ -35,10 +35,10 @@ table Crop | id: Int {
 const schedules: List<List<Int>> = [[1, 2, 4], [3], [2, 3, 1, 1]]
 
 data Bench { id: Int, zone: Zone, area: Int }
-data Stay { week: Int, area: Int }
+data Stay { week: Int, zone: Zone, area: Int }
 
 // `life` is every week that was planned for it, including any that a cancellation has freed.
-data Batch { id: Int, grower: Person, zone: Zone, life: List<Stay>, cancelled_in: Int? = none }
+data Batch { id: Int, grower: Person, life: List<Stay>, cancelled_in: Int? = none }
 
 data Model {
   now: Int = 9,
@@ -52,7 +52,11 @@ fn name_of(week: Int) -> Text {
 }
 
 fn Batch.stays(self) -> List<Stay> { @life.filter(stay => stay.week < (@cancelled_in else 100)) }
-fn Batch.area_in(self, week: Int) -> Int { @stays().filter(s => s.week == week).sum(s => s.area) }
+
+fn Batch.area_in(self, zone: Zone, week: Int) -> Int {
+  @stays().filter(s => (s.zone, s.week) == (zone, week)).sum(s => s.area)
+}
+
 fn Batch.last_week(self) -> Int { @life[@life.size - 1].week }
 
 fn Batch.delayed(self, now: Int, weeks: Int) -> Batch {
@@ -65,7 +69,33 @@ fn Batch.delayed(self, now: Int, weeks: Int) -> Batch {
   Batch { ..self, life }
 }
 
-// Returns the code with which a delay or a cancellation is refused, if it's too late for one.
+fn Batch.is_listed_in(self, zone: Zone) -> Bool {
+  @life[0].zone == zone or @stays().any(stay => stay.zone == zone)
+}
+
+data Move { week: Int, zone: Zone }
+
+fn sent(moves: [Move]) -> List<SentMove> {
+  moves.map(move => SentMove { week: name_of(move.week), zone_id: move.zone.id })
+}
+
+// Makes the moves one at a time, or returns the code with which they're refused.
+fn Batch.make_moves(edit self, now: Int, moves: [Move]) -> Text? {
+  if moves.any(move => move.week < now) { return "week_passed" }
+  var previous = 0
+  for move in moves {
+    if move.week <= previous or not @life.any(stay => stay.week == move.week) { return "bad_move" }
+    previous = move.week
+    for edit stay in @life {
+      if stay.week >= move.week { stay.zone = move.zone }
+    }
+  }
+
+  none
+}
+
+// Returns the code with which a move, a delay or a cancellation is refused, if it's too late for
+// one.
 fn Batch.why_over(self, now: Int) -> Text? {
   if @cancelled_in is not none { return "batch_cancelled" }
   if @last_week() < now { "batch_finished" } else { none }
@@ -76,7 +106,7 @@ fn Model.capacity(self, zone: Zone) -> Int {
 }
 
 fn Model.used(self, zone: Zone, week: Int) -> Int {
-  @batches.filter(batch => batch.zone == zone).sum(batch => batch.area_in(week))
+  @batches.sum(batch => batch.area_in(zone, week))
 }
 
 fn Model.weeks_from(self, first: Int) -> List<Int> {
@@ -86,12 +116,13 @@ fn Model.weeks_from(self, first: Int) -> List<Int> {
 
 // Takes on a change if it fits, and expects the service to have done the same.
 fn Model.settle(edit self, take changed: Model, reply: Reply) {
-  for zone in Zone.all {
-    capacity = changed.capacity(zone)
-    if changed.weeks_from(@now).first_where(week => changed.used(zone, week) > capacity)
-        is some(week) {
-      expect overflows_zone(reply, zone.id, name_of(week), changed.used(zone, week), of: capacity)
-      return
+  for week in changed.weeks_from(@now) {
+    for zone in Zone.all {
+      (needed, capacity) = (changed.used(zone, week), changed.capacity(zone))
+      if needed > capacity {
+        expect overflows_zone(reply, zone.id, name_of(week), needed, of: capacity)
+        return
+      }
     }
   }
 
@@ -101,9 +132,26 @@ fn Model.settle(edit self, take changed: Model, reply: Reply) {
 
 type Few = Int where 0 <= it <= 2
 
+// Each move's week is a step on from the one before. Most lists ascend, and some don't.
+table Step | weeks: Int {
+  one      | 1
+  two      | 2
+  same     | 0
+}
+
+type Route = List<(Step, Zone)> where it.size <= 3
+
+fn moves_along(route: Route, from: Int) -> List<Move> {
+  List.filled_by(route.size, at => Move {
+    week: from + route[..at + 1].sum(leg => leg.0.weeks),
+    zone: route[at].1,
+  })
+}
+
 // A batch is named by how many have been accepted since.
 type Action =
-  | reserve(by: Person, zone: Zone, crop: Crop, pots: Few, wait: Few)
+  | reserve(by: Person, zone: Zone, crop: Crop, pots: Few, wait: Few, route: Route)
+  | move(by: Person, batch: Few, wait: Few, route: Route)
   | delay(batch: Few, weeks: Few)
   | cancel(by: Person, batch: Few)
   | add_bench(Zone)
@@ -116,20 +164,49 @@ fn Model.act(edit self, clients: [TestClient], step: Int, action: Action) -> Rep
   var changed = copy self
   manager = clients[Int(Person.meg)]
   reply = match action {
-    :reserve(by, zone, crop, few, wait) => {
+    :reserve(by, zone, crop, few, wait, route) => {
       (pots, first, schedule) = (few + 1, @now + wait, @schedules[Int(crop)])
-      booked = book(clients[Int(by)], zone.id, crop.id, pots, name_of(first))
-      changed.batches.push(Batch {
+      moves = moves_along(route, first)
+      booked = book_moving(clients[Int(by)], zone.id, crop.id, pots, name_of(first), sent(moves))
+      var batch = Batch {
         id: if booked.status() == 201 { booked.int_at("id") } else { 0 },
         grower: by,
-        zone,
         life: List.filled_by(schedule.size, age => Stay {
           week: first + age,
+          zone,
           area: pots * schedule[age],
         }),
-      })
+      }
 
+      if moves.any(move => move.week == first) or batch.make_moves(@now, moves) is not none {
+        expect is_refused(booked, 400, "bad_move")
+        return booked
+      }
+
+      changed.batches.push(batch)
       booked
+    }
+    :move(by, back, wait, route) => {
+      edit batch = changed.batches.get(@batches.size - 1 - back) else return none
+      moves = moves_along(route, @now - 1 + wait)
+      moved = post_moves(clients[Int(by)], batch.id, sent(moves))
+      if by != batch.grower and by != :meg {
+        expect moved.status() == 403
+        return moved
+      }
+
+      if batch.why_over(@now) is some(code) {
+        expect is_refused(moved, 409, code)
+        return moved
+      }
+
+      refusal: Text? = if moves.is_empty() { "bad_move" } else { batch.make_moves(@now, moves) }
+      if refusal is some(code) {
+        expect is_refused(moved, 400, code)
+        return moved
+      }
+
+      moved
     }
     :delay(back, few) => {
       edit batch = changed.batches.get(@batches.size - 1 - back) else return none
@@ -194,22 +271,22 @@ fn Model.expect_forecast(self, seen: Reply, first: Int) {
       expect seen.text_at("{at}.week") == name_of(week)
       expect seen.int_at("{at}.free_cm2") == @capacity(zone) - @used(zone, week)
       holders = @batches
-        .filter(batch => batch.zone == zone and batch.area_in(week) > 0)
-        .sorted_by(batch => (-batch.area_in(week), -batch.id))
+        .filter(batch => batch.area_in(zone, week) > 0)
+        .sorted_by(batch => (-batch.area_in(zone, week), -batch.id))
       expect seen.int_at("{at}.batches.items.size") == holders.size
       for n, batch in holders {
         expect seen.int_at("{at}.batches.items.{n}.batch_id") == batch.id
         expect seen.text_at("{at}.batches.items.{n}.grower") == batch.grower.name
-        expect seen.int_at("{at}.batches.items.{n}.area_cm2") == batch.area_in(week)
+        expect seen.int_at("{at}.batches.items.{n}.area_cm2") == batch.area_in(zone, week)
       }
     }
   }
 }
 
 fn Batch.expect_shown(self, seen: Reply) {
-  expect (seen.int_at("grower_id"), seen.int_at("zone_id")) == (@grower.id, @zone.id)
+  expect (seen.int_at("grower_id"), seen.int_at("zone_id")) == (@grower.id, @life[0].zone.id)
   expect weeks_of(seen) == @stays().map(stay => "{name_of(stay.week)}={stay.area}").join(" ")
-  expect zones_of(seen) == @stays().map(_ => @zone.id)
+  expect zones_of(seen) == @stays().map(stay => stay.zone.id)
   expect seen.text_at("start_week") == name_of(@life[0].week)
   expect seen.text_at("last_week") == name_of(@last_week())
   expect seen.json_at("is_cancelled") == "{@cancelled_in is not none}"
@@ -245,6 +322,12 @@ fn follow(actions: [Action]) -> List<Int?> {
   }
 
   for batch in model.batches { batch.expect_shown(clients[1].get("/batches/{batch.id}")) }
+  for zone in Zone.all {
+    listed = clients[1].get("/batches?zone_id={zone.id}&limit=100")
+    expect List.filled_by(listed.int_at("items.size"), at => listed.int_at("items.{at}.id"))
+      == model.batches.filter(batch => batch.is_listed_in(zone)).map(batch => batch.id)
+  }
+
   later = model.now + 1
   model.expect_forecast(clients[1].get("/forecast?top=3&from={name_of(later)}"), later)
   statuses
@@ -257,9 +340,9 @@ test "the service agrees with a plain model" (actions: Actions) {
 
   // Three batches are there from the start, so that few actions have nothing to act on.
   first: List<Action> = [
-    :reserve(:ann, :north, :fern, 1, 0),
-    :reserve(:bo, :south, :fern, 1, 1),
-    :reserve(:bo, :north, :sage, 1, 2),
+    :reserve(:ann, :north, :fern, 1, 0, []),
+    :reserve(:bo, :south, :fern, 1, 1, []),
+    :reserve(:bo, :north, :sage, 1, 2, [(:two, :south)]),
   ]
   with_server(() => { _ = follow(first + actions) })
 }
@@ -268,10 +351,10 @@ test "the service agrees with a plain model" (actions: Actions) {
 // each kind of refusal.
 test "the service agrees with the model through a season" {
   season: List<(Action, Int?)> = [
-    (:reserve(:ann, :north, :fern, 2, 0), 201),
-    (:reserve(:bo, :south, :fern, 1, 0), 201),
-    (:reserve(:meg, :south, :ivy, 0, 2), 409),
-    (:reserve(:meg, :north, :ivy, 0, 2), 201),
+    (:reserve(:ann, :north, :fern, 2, 0, []), 201),
+    (:reserve(:bo, :south, :fern, 1, 0, []), 201),
+    (:reserve(:meg, :south, :ivy, 0, 2, []), 409),
+    (:reserve(:meg, :north, :ivy, 0, 2, []), 201),
     (:remove_bench(:north), 409),
     (:cancel(:ann, 1), 403),
     (:cancel(:bo, 2), 403),
@@ -283,17 +366,46 @@ test "the service agrees with the model through a season" {
     (:add_bench(:north), 201),
     (:delay(0, 0), 200),
     (:delay(1, 1), 200),
-    (:reserve(:bo, :north, :fern, 0, 0), 201),
+    (:reserve(:bo, :north, :fern, 0, 0, []), 201),
     (:next_week, none),
     (:cancel(:meg, 2), 200),
     (:cancel(:bo, 2), 409),
     (:remove_bench(:south), 204),
     (:remove_bench(:south), 204),
-    (:reserve(:ann, :south, :ivy, 0, 0), 409),
+    (:reserve(:ann, :south, :ivy, 0, 0, []), 409),
     (:next_week, none),
     (:next_week, none),
     (:delay(1, 0), 409),
     (:cancel(:bo, 0), 200),
+  ]
+  with_server(() => {
+    expect follow(season.map(step => step.0)) == season.map(step => step.1)
+  })
+}
+
+test "the service agrees with the model through a season of moves" {
+  season: List<(Action, Int?)> = [
+    (:reserve(:ann, :south, :fern, 2, 1, []), 409),
+    (:reserve(:ann, :south, :fern, 2, 1, [(:same, :north)]), 400),
+    (:reserve(:ann, :south, :fern, 2, 1, [(:two, :north)]), 201),
+    (:reserve(:bo, :south, :fern, 2, 1, [(:two, :north)]), 409),
+    (:reserve(:bo, :north, :sage, 1, 0, [(:one, :south), (:two, :north)]), 201),
+    (:move(:ann, 0, 0, [(:one, :south)]), 403),
+    (:move(:bo, 0, 0, [(:same, :south)]), 400),
+    (:move(:bo, 0, 0, [(:one, :south)]), 200),
+    (:move(:ann, 1, 2, [(:two, :south)]), 409),
+    (:delay(0, 0), 409),
+    (:delay(1, 0), 200),
+    (:move(:ann, 1, 1, [(:one, :north)]), 400),
+    (:move(:meg, 1, 2, [(:one, :north), (:one, :south), (:one, :north)]), 200),
+    (:next_week, none),
+    (:delay(0, 0), 200),
+    (:move(:bo, 0, 0, [(:one, :north), (:two, :south)]), 200),
+    (:next_week, none),
+    (:remove_bench(:south), 409),
+    (:cancel(:ann, 1), 200),
+    (:move(:ann, 1, 0, [(:one, :south)]), 409),
+    (:remove_bench(:south), 204),
   ]
   with_server(() => {
     expect follow(season.map(step => step.0)) == season.map(step => step.1)
