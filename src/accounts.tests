@@ -6,7 +6,7 @@ import server/scenarios { Reply, TestClient, anonymous, wait }
 import server/test_db
 import server/two_worlds
 import ./helpers {
-  admin, all_rows, book, is_refused, new_account, new_crop, new_person, new_zone,
+  admin, all_rows, book, is_refused, new_account, new_crop, new_person, new_zone, while_locked,
   with_older_database, with_server, with_token,
 }
 import ./main
@@ -462,35 +462,6 @@ test "nothing that a manager issued outlasts their revocation, when all act at o
     expect for_bob.status() == 401 or sign_in_with(for_bob) == 401
     expect sign_ins([meg, ann]) == [401, 401]
   })
-}
-
-// A simulation tries few orders, so this forces one. It locks a row for a second, in which `first`
-// gets as far as it can, and then so does `second`.
-fn while_locked<A: Owned, B: Owned>(
-  row: Sql,
-  first: concurrent fn() -> A,
-  second: concurrent fn() -> B,
-) -> (A, B) {
-  (_, a, b) = tasks.all(
-    () => {
-      with db.Pool = db.new_pool(), db.Db = test_db.of_scene() {
-        db.transaction_no_retry(tx => {
-          _ = tx.execute_and_count(db.unchecked(row))
-          wait(1s)
-        })
-      }
-    },
-    () => {
-      wait(300ms)
-      first()
-    },
-    () => {
-      wait(600ms)
-      second()
-    },
-  )
-
-  (a, b)
 }
 
 const lock_bob: Sql = "update account set name = name where id = 5"

@@ -2,8 +2,9 @@
 // and clock. The clock starts on Monday 2027-03-01, which is in week 2027-W09.
 import json { Json }
 import sql
+import tasks
 import server/db { Schema }
-import server/scenarios { Reply, TestClient, as_user, day, move_clock }
+import server/scenarios { Reply, TestClient, as_user, day, move_clock, wait }
 import server/test_db
 import ./database
 import ./main
@@ -125,4 +126,33 @@ pub fn all_rows() -> List<List<Text?>> {
     union all select bench::text from bench union all select zone_week::text from zone_week
     order by 1
     """)
+}
+
+// A simulation tries few orders, so this forces one. It locks a row for a second, in which `first`
+// gets as far as it can, and then so does `second`.
+pub fn while_locked<A: Owned, B: Owned>(
+  row: Sql,
+  first: concurrent fn() -> A,
+  second: concurrent fn() -> B,
+) -> (A, B) {
+  (_, a, b) = tasks.all(
+    () => {
+      with db.Pool = db.new_pool(), db.Db = test_db.of_scene() {
+        db.transaction_no_retry(tx => {
+          _ = tx.execute_and_count(db.unchecked(row))
+          wait(1s)
+        })
+      }
+    },
+    () => {
+      wait(300ms)
+      first()
+    },
+    () => {
+      wait(600ms)
+      second()
+    },
+  )
+
+  (a, b)
 }

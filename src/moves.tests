@@ -1,8 +1,10 @@
 import sql
+import tasks
 import server/scenarios { Reply, TestClient }
 import ./helpers {
   SentMove, admin, all_rows, book_moving, is_refused, new_crop, new_person, new_zone,
-  overflows_zone, post_delay, post_moves, skip_weeks, with_older_database, with_server, zones_of,
+  overflows_zone, post_delay, post_moves, skip_weeks, while_locked, with_older_database,
+  with_server, zones_of,
 }
 
 with scenarios
@@ -255,5 +257,101 @@ test "a batch from before there were moves keeps its zone, and can be moved" {
 
     moved = post_moves(ann, 1, [to(warm, 0)])
     expect moved.int_at("zone_id") == cool and has_weeks(moved, -1, [cool, warm, warm, warm], areas)
+  })
+}
+
+// ## Changes that are made at once
+// test/moves.py races two real servers too.
+
+test "when two batches are moved to the last of the space at once, one stays where it was" {
+  with_server(() => {
+    (ann, bob) = set_up()
+    growers = [ann, bob]
+    ids = growers.map(grower => plant(grower, 50, cool, 1, []).int_at("id"))
+    replies = simulate(only: [], () => tasks.map_index(2, i => post_moves(growers[i], ids[i], [
+      to(warm, 1),
+    ])))
+
+    expect replies.count(reply => reply.status() == 200) == 1
+    for i, reply in replies {
+      zone = if reply.status() == 200 { warm } else { cool }
+      expect zone == warm or overflows_zone(reply, warm, week(4), 40_000, of: 30_000)
+      expect zones_of(admin().get("/batches/{ids[i]}")) == [zone, zone, zone, zone]
+    }
+  })
+}
+
+const lock_warm: Sql = "update zone set name = name where id = 1"
+
+test "two batches cross the same zones in opposite ways" {
+  with_server(() => {
+    (ann, bob) = set_up()
+    _ = (plant(ann, 10, warm, 1, []), plant(bob, 10, cool, 1, []))
+    zones = while_locked(
+      lock_warm,
+      () => zones_of(post_moves(ann, 1, [to(cool, 3)])),
+      () => zones_of(post_moves(bob, 2, [to(warm, 3)])),
+    )
+
+    expect zones.0 == [warm, warm, cool, cool] and zones.1 == [cool, cool, warm, warm]
+  })
+}
+
+test "a delay that waits for a move finds the batch in its new zone" {
+  with_server(() => {
+    (ann, _) = set_up()
+    id = plant(ann, 10, warm, 1, []).int_at("id")
+    (moved, delayed) = while_locked(
+      lock_warm,
+      () => post_moves(ann, id, [to(cool, 1)]),
+      () => post_delay(admin(), id, 1),
+    )
+
+    expect moved.status() == 200 and delayed.int_at("zone_id") == cool
+    expect has_weeks(delayed, 2, [cool, cool, cool, cool], [1000, 1000, 2250, 4000])
+  })
+}
+
+test "a move that waits for a cancellation doesn't bring the batch back" {
+  with_server(() => {
+    (ann, _) = set_up()
+    id = plant(ann, 10, warm, 1, []).int_at("id")
+    (cancelled, moved) = while_locked(
+      lock_warm,
+      () => admin().post("/batches/{id}/cancel", ""),
+      () => post_moves(ann, id, [to(cool, 1)]),
+    )
+
+    expect cancelled.status() == 200 and is_refused(moved, 409, "batch_cancelled")
+    expect listed_in(cool) == 0
+  })
+}
+
+test "a move that waits for one zone finds that the other has lost its bench" {
+  with_server(() => {
+    (ann, _) = set_up()
+    id = plant(ann, 10, warm, 1, []).int_at("id")
+    (moved, removed) = while_locked(
+      lock_warm,
+      () => post_moves(ann, id, [to(cool, 2)]),
+      () => admin().delete("/zones/{cool}/benches/2"),
+    )
+
+    expect removed.status() == 204 and overflows_zone(moved, cool, week(2), 1000, of: 0)
+  })
+}
+
+test "whatever fails, a move happens whole or not at all" {
+  set_time_limit(5m)
+  with_server(() => {
+    (ann, _) = set_up()
+    id = plant_warm_then_cool(ann, 10).int_at("id")
+    reply = simulate(() => post_moves(ann, id, [to(cool, 1), to(warm, 3)]))
+
+    batch = ann.get("/batches/{id}")
+    zones = zones_of(batch)
+    expect batch.int_at("zone_id") == zones[0]
+    expect zones == [cool, cool, warm, warm]
+      or (zones == [warm, warm, cool, cool] and reply.end is not :status(200))
   })
 }

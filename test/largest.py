@@ -37,6 +37,23 @@ with server(), ThreadPoolExecutor(4) as pool:
         assert [tight["week"] for tight in zone["tightest_weeks"]] == [week(n) for n in range(53, 1, -1)]
         assert all(len(tight["batches"]["items"]) == 20 for tight in zone["tightest_weeks"])
 
+    # The most moves, each to another zone, in a booking and then in a move that reverses them.
+    tour = list(pool.map(lambda n: new_zone(f"Stop {n}", [1_000_000_000]), range(260)))
+
+    def moves(zones):
+        return [{"week": week(2 + n), "zone_id": zone} for n, zone in enumerate(zones)]
+
+    def zones_of(batch):
+        return [held["zone_id"] for held in batch["weeks"]]
+
+    wanted = {"zone_id": tour[0], "crop_id": giant, "pots": 1000, "start_week": week(2), "moves": moves(tour)[1:]}
+    batch = must("POST", "/batches", wanted, token=grower)
+    assert zones_of(batch) == tour
+    tour.reverse()
+    assert zones_of(must("POST", f"/batches/{batch['id']}/move", {"moves": moves(tour)}, token=grower)) == tour
+    assert zones_of(must("POST", f"/batches/{batch['id']}/delay", {"weeks": 259})) == tour
+    assert zones_of(must("POST", f"/batches/{batch['id']}/cancel")) == []
+
     # A manager who has issued more than a full page of tokens is revoked.
     manager = must("POST", "/accounts", {"name": WIDE + "m", "role": "manager"})["id"]
     token = must("POST", f"/accounts/{manager}/token")["token"]
