@@ -100,6 +100,7 @@ fn reserve(grower: Writer, edit tx: Tx, new: NewBatch) -> Created<BatchWithWeeks
   }
 
   claim if succeeds { LockedZones.reserve returned _ }
+  claim ledger.lock.calls.size <= 1
 
   // The crop comes second, so that a wait for these zones doesn't hold up its batches in others.
   locked = ledger.lock(edit tx, [new.zone_id] + new.moves.map(move => move.zone_id))
@@ -189,7 +190,12 @@ fn move_batch(writer: Writer, edit tx: Tx, id: Int, wanted: NewMoves) -> BatchWi
     }
   }
 
+  claim before lock_unfinished(going_to: zone_ids) {
+    zone_ids == wanted.moves.map(move => move.zone_id)
+  }
+
   claim if succeeds { LockedZones.reserve returned _ }
+  claim ledger.lock.calls.size <= 1
 
   changeable = access.changeable_batches(writer)
   if tx.find<Batch>(changeable, find(edit tx, id).id) is none {
@@ -224,6 +230,7 @@ fn delay(manager: Manager, edit tx: Tx, id: Int, wanted: Delay) -> BatchWithWeek
   }
 
   claim if succeeds { LockedZones.reserve returned _ }
+  claim ledger.lock.calls.size <= 1
 
   managed = access.managed_batches(manager)
   Held { batch, locked, plan } = lock_unfinished(edit tx, managed, id)
@@ -251,6 +258,7 @@ fn cancel(writer: Writer, edit tx: Tx, id: Int) -> BatchWithWeeks {
   }
 
   claim if succeeds { LockedZones.reserve returned _ }
+  claim ledger.lock.calls.size <= 1
 
   changeable = access.changeable_batches(writer)
   if tx.find<Batch>(changeable, find(edit tx, id).id) is none {

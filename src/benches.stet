@@ -56,6 +56,7 @@ fn remove_bench(manager: Manager, edit tx: Tx, zone_id: Int, id: Int) {
   }
 
   claim if succeeds { mark_removed called }
+  claim ledger.lock.calls.size <= 1
 
   locked = ledger.lock(edit tx, [zone_id])
   locked.check_can_spare(edit tx, zone_id, find(edit tx, zone_id, id).area_cm2)

@@ -113,6 +113,18 @@ fn wait_for_turn(edit tx: Tx, zone_id: Int) {
     else fail error.not_found("no zone has that id")
 }
 
+fn ascending(ids: [Int]) -> List<Int> {
+  claim every id in ids { result.has(id) }
+  claim every at in 0..result.size {
+    every earlier in 0..at { result[earlier] < result[at] }
+  }
+
+  var in_order = ids.sorted()
+  in_order.dedup()
+  in_order
+}
+
+// A change locks all of its zones in one call, since a second could take them out of order.
 pub fn lock(edit tx: Tx, zone_ids: [Int]) -> LockedZones {
   // Zones are locked in order of id, so changes that cross them in opposite ways can't deadlock.
   claim before wait_for_turn(_, next) {
@@ -134,9 +146,13 @@ pub fn lock(edit tx: Tx, zone_ids: [Int]) -> LockedZones {
     }
   }
 
-  var in_order = zone_ids.sorted()
-  in_order.dedup()
-  for id in in_order { wait_for_turn(edit tx, id) }
+  in_order = ascending(zone_ids)
+  for at, id in in_order {
+    invariant every done in 0..at { wait_for_turn(_, in_order[done]) returned _ }
+
+    wait_for_turn(edit tx, id)
+  }
+
   capacities = zones.capacities(edit tx, zone_ids)
   LockedZones { this_week: calendar.this_week(), capacities }
 }

@@ -79,9 +79,6 @@ claim before ledger.LockedZones.check_can_spare(locked, _, _, _) inside db.chang
   ledger.lock returned locked
 }
 
-// A transaction locks all of its zones in one call, which puts them in order.
-claim before ledger.lock inside db.change { ledger.lock never called }
-
 // A batch is planned from a schedule that can't be replaced until its transaction ends.
 claim before space.planted(_, schedule, _, _) inside db.change {
   any Tx.find_for_update<crops.Crop, access.Crops, sql.Everyone, Int> returned some(crop) {
