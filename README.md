@@ -1,6 +1,6 @@
 # Bench space forecast service
 
-An HTTP service on Postgres, where greenhouse growers reserve bench space for crops that spread as they grow. A batch is accepted only if every week of its life fits its zone. NOTES.md has the rules.
+An HTTP service on Postgres, where greenhouse growers reserve bench space for crops that spread as they grow. A batch may move between zones, and is accepted only if every week of its life fits the zone that it's then in. NOTES.md has the rules.
 
 ## Running it
 Build it with `stet build`, which writes tmp/main, or with `stet release` to ship it. Set DATABASE_URL to a database on Postgres 14 or later, where it creates its own tables. Any number of copies can share that. It listens on 127.0.0.1:8080, unless you set HOST or PORT, and HOSTS lists any names that it's called by.
@@ -25,17 +25,30 @@ ADMIN_TOKEN signs in the first manager. This sets up a zone of 10 m², a crop an
 
 The second batch would fit for three weeks, but not in its fourth, so it gets a 409 like this:
 
-    {"error":"the zone would overflow in week 2027-W04","code":"zone_full","week":"2027-W04","capacity_cm2":100000,"needed_cm2":160000}
+    {"error":"the zone would overflow in week 2027-W04","code":"zone_full","zone_id":1,"week":"2027-W04","capacity_cm2":100000,"needed_cm2":160000}
+
+It fits if it moves to another zone in its third week. The last line then puts that move off by a week:
+
+    week() { date -u -d "+$1 weeks" +%G-W%V; }
+    as $ADMIN_TOKEN /zones --json '{"name": "South"}'
+    as $ADMIN_TOKEN /zones/2/benches --json '{"name": "S1", "area_cm2": 100000}'
+    as $ANN /batches --json '{"zone_id": 1, "crop_id": 1, "pots": 200, "start_week": "'$(week 0)'",
+      "moves": [{"week": "'$(week 2)'", "zone_id": 2}]}'
+    as $ANN /batches/3/move --json '{"moves": [
+      {"week": "'$(week 2)'", "zone_id": 1}, {"week": "'$(week 3)'", "zone_id": 2}]}'
+
+**When you upgrade from a version without moves, stop every older copy first.** Its delay would put all of a moved batch's remaining weeks back in the zone that it started in. Those copies can't start again afterward.
 
 ## Routes
 Areas are whole square centimeters, and weeks are ISO weeks, such as `2027-W09`. "Anyone" means any grower or manager.
 
 | Route | Who | What it takes, or does |
 |-|-|-|
-| `POST /batches` | Anyone | Reserves space: `zone_id`, `crop_id`, `pots`, `start_week` |
-| `POST /batches/:id/delay` | Manager | Pushes its remaining weeks later: `weeks` |
+| `POST /batches` | Anyone | Reserves space: `zone_id`, `crop_id`, `pots`, `start_week`, and any `moves`, each a `week` after its start and a `zone_id` |
+| `POST /batches/:id/move` | Its grower, or a manager | `moves`, which replace where it was going to be from the first one's week on |
+| `POST /batches/:id/delay` | Manager | Pushes its remaining weeks later, each with its zone: `weeks` |
 | `POST /batches/:id/cancel` | Its grower, or a manager | Frees its space from this week on |
-| `GET /batches`, `/batches/:id` | Anyone | The list takes `zone_id` and `grower_id`. One batch has its area in each week |
+| `GET /batches`, `/batches/:id` | Anyone | The list takes `grower_id`, and `zone_id` for those that start there or have any week there. One batch has its zone and area in each week |
 | `GET /forecast` | Anyone | Each zone's `top` tightest weeks (5 by default), with the 20 largest batches in each. `zone_id`, `from` and `to` narrow it |
 | `GET /zones/:id/weeks/:week/batches` | Anyone | All of a week's batches, largest first |
 | `POST /zones` | Manager | `name` |
@@ -50,7 +63,7 @@ Areas are whole square centimeters, and weeks are ISO weeks, such as `2027-W09`.
 | `GET /zones`, `/zones/:id/benches`, `/crops`, `/crops/:id` | Anyone | A zone has its `capacity_cm2` |
 | `GET /healthz` | No token needed | Says that the server is up |
 
-A list has `items`, and a `next` if there are more, which you pass as `?after=`. Send a write with an `Idempotency-Key` header, and for a day it's safe to send again: it won't book or delay twice. After that, the key counts as new.
+A list has `items`, and a `next` if there are more, which you pass as `?after=`. Send a write with an `Idempotency-Key` header, and for a day it's safe to send again: it won't book, move or delay twice. After that, the key counts as new.
 
 ## When someone leaves
 Revoke their token. Whoever issues a token has seen it, so revoking a manager also ends every token that they issued. `GET /accounts` then shows who needs a new one. There are two limits:
@@ -62,18 +75,20 @@ In both cases, do the managers first, and revoke each one's token before you iss
 ## What's proved, and what's tested
 **Proved,** of the arithmetic, for any areas that it's given:
 - A new batch needs its pots times its crop's area in each week of its age, and nothing before it starts.
-- A delay moves every remaining week by just that much, and keeps this week's area until then.
-- The check accepts a batch exactly when each of its weeks fits beside the others, and otherwise finds the first that doesn't.
+- A delay pushes every remaining week later by just that much, with its zone, and keeps this week's zone and area until then.
+- Moves put each week in the zone of the latest move by then. They change no area, and no week before the first of them.
+- The check of moves' weeks passes exactly when they ascend, none has passed, and all are in the range that it's given.
+- The check accepts a batch exactly when each of its weeks fits beside the others in that week's zone, and otherwise finds the first that doesn't, with its zone.
 - The tightest weeks come in order, and none is left out that's tighter than one that's shown.
 
 **Proved,** of the way from a request to the database:
-- A reservation plans the pots, crop and start week that were asked for, in the zone that was asked for. Its crop is locked as the schedule is read. A delay moves what that batch holds by the weeks that were asked for, and a cancellation leaves it nothing from this week on. Nothing else writes a reservation.
-- Each of those, and a bench's removal, first locks the zone, in the same transaction. The zone's capacity, its totals and the clock are read after that, and a delay or a cancellation reads its batch again.
-- A plan is checked against that zone's capacity, beside the totals of that zone's other batches. If it fits, the ledger goes on to save it. If not, the ledger writes nothing, and refuses it with the first week that would overflow.
-- The rows that are inserted are that plan: one for each week that needs area, and none for a past week.
+- A reservation plans the pots, crop and start week that were asked for, in the zone and with the moves that were asked for. Its crop is locked as the schedule is read. A move makes just the moves that were asked for to what that batch holds, a delay pushes that later by the weeks that were asked for, and a cancellation leaves it nothing from this week on. Nothing else writes a reservation.
+- Each of those, and a bench's removal, first locks its zones in order of id, in the same transaction. Their capacities, their totals and the clock are read after that. A move, a delay or a cancellation locks its batch before it reads which zones that's in.
+- A plan is checked against each of its zones' capacity, beside the totals of that zone's other batches. If it fits, the ledger goes on to save it. If not, the ledger writes nothing, and refuses it with the first week that would overflow and that week's zone.
+- The rows that are inserted are that plan: one for each week that needs area, in that week's zone, and none for a past week.
 - A bench is only marked as removed once its zone's totals have been found to fit without its area, in this week and every later one.
 - A zone's forecast has the tightest weeks of its totals, each with the area that's reserved and free.
-- Every route but the health check needs a token. Every route that writes needs a manager, apart from reserving and cancelling.
+- Every route but the health check needs a token. Every route that writes needs a manager, apart from reserving, moving and cancelling.
 - No route writes until its transaction has checked the token again. ADMIN_TOKEN needs no second check.
 - No token is issued for admin. One for any other account is only issued after that account has been looked up, and found to be a grower's unless the caller has ADMIN_TOKEN.
 
@@ -82,14 +97,16 @@ In both cases, do the managers first, and revoke each one's token before you iss
 **Checked on every commit,** by the database, whichever program makes it:
 - No week of a zone has more reserved than the area of the benches that hadn't been removed by then.
 - A batch has some area in every week from its `start_week` to its `last_week`, and in no other. A cancelled one keeps only an unbroken run from its start, if anything, and never its last week.
+- A batch is in just one zone in each of its weeks, and in its start week that's its `zone_id`.
 - admin has no stored token, and no token's recorded issuer is a manager whose own has been revoked.
 
 **Only tested:**
 - What each statement does, including that a change leaves past weeks alone, that a refused one leaves nothing behind, and that simultaneous ones take turns.
+- Which code a bad list of moves gets, and that a booking can't have a move in its start week or outside its life.
 - The calendar, the limits, the lists and replies, and a forecast's choice of zones, first week and batches.
-- Whose token a request has, its role and whether it's ADMIN_TOKEN, that a revoked one saves nothing more, who may cancel a batch, and that no reply to a grower depends on someone else's token.
+- Whose token a request has, its role and whether it's ADMIN_TOKEN, that a revoked one saves nothing more, who may move or cancel a batch, and that no reply to a grower depends on someone else's token.
 - That a token's issuer is recorded and listed, and that a revocation ends just that person's token and those that they issued, even one that's being issued or used.
 
 The tests include a plain model of two zones and three people, another of who holds which token, random sequences of requests, simulated races and crashes, and two real servers on one database. Each simulated race runs in only some of its possible orders.
 
-Changes that are made with one issued token take turns, and so do reservations of one crop. Changes to one zone take turns too, and each adds up that zone's coming weeks. With 5,000 batches of 26 weeks in one zone, a change took about 0.1 s. Revoking a manager who had issued 10,000 tokens took about 0.6 s.
+Changes that are made with one issued token take turns, and so do reservations of one crop. Changes to one zone take turns too, and each adds up that zone's coming weeks. A change to a batch takes a turn in every zone that the batch has a week in. With 5,000 batches of 26 weeks in one zone, a change took about 0.1 s. Revoking a manager who had issued 10,000 tokens took about 0.6 s.
