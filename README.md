@@ -92,7 +92,7 @@ In both cases, do the managers first, and revoke each one's token before you iss
 - No route writes until its transaction has checked the token again. ADMIN_TOKEN needs no second check.
 - No token is issued for admin. One for any other account is only issued after that account has been looked up, and found to be a grower's unless the caller has ADMIN_TOKEN.
 
-**Where the proofs stop.** They know which functions are called, with which values and in what order, but not what a SQL statement finds or changes. So they take on trust that the lock makes others wait, that a capacity and the totals are the right rows added up, and that a write reaches the rows that it names. They count weeks by number, and say nothing of dates. They end before a reply becomes JSON, and don't rule out a panic or a failure of the database, which rolls the change back.
+**Where the proofs stop.** They know which functions are called, with which values and in what order, but not what a SQL statement finds or changes. So they take on trust that the lock makes others wait, that a capacity and the totals are the right rows added up, and that a write reaches the rows that it names. They count weeks by number, and say nothing of dates. They end before a reply becomes JSON, and don't rule out a panic or a failure of the database, which rolls the change back. That a plan needs area only in zones that were locked is checked on every call.
 
 **Checked on every commit,** by the database, whichever program makes it:
 - No week of a zone has more reserved than the area of the benches that hadn't been removed by then.
@@ -109,4 +109,4 @@ In both cases, do the managers first, and revoke each one's token before you iss
 
 The tests include a plain model of two zones and three people, another of who holds which token, random sequences of requests, simulated races and crashes, and two real servers on one database. Each simulated race runs in only some of its possible orders.
 
-Changes that are made with one issued token take turns, and so do reservations of one crop. Changes to one zone take turns too, and each adds up that zone's coming weeks. A change to a batch takes a turn in every zone that the batch has a week in. With 5,000 batches of 26 weeks in one zone, a change took about 0.1 s. Revoking a manager who had issued 10,000 tokens took about 0.6 s.
+Changes that are made with one issued token take turns, and so do reservations of one crop. Changes to one zone take turns too, and each adds up that zone's coming weeks. A change to a batch takes a turn in every zone that the batch has a week in. With 5,000 batches of 26 weeks in one zone, a change took about 0.1 s. A list of 521 moves, each to another empty zone, took about 0.3 s. Revoking a manager who had issued 10,000 tokens took about 0.6 s.
