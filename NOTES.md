@@ -1,7 +1,7 @@
 # Notes
 
 ## Open questions for the owner
-None.
+- **Should the forecast show a week that has a closure and nothing reserved?** It doesn't, since it has always left out empty weeks, and rule 6 is read as being about the weeks to come that have a batch. But an empty week can now have less free area than one that's shown, even none. A grower learns of that from the list of benches, or from a refusal. The alternative is to rank those weeks too, though a long closure could then push every week that has a batch out of the list.
 
 ## What must always hold
 1. No zone is ever promised more bench area in a week than it has, even when people act at once.
@@ -15,6 +15,8 @@ None.
 9. Nobody gets a manager's token except from ADMIN_TOKEN.
 10. Once a manager's revocation has been answered, no token that they issued signs in or saves anything, even if it was being issued or used at that moment. That leaves out tokens from before issuers were recorded.
 11. A revocation ends no token but that person's own and those that they issued.
+12. A closure takes away just that bench's area, in just its weeks.
+13. Closing or reopening a bench changes no batch.
 
 ## Other rules
 - A grower has no quota.
@@ -28,8 +30,12 @@ None.
 - A move puts the whole batch in one zone, from its week until the next move. A list of moves replaces all that was planned from its first week on, and a delay pushes each remaining week later with its zone.
 - A batch's `zone_id` is the zone of its start week. It's listed for that zone, and for any that has one of its `weeks`.
 - A move that's wrong in several ways gets the first of these: 403, 404 for a zone, 409 for a cancelled or finished batch, `week_passed` for any move in the list, `bad_move`, and `zone_full`. A booking's zones, crop, start week and reach are checked before its moves' weeks.
-- The tightest week is the one with the least free area, and a tie goes to the sooner. The forecast leaves out past weeks, and weeks with nothing reserved. It shows up to 52 weeks a zone, and 20 zones a page.
+- The tightest week is the one with the least of its open area free, and a tie goes to the sooner. The forecast leaves out past weeks, and weeks with nothing reserved. It shows up to 52 weeks a zone, and 20 zones a page.
 - A bench counts as soon as it's added, and stops counting in the week that it's removed. To resize one, add the new one and then remove the old.
+- A closure is refused with `zone_full` if what's reserved wouldn't fit in one of its weeks, as a removal is (rules 1 and 3). The bench then keeps any closure that it had.
+- A closure may begin this week or later, and has to end within 520 weeks of this one. To extend one that's under way, send it again from this week. No record is kept of one that's replaced or dropped.
+- A closure that's wrong in several ways gets the first of these: 403, 404, `week_passed`, `bad_closure`, `too_far_ahead`, and `zone_full`.
+- A closed bench may be removed, and its closure goes with it.
 - A crop's area per pot may shrink as well as grow.
 - A schedule has up to 260 weeks, a pot takes up to 100 m², a batch has up to 10,000,000 pots, and a bench has up to 100,000 m².
 - Accounts, zones and crops each need a name of their own, as do the benches in a zone. Names have up to 100 characters, and are compared exactly. None of these is renamed, and only a bench is removed.
