@@ -179,5 +179,29 @@ pub Migrations is db.Schema {
             and reservation.zone_id <> batch.zone_id)
         """,
     ),
+    // An older build would count a closed bench's area as free, so it mustn't start again.
+    db.step(
+      "add_bench_closure",
+      """
+        alter table bench add column closed_from iso_week, add column closed_to iso_week,
+          add constraint closure_has_its_weeks
+            check ((closed_from is null) = (closed_to is null) and closed_from <= closed_to);
+        create index bench_by_closure on bench (zone_id, closed_to) where closed_to is not null
+        """,
+    ).block_rollback(),
+    db_rules.always(
+      "week_fits_its_open_benches",
+      "zone_week",
+      """
+        (select coalesce(sum(area_cm2), 0) from reservation
+          where reservation.zone_id = zone_week.zone_id and reservation.week = zone_week.week)
+        <= (select coalesce(sum(area_cm2), 0) from bench
+          where bench.zone_id = zone_week.zone_id
+            and (bench.removed_week is null or bench.removed_week > zone_week.week)
+            and (bench.closed_from is null
+              or bench.closed_from > zone_week.week or bench.closed_to < zone_week.week))
+        """,
+    ),
+    db_rules.drop("week_fits_its_benches"),
   ]
 }

@@ -43,6 +43,30 @@ test "the database itself refuses to overfill a week" {
   })
 }
 
+// Closes the bench that has an area of 60.
+fn can_close(from: Text?, to: Text?) -> Bool {
+  commits("update bench set closed_from = {from}, closed_to = {to} where area_cm2 = 60")
+}
+
+test "the database itself keeps batches off a closed bench, in just the weeks of its closure" {
+  with_server(() => {
+    (ann, zone, crop) =
+      (new_person("ann"), new_zone("North", [60, 40]), new_crop("Fern", [5, 4, 4, 5]))
+    expect book(ann, zone, crop, 10, "2027-W10").status() == 201
+    expect not can_close("2027-W09", "2027-W10")
+    expect not can_close("2027-W13", "2027-W14")
+    expect not can_close("2027-W12", "2027-W11")
+    expect not can_close("2027-W20", none) and not can_close(none, "2027-W09")
+
+    expect can_close("2027-W11", "2027-W12")
+    for week in ["2027-W11", "2027-W12"] {
+      expect not commits("update reservation set area_cm2 = 41 where week = {week}")
+    }
+
+    expect commits("update reservation set area_cm2 = 100 where area_cm2 = 50")
+  })
+}
+
 test "the database itself refuses a batch whose weeks aren't its life" {
   with_server(() => {
     (ann, zone, crop) = (new_person("ann"), new_zone("North", [100]), new_crop("Fern", [1, 2, 5]))
