@@ -50,7 +50,12 @@ fn remove_bench(manager: Manager, edit tx: Tx, zone_id: Int, id: Int) {
         and week == locked.this_week
         and any find(_, in_zone, found_id) returned bench {
           (in_zone, found_id) == (zone_id, id)
-            and ledger.LockedZones.check_can_spare(locked, _, zone_id, bench.area_cm2) returned _
+            and ledger.LockedZones.check_can_spare(
+              locked,
+              _,
+              zone_id,
+              :removal(id, bench.area_cm2),
+            ) returned _
         }
     }
   }
@@ -59,7 +64,7 @@ fn remove_bench(manager: Manager, edit tx: Tx, zone_id: Int, id: Int) {
   claim ledger.lock.calls.size <= 1
 
   locked = ledger.lock(edit tx, [zone_id])
-  locked.check_can_spare(edit tx, zone_id, find(edit tx, zone_id, id).area_cm2)
+  locked.check_can_spare(edit tx, zone_id, :removal(id, find(edit tx, zone_id, id).area_cm2))
   mark_removed(manager, edit tx, id, locked.this_week)
 }
 

@@ -64,7 +64,14 @@ data Question is http.Query {
 // If a week has more batches than this, its page's `next` goes on in `list_holders`.
 const holders_shown = 20
 
-data TightWeek is Json { week: Week, reserved_cm2: Int, free_cm2: Int, batches: Page<Holder> }
+data TightWeek is Json {
+  week: Week,
+  capacity_cm2: Int,
+  reserved_cm2: Int,
+  free_cm2: Int,
+  batches: Page<Holder>,
+}
+
 data ZoneForecast is Json { zone: Zone, tightest_weeks: List<TightWeek> }
 
 fn forecast_of(edit tx: Tx, zone: Zone, first: Week, question: Question) -> ZoneForecast {
@@ -75,22 +82,30 @@ fn forecast_of(edit tx: Tx, zone: Zone, first: Week, question: Question) -> Zone
         and from == first
         and to == question.to
         and result.zone == zone
-        and result.tightest_weeks.map(shown => shown.week.weeks_after(first))
-          == space.tightest(reserved, question.top)
-        and every shown in result.tightest_weeks {
-          reserved.get(shown.week.weeks_after(first)) == shown.reserved_cm2
-            and shown.reserved_cm2 + shown.free_cm2 == zone.capacity_cm2
+        and any zones.closures(_, ids, since) returned closed {
+          ids == [zone.id.value]
+            and since == first
+            and result.tightest_weeks.map(shown => shown.week.weeks_after(first))
+              == space.tightest(zone.capacity(closed, first), reserved, question.top)
+            and every shown in result.tightest_weeks {
+              reserved.get(shown.week.weeks_after(first)) == shown.reserved_cm2
+                and shown.capacity_cm2
+                  == space.open_area(zone.capacity(closed, first), shown.week.weeks_after(first))
+                and shown.reserved_cm2 + shown.free_cm2 == shown.capacity_cm2
+            }
         }
     }
   }
 
   zone_id = zone.id.value
   reserved = ledger.totals(edit tx, :zone(zone_id), first, question.to)
+  capacity = zone.capacity(zones.closures(edit tx, [zone_id], first), first)
 
-  tightest_weeks = space.tightest(reserved, question.top).map(ahead => TightWeek {
+  tightest_weeks = space.tightest(capacity, reserved, question.top).map(ahead => TightWeek {
     week: first.plus(ahead),
+    capacity_cm2: capacity.open_in(ahead),
     reserved_cm2: reserved[ahead],
-    free_cm2: zone.capacity_cm2 - reserved[ahead],
+    free_cm2: capacity.open_in(ahead) - reserved[ahead],
     batches: holders(edit tx, zone_id, first.plus(ahead), PageRequest { limit: holders_shown }),
   })
 

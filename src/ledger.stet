@@ -10,7 +10,7 @@ import server/row_ids
 import ./access { Reservations }
 import ./calendar { Week }
 import ./refusals { ZoneFull }
-import ./space { Place, Room }
+import ./space { Capacity, Loss, Place, Room }
 import ./zones
 
 data WeekArea is Row { week: Week, area_cm2: Int }
@@ -100,7 +100,7 @@ pub fn plan_from(this_week: Week, weeks: [BatchWeek]) -> List<Place> {
 }
 
 // Zones that nobody else can change until the transaction ends. `capacities` is by their ids.
-pub type LockedZones { pub readonly this_week: Week, capacities: Map<Int, Int> }
+pub type LockedZones { pub readonly this_week: Week, capacities: Map<Int, Capacity> }
 
 data ZoneKey is Row { id: Int }
 
@@ -141,9 +141,10 @@ pub fn lock(edit tx: Tx, zone_ids: [Int]) -> LockedZones {
   }
 
   claim if succeeds {
-    calendar.this_week returned result.this_week and any zones.capacities(_, ids) returned found {
-      ids == zone_ids and found == result.capacities
-    }
+    calendar.this_week returned result.this_week
+      and any zones.capacities(_, ids, first) returned found {
+        ids == zone_ids and first == result.this_week and found == result.capacities
+      }
   }
 
   in_order = ascending(zone_ids)
@@ -153,8 +154,8 @@ pub fn lock(edit tx: Tx, zone_ids: [Int]) -> LockedZones {
     wait_for_turn(edit tx, id)
   }
 
-  capacities = zones.capacities(edit tx, zone_ids)
-  LockedZones { this_week: calendar.this_week(), capacities }
+  this_week = calendar.this_week()
+  LockedZones { this_week, capacities: zones.capacities(edit tx, zone_ids, this_week) }
 }
 
 // Makes `plan` all that the batch has from this week on, or refuses it. Past weeks are left alone.
@@ -190,14 +191,14 @@ pub fn LockedZones.reserve(self, edit tx: Tx, batch_id: Int, plan: [Place]) {
   @write(edit tx, batch_id, plan)
 }
 
-// Refuses to take this much bench area from a zone if what's reserved there would no longer fit.
-pub fn LockedZones.check_can_spare(self, edit tx: Tx, zone_id: Int, area_cm2: Int) {
+// Refuses to take a bench from a zone if what's reserved there would no longer fit.
+pub fn LockedZones.check_can_spare(self, edit tx: Tx, zone_id: Int, loss: Loss) {
   // The only check is of all that the zone has reserved, against the area that would be left.
   claim before check_fits(this_week, rooms, plan) {
     this_week == @this_week
       and rooms.get(zone_id) is some(room)
       and @capacities.get(zone_id) is some(capacity)
-      and room.capacity == capacity - area_cm2
+      and room.capacity == capacity.after(loss)
       and room.others.is_empty()
       and any totals returned reserved {
         was_read(reserved, :zone(zone_id), @this_week)
@@ -208,15 +209,16 @@ pub fn LockedZones.check_can_spare(self, edit tx: Tx, zone_id: Int, area_cm2: In
   // The harm: area is never given up while a week to come needs it.
   claim if succeeds {
     @capacities.get(zone_id) is some(capacity) and any totals returned reserved {
-      was_read(reserved, :zone(zone_id), @this_week)
-        and every needed in reserved { needed == 0 or needed + area_cm2 <= capacity }
+      was_read(reserved, :zone(zone_id), @this_week) and every week, needed in reserved {
+        needed == 0 or needed <= space.open_area(capacity.after(loss), week)
+      }
     }
   }
 
   capacity = @capacities.get(zone_id) else panic("the bench's zone is locked")
   reserved = totals(edit tx, :zone(zone_id), @this_week, last: none)
   var rooms = Map<Int, Room>()
-  rooms[zone_id] = Room { capacity: capacity - area_cm2, others: [] }
+  rooms[zone_id] = Room { capacity: capacity.after(loss), others: [] }
   check_fits(@this_week, rooms, reserved.map(area => Place { zone_id, area }))
 }
 

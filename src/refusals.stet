@@ -4,7 +4,8 @@ import json { Json }
 import server/http
 import ./calendar { Week }
 
-// `needed_cm2` is what all of the zone's batches would need in that week, after the change.
+// After the change, `capacity_cm2` would be open in that week, and all of the zone's batches would
+// need `needed_cm2`.
 pub data ZoneFull { zone_id: Int, week: Week, capacity_cm2: Int, needed_cm2: Int }
 
 const attachment_name: Str = "zone_full"

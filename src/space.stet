@@ -41,15 +41,53 @@ pub fn delayed(plan: [Place], weeks: Size) -> List<Place> {
   List.filled(weeks, plan[0]) + plan
 }
 
+// A bench that's out of use in these weeks, both included. They count as a plan's do, so `from` is
+// negative if it began before this week.
+pub data ClosedBench { id: Int, area: Int, from: Int, to: Int }
+
+// `total` is the area of all of a zone's benches, closed or not.
+pub data Capacity { total: Int, closed: List<ClosedBench> = [] }
+
+pub spec fn open_area(capacity: Capacity, week: Int) -> Int {
+  capacity.total
+    - capacity.closed.sum(bench => if bench.from <= week <= bench.to { bench.area } else { 0 })
+}
+
+pub fn Capacity.open_in(self, week: Int) -> Int {
+  claim result == open_area(self, week)
+
+  var open = @total
+  for bench in @closed {
+    if bench.from <= week <= bench.to { open -= bench.area }
+  }
+
+  open
+}
+
+// The ways in which a zone can lose one of its benches.
+pub type Loss = removal(id: Int, area: Int) | closure(ClosedBench)
+
+// Either kind of loss ends any closure that the bench had, so its area is never taken twice.
+pub fn Capacity.after(self, loss: Loss) -> Capacity {
+  match loss {
+    :removal(id, area) => Capacity { total: @total - area, closed: @closed_apart_from(id) }
+    :closure(bench) => Capacity { total: @total, closed: @closed_apart_from(bench.id) + [bench] }
+  }
+}
+
+fn Capacity.closed_apart_from(self, id: Int) -> List<ClosedBench> {
+  @closed.filter(bench => bench.id != id)
+}
+
 // A zone's bench area, and the totals of its other batches.
-pub data Room { capacity: Int, others: List<Int> }
+pub data Room { capacity: Capacity, others: List<Int> }
 
 pub data Overflow { week: Size, zone_id: Int, capacity: Int, needed: Int }
 
 spec fn fits(rooms: Map<Int, Room>, place: Place, week: Int) -> Bool {
   place.area == 0
     or (rooms.get(place.zone_id) is some(room)
-      and area_in(room.others, week) + place.area <= room.capacity)
+      and area_in(room.others, week) + place.area <= open_area(room.capacity, week))
 }
 
 // Returns the first week in which the plan needs more than the other batches have left in that
@@ -64,7 +102,7 @@ pub fn first_overflow(rooms: Map<Int, Room>, plan: [Place]) -> Overflow? {
       and not fits(rooms, place, found.week)
       and found.zone_id == place.zone_id
       and rooms.get(place.zone_id) is some(room)
-      and found.capacity == room.capacity
+      and found.capacity == open_area(room.capacity, found.week)
       and found.needed == area_in(room.others, found.week) + place.area
       and every week in 0..found.week { fits(rooms, plan[week], week) }
   }
@@ -74,8 +112,8 @@ pub fn first_overflow(rooms: Map<Int, Room>, plan: [Place]) -> Overflow? {
     every week in 0..plan.size {
       if result is none
           and plan[week].zone_id == zone_id
-          and area_in(room.others, week) <= room.capacity {
-        area_in(room.others, week) + plan[week].area <= room.capacity
+          and area_in(room.others, week) <= open_area(room.capacity, week) {
+        area_in(room.others, week) + plan[week].area <= open_area(room.capacity, week)
       }
     }
   }
@@ -84,36 +122,41 @@ pub fn first_overflow(rooms: Map<Int, Room>, plan: [Place]) -> Overflow? {
     if place.area == 0 { continue }
     room = rooms.get(place.zone_id) else panic("each of a plan's zones has a room")
     needed = place.area + (room.others.get(week) else 0)
-    if needed > room.capacity {
-      return Overflow { week, zone_id: place.zone_id, capacity: room.capacity, needed }
+    capacity = room.capacity.open_in(week)
+    if needed > capacity {
+      return Overflow { week, zone_id: place.zone_id, capacity, needed }
     }
   }
 
   none
 }
 
-// A zone's capacity is the same in every week to come, so the fuller week is the tighter one. Of
-// two that are equally full, it's the sooner.
-spec fn is_tighter(reserved: [Int], week: Int, other: Int) -> Bool {
-  area_in(reserved, week) > area_in(reserved, other)
-    or (area_in(reserved, week) == area_in(reserved, other) and week < other)
+spec fn free_area(capacity: Capacity, reserved: [Int], week: Int) -> Int {
+  open_area(capacity, week) - area_in(reserved, week)
+}
+
+// The tighter week is the one with less free area. Of two that have the same, it's the sooner.
+spec fn is_tighter(capacity: Capacity, reserved: [Int], week: Int, other: Int) -> Bool {
+  (free, other_free) = (free_area(capacity, reserved, week), free_area(capacity, reserved, other))
+  free < other_free or (free == other_free and week < other)
 }
 
 // Returns up to `most` of the weeks that have something reserved, with the tightest first.
-pub fn tightest(reserved: [Int], most: Size) -> List<Int> {
+pub fn tightest(capacity: Capacity, reserved: [Int], most: Size) -> List<Int> {
   claim result.size <= most
   claim every week in result { 0 <= week < reserved.size and reserved[week] > 0 }
-  claim every at in 1..result.size { is_tighter(reserved, result[at - 1], result[at]) }
+  claim every at in 1..result.size { is_tighter(capacity, reserved, result[at - 1], result[at]) }
 
   // The harm: a week is only left out when the list is full of tighter ones.
   claim every week in 0..reserved.size {
     if reserved[week] > 0 and not result.has(week) {
-      result.size == most and every shown in result { is_tighter(reserved, shown, week) }
+      result.size == most and every shown in result { is_tighter(capacity, reserved, shown, week) }
     }
   }
 
+  free = List.filled_by(reserved.size, week => capacity.open_in(week) - reserved[week])
   var weeks = List.filled_by(reserved.size, week => week).filter(week => reserved[week] > 0)
-  weeks.sort_by(week => (-reserved[week], week))
+  weeks.sort_by(week => (free[week], week))
   weeks.truncate(most)
   weeks
 }

@@ -8,8 +8,9 @@ expect delayed(in_zone(1, [0, 10, 20]), 2) == in_zone(1, [0, 0, 0, 10, 20])
 expect delayed(in_zone(1, [10]) + in_zone(2, [20]), 1) == in_zone(1, [10, 10]) + in_zone(2, [20])
 
 // Returns the week and the area needed, of a plan that stays in one zone.
-fn overflow_of(capacity: Int, others: [Int], areas: [Int]) -> (Int, Int)? {
-  found = try first_overflow(Map.of_pairs([(1, Room { capacity, others })]), in_zone(1, areas))
+fn overflow_of(total: Int, others: [Int], areas: [Int]) -> (Int, Int)? {
+  room = Room { capacity: Capacity { total }, others }
+  found = try first_overflow(Map.of_pairs([(1, room)]), in_zone(1, areas))
   (found.week, found.needed)
 }
 
@@ -27,8 +28,8 @@ test "only the weeks of a batch's life have to fit" {
 
 test "each week has to fit its own zone, and the earliest that doesn't is found" {
   rooms = Map.of_pairs([
-    (1, Room { capacity: 10, others: [10, 4] }),
-    (2, Room { capacity: 50, others: [20, 50] }),
+    (1, Room { capacity: Capacity { total: 10 }, others: [10, 4] }),
+    (2, Room { capacity: Capacity { total: 50 }, others: [20, 50] }),
   ])
   expect first_overflow(rooms, in_zone(2, [30]) + in_zone(1, [6])) is none
   expect first_overflow(rooms, in_zone(2, [30]) + in_zone(1, [7]))
@@ -38,7 +39,38 @@ test "each week has to fit its own zone, and the earliest that doesn't is found"
 }
 
 test "the tightest weeks are the fullest, and a tie goes to the sooner" {
-  expect tightest([5, 0, 9, 5, 9], 9) == [2, 4, 0, 3]
-  expect tightest([5, 0, 9, 5, 9], 3) == [2, 4, 0]
-  expect tightest([0, 0], 3).is_empty() and tightest([], 3).is_empty()
+  open = Capacity { total: 10 }
+  expect tightest(open, [5, 0, 9, 5, 9], 9) == [2, 4, 0, 3]
+  expect tightest(open, [5, 0, 9, 5, 9], 3) == [2, 4, 0]
+  expect tightest(open, [0, 0], 3).is_empty() and tightest(open, [], 3).is_empty()
+}
+
+const in_repair = Capacity {
+  total: 100,
+  closed: [
+    ClosedBench { id: 1, area: 10, from: -3, to: 1 },
+    ClosedBench { id: 2, area: 30, from: 1, to: 2 },
+  ],
+}
+
+fn Capacity.four_weeks(self) -> List<Int> { List.filled_by(4, week => @open_in(week)) }
+
+test "closures add up where they overlap, and no bench's area is taken twice" {
+  expect in_repair.four_weeks() == [90, 60, 70, 100]
+  expect in_repair.after(:removal(3, 60)).four_weeks() == [30, 0, 10, 40]
+  expect in_repair.after(:removal(2, 30)).four_weeks() == [60, 60, 70, 70]
+
+  later = ClosedBench { id: 2, area: 30, from: 2, to: 3 }
+  expect in_repair.after(:closure(later)).four_weeks() == [90, 90, 70, 70]
+}
+
+test "a plan has to fit what's open in each week" {
+  rooms = Map.of_pairs([(1, Room { capacity: in_repair, others: [0, 0, 20] })])
+  expect first_overflow(rooms, in_zone(1, [90, 60, 50, 100])) is none
+  expect first_overflow(rooms, in_zone(1, [90, 60, 51, 101]))
+    == Overflow { week: 2, zone_id: 1, capacity: 70, needed: 71 }
+}
+
+test "a closure can make a week tighter than a fuller one" {
+  expect tightest(in_repair, [30, 5, 10, 40], 3) == [1, 0, 2]
 }

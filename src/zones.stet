@@ -7,6 +7,8 @@ import server/http { Created, SignedIn }
 import server/row_ids { Id }
 import server/verbs { Verbs }
 import ./access { Bearer, Manager, Name, Paging, Zones }
+import ./calendar { Week }
+import ./space { Capacity, ClosedBench }
 
 pub fn add_routes(edit router: http.Router<Bearer>) {
   router.read("GET /zones", list_zones)
@@ -15,7 +17,7 @@ pub fn add_routes(edit router: http.Router<Bearer>) {
 
 pub data Zone is Json, Row { id: Id<Zones>, name: Text, capacity_cm2: Int }
 
-// Every zone, with the total area of its benches.
+// Every zone, with the total area of its benches, closed or not.
 pub fn with_capacity() -> sql.Rows<Zone> {
   """
     select zone.id, zone.name, coalesce((
@@ -27,11 +29,41 @@ pub fn with_capacity() -> sql.Rows<Zone> {
 
 pub fn find(edit tx: Tx, id: Int) -> Zone { error.found(tx.find<Zone>(with_capacity(), id)) }
 
-// Returns these zones' capacities, by id. Adding a bench takes no lock, so this is one statement,
-// which sees them all as they were at one moment.
-pub fn capacities(edit tx: Tx, ids: [Int]) -> Map<Int, Int> {
+pub data ClosureRow is Row {
+  id: Int,
+  zone_id: Int,
+  area_cm2: Int,
+  closed_from: Week,
+  closed_to: Week,
+}
+
+// Returns the benches in these zones that are closed in that week or any later one.
+pub fn closures(edit tx: Tx, ids: [Int], first: Week) -> List<ClosureRow> {
+  tx.all<ClosureRow>("""
+    select id, zone_id, area_cm2, closed_from, closed_to from {access.benches()}
+    where zone_id = any({ids}) and closed_from is not null and closed_to >= {first}
+    """)
+}
+
+// Returns its capacity, where `first` is week 0. The closures may include other zones'.
+pub fn Zone.capacity(self, closed: [ClosureRow], first: Week) -> Capacity {
+  Capacity {
+    total: @capacity_cm2,
+    closed: closed.filter(row => row.zone_id == @id.value).map(row => ClosedBench {
+      id: row.id,
+      area: row.area_cm2,
+      from: row.closed_from.weeks_after(first),
+      to: row.closed_to.weeks_after(first),
+    }),
+  }
+}
+
+// Returns these locked zones' capacities, by id. Adding a bench takes no lock, so their totals come
+// from one statement, which sees them all as they were at one moment.
+pub fn capacities(edit tx: Tx, ids: [Int], this_week: Week) -> Map<Int, Capacity> {
   found = tx.all<Zone>("select * from {with_capacity()} zone where id = any({ids})")
-  Map.of(found, zone => (zone.id.value, zone.capacity_cm2))
+  closed = closures(edit tx, ids, this_week)
+  Map.of(found, zone => (zone.id.value, zone.capacity(closed, this_week)))
 }
 
 fn list_zones(_: SignedIn<Bearer>, paging: Paging) -> Page<Zone> {
