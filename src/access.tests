@@ -4,10 +4,12 @@ import server/scenarios
 import server/test_db
 import ./helpers {
   SentMove, admin, book, book_moving, new_crop, new_person, new_zone, post_delay, post_moves,
-  with_server,
+  put_closure, with_server,
 }
 
 with scenarios
+
+fn first_bench(zone: Int) -> Int { admin().get("/zones/{zone}/benches").int_at("items.0.id") }
 
 fn set_up_grower(name: Str) -> Customer {
   (grower, zone, crop) = (new_person(name), new_zone(name, [500, 500, 500]), new_crop(name, [1, 2]))
@@ -23,6 +25,7 @@ fn set_up_grower(name: Str) -> Customer {
   ]
   _ = book_moving(grower, zone, new_crop("{name} 3", [1, 1, 1]), 10, "2027-W10", there_and_back)
   _ = post_moves(grower, ids[1], there_and_back)
+  _ = put_closure(admin(), zone, first_bench(zone), "2027-W11", "2027-W12")
   _ = grower.get("/forecast?from=2027-W10&to=2027-W12")
   for list in [
     "/accounts",
@@ -68,6 +71,7 @@ fn set_up_small_zone(name: Str) -> Customer {
   id = book(grower, zone, crop, 1, "2027-W09").int_at("id")
   _ = post_delay(admin(), id, 1)
   _ = post_moves(grower, id, [SentMove { week: "2027-W11", zone_id: new_zone("{name} 2", [3]) }])
+  _ = put_closure(admin(), zone, first_bench(zone), "2027-W10", "2027-W11")
   Customer { people: [grower], staff: [admin()] }
 }
 

@@ -24,9 +24,6 @@ pub fn add_routes(edit router: http.Router<Bearer>) {
   router.change("POST /batches/:id/cancel", cancel)
 }
 
-// About ten years. No batch may reach further ahead, which bounds the work of every request.
-const max_weeks_ahead = 520
-
 data Batch is Json, Row {
   id: Id<Batches>,
   grower_id: Int,
@@ -67,8 +64,8 @@ fn show_batch(_: SignedIn<Bearer>, edit tx: Tx, id: Int) -> BatchWithWeeks {
 
 fn check_reach(weeks_ahead: Int) {
   error.check(
-    weeks_ahead <= max_weeks_ahead,
-    "a batch has to end within {max_weeks_ahead} weeks of this one",
+    weeks_ahead <= calendar.max_weeks_ahead,
+    "a batch has to end within {calendar.max_weeks_ahead} weeks of this one",
     code: "too_far_ahead",
   )
 }
@@ -215,7 +212,7 @@ fn move_batch(writer: Writer, edit tx: Tx, id: Int, wanted: NewMoves) -> BatchWi
   with_weeks(edit tx, moved)
 }
 
-type DelayWeeks = Int where 1 <= it <= max_weeks_ahead
+type DelayWeeks = Int where 1 <= it <= calendar.max_weeks_ahead
 data Delay is Json { weeks: DelayWeeks }
 
 fn delay(manager: Manager, edit tx: Tx, id: Int, wanted: Delay) -> BatchWithWeeks {

@@ -1,40 +1,83 @@
-// A zone's benches, whose areas add up to its capacity.
+// A zone's benches, whose areas add up to its capacity, and the weeks in which they're closed.
 import error
 import json { Json }
 import sql { Row }
 import server/db { Page, Tx }
 import server/http { Created, SignedIn }
+import server/row
 import server/row_ids { Id }
 import server/verbs { Verbs }
 import ./access { Bearer, Benches, Manager, Name, Paging }
 import ./calendar { Week }
 import ./ledger
-import ./space { BenchArea }
+import ./space { BenchArea, ClosedBench }
 import ./zones
 
 pub fn add_routes(edit router: http.Router<Bearer>) {
   router.query("GET /zones/:zone_id/benches", list_benches)
   router.change("POST /zones/:zone_id/benches", add_bench)
   router.change("DELETE /zones/:zone_id/benches/:id", remove_bench)
+  router.change("PUT /zones/:zone_id/benches/:id/closure", close_bench)
+  router.change("DELETE /zones/:zone_id/benches/:id/closure", reopen_bench)
 }
 
-data Bench is Json, Row { id: Id<Benches>, zone_id: Int, name: Text, area_cm2: Int }
+// The weeks in which a bench is out of use, both included.
+data Closure is Json { from: Week, to: Week }
 
-fn list_benches(_: SignedIn<Bearer>, edit tx: Tx, zone_id: Int, paging: Paging) -> Page<Bench> {
+// They're part of the bench's row.
+Closure is row_ids.Searchable {
+  skip from
+  skip to
+}
+
+data Bench is Row {
+  id: Id<Benches>,
+  zone_id: Int,
+  name: Text,
+  area_cm2: Int,
+  closed_from: Week?,
+  closed_to: Week?,
+}
+
+data BenchView is Json {
+  id: Id<Benches>,
+  zone_id: Int,
+  name: Text,
+  area_cm2: Int,
+  closure: Closure?,
+}
+
+fn Bench.closure(self) -> Closure? { Closure { from: try @closed_from, to: try @closed_to } }
+
+// A closure stays in its row once it's over, but isn't shown.
+fn Bench.view(self, this_week: Week) -> BenchView {
+  BenchView {
+    id: @id,
+    zone_id: @zone_id,
+    name: @name,
+    area_cm2: @area_cm2,
+    closure: if @closure() is some(closure) and closure.to >= this_week { closure } else { none },
+  }
+}
+
+fn list_benches(_: SignedIn<Bearer>, edit tx: Tx, zone_id: Int, paging: Paging) -> Page<BenchView> {
   _ = zones.find(edit tx, zone_id)
-  tx.page<Bench>(access.benches().where("zone_id = {zone_id}"), "id", paging.page())
+  page = tx.page<Bench>(access.benches().where("zone_id = {zone_id}"), "id", paging.page())
+  this_week = calendar.this_week()
+  Page { items: page.items.map(bench => bench.view(this_week)), next: page.next }
 }
 
 data NewBench is Json { name: Name, area_cm2: BenchArea }
 
-fn add_bench(manager: Manager, edit tx: Tx, zone_id: Int, new: NewBench) -> Created<Bench> {
+fn add_bench(manager: Manager, edit tx: Tx, zone_id: Int, new: NewBench) -> Created<BenchView> {
   _ = zones.find(edit tx, zone_id)
   added = tx.execute_one<Bench>("""
     insert into {access.managed_benches(manager)} (zone_id, name, area_cm2)
     values ({zone_id}, {new.name}, {new.area_cm2})
     on conflict do nothing returning *
     """)
-  Created(added else fail error.conflict("a bench in this zone has that name", code: "name_taken"))
+    else fail error.conflict("a bench in this zone has that name", code: "name_taken")
+  Created(added.view(calendar.this_week()))
 }
 
 // The bench is gone from this week on, so every batch has to fit without it.
@@ -68,6 +111,39 @@ fn remove_bench(manager: Manager, edit tx: Tx, zone_id: Int, id: Int) {
   mark_removed(manager, edit tx, id, locked.this_week)
 }
 
+// What's reserved has to fit without the bench in those weeks.
+fn close_bench(manager: Manager, edit tx: Tx, zone_id: Int, id: Int, wanted: Closure) -> BenchView {
+  locked = ledger.lock(edit tx, [zone_id])
+  bench = find(edit tx, zone_id, id)
+  check_weeks(wanted, locked.this_week)
+  locked.check_can_spare(edit tx, zone_id, :closure(ClosedBench {
+    id,
+    area: bench.area_cm2,
+    from: wanted.from.weeks_after(locked.this_week),
+    to: wanted.to.weeks_after(locked.this_week),
+  }))
+
+  set_closure(manager, edit tx, id, wanted).view(locked.this_week)
+}
+
+fn check_weeks(closure: Closure, this_week: Week) {
+  error.check(closure.from >= this_week, "the week in `from` has passed", code: "week_passed")
+  error.check(closure.to >= closure.from, "`to` is before `from`", code: "bad_closure")
+  error.check(
+    closure.to.weeks_after(this_week) <= calendar.max_weeks_ahead,
+    "a closure has to end within {calendar.max_weeks_ahead} weeks of this one",
+    code: "too_far_ahead",
+  )
+}
+
+// This only adds area, so it needs no check. It still takes its turn, so that a locked zone's
+// closures never change.
+fn reopen_bench(manager: Manager, edit tx: Tx, zone_id: Int, id: Int) {
+  _ = ledger.lock(edit tx, [zone_id])
+  _ = find(edit tx, zone_id, id)
+  _ = set_closure(manager, edit tx, id, none)
+}
+
 fn find(edit tx: Tx, zone_id: Int, id: Int) -> Bench {
   error.found(tx.find<Bench>(access.benches().where("zone_id = {zone_id}"), id))
 }
@@ -76,4 +152,11 @@ fn mark_removed(manager: Manager, edit tx: Tx, id: Int, week: Week) {
   tx.must_change(
     "update {access.managed_benches(manager)} set removed_week = {week} where id = {id}"
   )
+}
+
+fn set_closure(manager: Manager, edit tx: Tx, id: Int, closure: Closure?) -> Bench {
+  row.required(tx.execute_one<Bench>("""
+    update {access.managed_benches(manager)}
+    set closed_from = {closure?.from}, closed_to = {closure?.to} where id = {id} returning *
+    """))
 }

@@ -1,8 +1,10 @@
 import tasks
-import server/scenarios
+import time { Date }
+import server/scenarios { Reply, TestClient, anonymous }
 import ./helpers {
-  admin, all_rows, book, is_refused, new_crop, new_person, new_zone, overflows, post_bench,
-  skip_weeks, with_server,
+  SentMove, admin, all_rows, book, delete_closure, is_refused, new_crop, new_person, new_zone,
+  overflows, overflows_zone, post_bench, post_delay, post_moves, put_closure, skip_weeks,
+  with_server,
 }
 
 with scenarios
@@ -98,5 +100,200 @@ test "two benches that can each be spared aren't both removed at once" {
     )
     expect replies.count(reply => reply.status() == 204) == 1
     expect replies.any(reply => overflows(reply, "2027-W10", 300, of: 0))
+  })
+}
+
+// ## Closures
+
+const north_id = 1
+const south_id = 2
+
+// The benches' ids.
+const n1 = 1
+const n2 = 2
+const s1 = 3
+
+// Each scene begins in week 0.
+fn week(number: Int) -> Text {
+  monday = Date.of(2027, 3, 1)?.plus_days(7 * number) else panic("the week is in the calendar")
+  (year, in_year) = monday.iso_week()
+  "{year}-W{in_year.zero_pad(2)}"
+}
+
+// Returns the grower ann.
+fn set_up() -> TestClient {
+  _ = (new_zone("North", [60_000, 40_000]), new_zone("South", [100_000]))
+  _ = new_crop("Geranium", [100, 100, 225, 400])
+  new_person("ann")
+}
+
+fn close(bench_id: Int, from: Int, to: Int) -> Reply {
+  put_closure(admin(), north_id, bench_id, week(from), week(to))
+}
+
+fn reopen(bench_id: Int) -> Reply { delete_closure(admin(), north_id, bench_id) }
+fn remove(bench_id: Int) -> Reply { admin().delete("/zones/{north_id}/benches/{bench_id}") }
+
+fn plant(grower: TestClient, pots: Int, start: Int) -> Reply {
+  book(grower, north_id, 1, pots, week(start))
+}
+
+fn listed(bench_id: Int) -> Text {
+  admin().get("/zones/{north_id}/benches").json_at("items.{bench_id - 1}")
+}
+
+const n1_open: Str = `{"id":1,"zone_id":1,"name":"B0","area_cm2":60000}`
+const n2_open: Str = `{"id":2,"zone_id":1,"name":"B1","area_cm2":40000}`
+
+fn n2_closed(from: Int, to: Int) -> Text {
+  closure = json.object().put("from", week(from)).put("to", week(to)).finish()
+  n2_open.trim_suffix("}") + `,"closure":` + closure + "}"
+}
+
+// Returns North's tightest weeks, each with its capacity and its free area.
+fn forecast(top: Int = 5) -> List<(Text, Int, Int)> {
+  (seen, weeks) = (admin().get("/forecast?top={top}"), "items.0.tightest_weeks")
+  List.filled_by(seen.int_at("{weeks}.size"), rank => {
+    at = "{weeks}.{rank}"
+    (seen.text_at("{at}.week"), seen.int_at("{at}.capacity_cm2"), seen.int_at("{at}.free_cm2"))
+  })
+}
+
+test "a closed bench shows its closure, and stays in its zone's list and capacity" {
+  with_server(() => {
+    ann = set_up()
+    closed = put_closure(new_person("meg", "manager"), north_id, n2, week(3), week(4))
+    expect closed.status() == 200 and closed.body == n2_closed(3, 4)
+    expect ann.get("/zones/1/benches").json_at("items") == "[{n1_open},{n2_closed(3, 4)}]"
+    expect ann.get("/zones").int_at("items.0.capacity_cm2") == 100_000
+
+    skip_weeks(3)
+    expect ann.get("/zones").int_at("items.0.capacity_cm2") == 100_000
+    expect ann.get("/forecast").int_at("items.0.zone.capacity_cm2") == 100_000
+  })
+}
+
+test "a booking has to fit what's open in each of its weeks" {
+  with_server(() => {
+    ann = set_up()
+    expect close(n2, 3, 4).status() == 200
+    expect overflows_zone(plant(ann, 200, 1), north_id, week(4), 80_000, of: 60_000)
+    expect plant(ann, 200, 2).status() == 201
+  })
+}
+
+test "the forecast gives each week's open area, and ranks weeks by what's left of it" {
+  with_server(() => {
+    ann = set_up()
+    expect close(n2, 3, 4).status() == 200 and forecast().is_empty()
+    expect plant(ann, 100, 1).status() == 201
+    expect forecast() == [
+      (week(4), 60_000, 20_000),
+      (week(3), 60_000, 37_500),
+      (week(1), 100_000, 90_000),
+      (week(2), 100_000, 90_000),
+    ]
+
+    expect close(n2, 2, 2).status() == 200
+    expect forecast(top: 2) == [(week(2), 60_000, 50_000), (week(4), 100_000, 60_000)]
+  })
+}
+
+test "a move and a delay go by the latest closure, until it's dropped" {
+  with_server(() => {
+    ann = set_up()
+    expect close(n2, 3, 4).status() == 200
+    expect book(ann, south_id, 1, 200, week(1)).status() == 201
+    moves = [SentMove { week: week(3), zone_id: north_id }]
+    expect overflows_zone(post_moves(ann, 1, moves), north_id, week(4), 80_000, of: 60_000)
+    expect close(n2, 6, 6).status() == 200
+    expect post_moves(ann, 1, moves).status() == 200
+
+    expect overflows_zone(post_delay(admin(), 1, 2), north_id, week(6), 80_000, of: 60_000)
+    for _ in 0..2 { expect reopen(n2).status() == 204 and listed(n2) == n2_open }
+    expect post_delay(admin(), 1, 2).status() == 200
+  })
+}
+
+test "only a manager closes or reopens a bench, through its own zone and until it's removed" {
+  with_server(() => {
+    (ann, meg) = (set_up(), new_person("meg", "manager"))
+    expect admin().delete("/accounts/3/token").status() == 204
+    for (client, status) in [(ann, 403), (meg, 401), (anonymous(), 401)] {
+      expect put_closure(client, north_id, n2, week(3), week(4)).status() == status
+      expect delete_closure(client, north_id, n2).status() == status
+    }
+
+    expect close(n2, 0, 520).status() == 200 and remove(n2).status() == 204
+    for (zone_id, bench_id) in [(north_id, s1), (north_id, n2), (north_id, 99), (99, n1)] {
+      for from in [3, -1] {
+        expect put_closure(admin(), zone_id, bench_id, week(from), week(4)).status() == 404
+      }
+
+      expect delete_closure(admin(), zone_id, bench_id).status() == 404
+    }
+  })
+}
+
+test "a closure runs forward, from this week at the soonest to 520 weeks on" {
+  with_server(() => {
+    _ = set_up()
+    for to in [1, -2, 521] { expect is_refused(close(n2, -1, to), 400, "week_passed") }
+    expect is_refused(close(n2, 3, 2), 400, "bad_closure")
+    expect is_refused(close(n2, 522, 521), 400, "bad_closure")
+    expect is_refused(close(n2, 0, 521), 400, "too_far_ahead")
+    expect is_refused(
+      put_closure(admin(), north_id, n2, "9999-W51", "9999-W51"),
+      400,
+      "too_far_ahead",
+    )
+    expect put_closure(admin(), north_id, n2, week(0), "soon").status() == 400
+    expect listed(n2) == n2_open
+
+    expect close(n2, 0, 520).body == n2_closed(0, 520)
+  })
+}
+
+test "a closure that's under way is extended from this week, and ends by itself" {
+  with_server(() => {
+    ann = set_up()
+    expect close(n2, 1, 2).status() == 200
+    skip_weeks(2)
+    expect listed(n2) == n2_closed(1, 2)
+    expect overflows(plant(ann, 601, 2), week(2), 60_100, of: 60_000)
+    expect is_refused(close(n2, 1, 3), 400, "week_passed")
+    expect close(n2, 2, 3).status() == 200
+
+    skip_weeks(2)
+    expect listed(n2) == n2_open
+    expect plant(ann, 250, 4).status() == 201
+    expect forecast().has((week(4), 100_000, 75_000))
+  })
+}
+
+test "a closure is refused if a week needs its bench, and neither route changes a batch" {
+  with_server(() => {
+    ann = set_up()
+    booked = plant(ann, 200, 1)
+    expect close(n2, 2, 3).status() == 200
+    before = all_rows()
+    expect overflows_zone(close(n2, 3, 9), north_id, week(4), 80_000, of: 60_000)
+    expect overflows_zone(close(n1, 0, 9), north_id, week(2), 20_000, of: 0)
+    expect all_rows() == before
+
+    expect close(n1, 0, 1).status() == 200 and close(n2, 3, 3).status() == 200
+    expect reopen(n2).status() == 204
+    expect ann.get("/batches/1").body == booked.body
+  })
+}
+
+test "a removal allows for other benches' closures, and takes a closed bench's area only once" {
+  with_server(() => {
+    ann = set_up()
+    expect plant(ann, 100, 1).status() == 201 and close(n2, 3, 4).status() == 200
+    expect overflows(remove(n1), week(3), 22_500, of: 0)
+    expect remove(n2).status() == 204
+    expect plant(ann, 50, 1).status() == 201
+    expect forecast(top: 1) == [(week(4), 60_000, 0)]
   })
 }

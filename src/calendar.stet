@@ -42,3 +42,7 @@ pub fn Week.plus(self, weeks: Int) -> Week { Week { number: @number + weeks } }
 
 // This is negative if the other week is the later one.
 pub fn Week.weeks_after(self, other: Week) -> Int { @number - other.number }
+
+// About ten years. No batch or closure may reach further ahead, which bounds the work of every
+// request.
+pub const max_weeks_ahead = 520

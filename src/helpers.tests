@@ -55,6 +55,15 @@ pub fn post_bench(client: TestClient, zone_id: Int, name: Str, area_cm2: Int) ->
   client.post("/zones/{zone_id}/benches", body)
 }
 
+pub fn put_closure(client: TestClient, zone_id: Int, bench_id: Int, from: Str, to: Str) -> Reply {
+  body = json.object().put("from", from).put("to", to).finish()
+  client.put("/zones/{zone_id}/benches/{bench_id}/closure", body)
+}
+
+pub fn delete_closure(client: TestClient, zone_id: Int, bench_id: Int) -> Reply {
+  client.delete("/zones/{zone_id}/benches/{bench_id}/closure")
+}
+
 // Adds a zone that has a bench of each area.
 pub fn new_zone(name: Str, benches_cm2: [Int]) -> Int {
   id = admin().post("/zones", json.object().put("name", name).finish()).int_at("id")

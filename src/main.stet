@@ -66,9 +66,15 @@ claim never uses ledger.LockedZones.reserve except [
   batches.cancel,
 ]
 
-// A bench is only added, or removed after its check.
-claim never uses access.managed_benches except [benches.add_bench, benches.mark_removed]
+// A bench is only added or reopened, or else removed or closed after its check.
+claim never uses access.managed_benches except [
+  benches.add_bench,
+  benches.mark_removed,
+  benches.set_closure,
+]
+
 claim never uses benches.mark_removed except [benches.remove_bench]
+claim never uses benches.set_closure except [benches.close_bench, benches.reopen_bench]
 
 // A zone is checked and written in the transaction that locked it.
 claim before ledger.LockedZones.reserve(locked, _, _, _) inside db.change {
