@@ -2,8 +2,9 @@
 import json
 import server/scenarios { Reply, TestClient, move_clock }
 import ./helpers {
-  SentMove, admin, all_rows, book, book_moving, is_refused, new_crop, new_person, new_zone,
-  overflows_zone, post_bench, post_delay, post_moves, skip_weeks, weeks_of, with_server, zones_of,
+  SentMove, admin, all_rows, book, book_moving, delete_closure, is_refused, new_crop, new_person,
+  new_zone, overflows_zone, post_bench, post_delay, post_moves, put_closure, skip_weeks, weeks_of,
+  with_server, zones_of,
 }
 
 with scenarios
@@ -34,7 +35,7 @@ table Crop | id: Int {
 
 const schedules: List<List<Int>> = [[1, 2, 4], [3], [2, 3, 1, 1]]
 
-data Bench { id: Int, zone: Zone, area: Int }
+data Bench { id: Int, zone: Zone, area: Int, closed_weeks: List<Int> = [] }
 data Stay { week: Int, zone: Zone, area: Int }
 
 // `life` is every week that was planned for it, including any that a cancellation has freed.
@@ -101,8 +102,20 @@ fn Batch.why_over(self, now: Int) -> Text? {
   if @last_week() < now { "batch_finished" } else { none }
 }
 
-fn Model.capacity(self, zone: Zone) -> Int {
-  @benches.filter(bench => bench.zone == zone).sum(bench => bench.area)
+fn Model.capacity(self, zone: Zone, week: Int) -> Int {
+  @benches
+    .filter(bench => bench.zone == zone and not bench.closed_weeks.has(week))
+    .sum(bench => bench.area)
+}
+
+fn Model.benches_in(self, zone: Zone) -> List<Bench> {
+  @benches.filter(bench => bench.zone == zone)
+}
+
+fn Model.set_closed_weeks(edit self, id: Int, weeks: [Int]) {
+  for edit bench in @benches {
+    if bench.id == id { bench.closed_weeks = weeks }
+  }
 }
 
 fn Model.used(self, zone: Zone, week: Int) -> Int {
@@ -118,7 +131,7 @@ fn Model.weeks_from(self, first: Int) -> List<Int> {
 fn Model.settle(edit self, take changed: Model, reply: Reply) {
   for week in changed.weeks_from(@now) {
     for zone in Zone.all {
-      (needed, capacity) = (changed.used(zone, week), changed.capacity(zone))
+      (needed, capacity) = (changed.used(zone, week), changed.capacity(zone, week))
       if needed > capacity {
         expect overflows_zone(reply, zone.id, name_of(week), needed, of: capacity)
         return
@@ -148,7 +161,8 @@ fn moves_along(route: Route, from: Int) -> List<Move> {
   })
 }
 
-// A batch is named by how many have been accepted since.
+// A batch is named by how many have been accepted since, and a bench by its place in its zone's
+// list.
 type Action =
   | reserve(by: Person, zone: Zone, crop: Crop, pots: Few, wait: Few, route: Route)
   | move(by: Person, batch: Few, wait: Few, route: Route)
@@ -156,6 +170,8 @@ type Action =
   | cancel(by: Person, batch: Few)
   | add_bench(Zone)
   | remove_bench(Zone)
+  | close_bench(zone: Zone, bench: Few, wait: Few, more_weeks: Few)
+  | reopen_bench(zone: Zone, bench: Few)
   | replace_schedule(crop: Crop, schedule: Few)
   | next_week
 
@@ -244,6 +260,16 @@ fn Model.act(edit self, clients: [TestClient], step: Int, action: Action) -> Rep
       at = try @benches.find_last_where(bench => bench.zone == zone)
       manager.delete("/zones/{zone.id}/benches/{changed.benches.remove(at).id}")
     }
+    :close_bench(zone, which, wait, more_weeks) => {
+      (id, first) = ((try @benches_in(zone).get(which)).id, @now + wait)
+      changed.set_closed_weeks(id, List.filled_by(more_weeks + 1, n => first + n))
+      put_closure(manager, zone.id, id, name_of(first), name_of(first + more_weeks))
+    }
+    :reopen_bench(zone, which) => {
+      id = (try @benches_in(zone).get(which)).id
+      changed.set_closed_weeks(id, [])
+      delete_closure(manager, zone.id, id)
+    }
     :replace_schedule(crop, which) => {
       changed.schedules[Int(crop)] = schedules[which]
       body = json.object().put("cm2_per_pot", schedules[which]).finish()
@@ -262,14 +288,16 @@ fn Model.act(edit self, clients: [TestClient], step: Int, action: Action) -> Rep
 
 fn Model.expect_forecast(self, seen: Reply, first: Int) {
   for zone in Zone.all {
-    weeks =
-      @weeks_from(first).filter(week => @used(zone, week) > 0).sorted_by(week => -@used(zone, week))
+    weeks = @weeks_from(first)
+      .filter(week => @used(zone, week) > 0)
+      .sorted_by(week => @capacity(zone, week) - @used(zone, week))
     tightest = "items.{Int(zone)}.tightest_weeks"
     expect seen.int_at("{tightest}.size") == min(weeks.size, 3)
     for rank, week in weeks.first_items(3) {
       at = "{tightest}.{rank}"
       expect seen.text_at("{at}.week") == name_of(week)
-      expect seen.int_at("{at}.free_cm2") == @capacity(zone) - @used(zone, week)
+      expect seen.int_at("{at}.capacity_cm2") == @capacity(zone, week)
+      expect seen.int_at("{at}.free_cm2") == @capacity(zone, week) - @used(zone, week)
       holders = @batches
         .filter(batch => batch.area_in(zone, week) > 0)
         .sorted_by(batch => (-batch.area_in(zone, week), -batch.id))
@@ -279,6 +307,17 @@ fn Model.expect_forecast(self, seen: Reply, first: Int) {
         expect seen.text_at("{at}.batches.items.{n}.grower") == batch.grower.name
         expect seen.int_at("{at}.batches.items.{n}.area_cm2") == batch.area_in(zone, week)
       }
+    }
+  }
+}
+
+fn Model.expect_benches(self, seen: Reply, zone: Zone) {
+  for at, bench in @benches_in(zone) {
+    if bench.closed_weeks.last() is some(last) and last >= @now {
+      expect seen.text_at("items.{at}.closure.from") == name_of(bench.closed_weeks[0])
+      expect seen.text_at("items.{at}.closure.to") == name_of(last)
+    } else {
+      expect not seen.json_at("items.{at}").contains("closure")
     }
   }
 }
@@ -323,6 +362,7 @@ fn follow(actions: [Action]) -> List<Int?> {
 
   for batch in model.batches { batch.expect_shown(clients[1].get("/batches/{batch.id}")) }
   for zone in Zone.all {
+    model.expect_benches(clients[1].get("/zones/{zone.id}/benches"), zone)
     listed = clients[1].get("/batches?zone_id={zone.id}&limit=100")
     expect List.filled_by(listed.int_at("items.size"), at => listed.int_at("items.{at}.id"))
       == model.batches.filter(batch => batch.is_listed_in(zone)).map(batch => batch.id)
@@ -406,6 +446,37 @@ test "the service agrees with the model through a season of moves" {
     (:cancel(:ann, 1), 200),
     (:move(:ann, 1, 0, [(:one, :south)]), 409),
     (:remove_bench(:south), 204),
+  ]
+  with_server(() => {
+    expect follow(season.map(step => step.0)) == season.map(step => step.1)
+  })
+}
+
+test "the service agrees with the model through a season of closures" {
+  season: List<(Action, Int?)> = [
+    (:reserve(:ann, :north, :fern, 2, 0, []), 201),
+    (:close_bench(:north, 0, 0, 2), 409),
+    (:close_bench(:north, 0, 0, 1), 200),
+    (:close_bench(:north, 1, 1, 0), 409),
+    (:close_bench(:north, 1, 0, 0), 200),
+    (:close_bench(:north, 2, 2, 2), 200),
+    (:close_bench(:south, 0, 1, 1), 200),
+    (:move(:ann, 0, 1, [(:one, :south), (:one, :north)]), 409),
+    (:reserve(:bo, :north, :ivy, 0, 2, []), 409),
+    (:remove_bench(:north), 409),
+    (:next_week, none),
+    (:delay(0, 0), 200),
+    (:close_bench(:north, 0, 0, 1), 409),
+    (:reopen_bench(:north, 2), 204),
+    (:close_bench(:north, 0, 0, 1), 200),
+    (:add_bench(:north), 201),
+    (:close_bench(:north, 2, 0, 2), 200),
+    (:remove_bench(:north), 409),
+    (:next_week, none),
+    (:next_week, none),
+    (:remove_bench(:north), 204),
+    (:remove_bench(:north), 204),
+    (:close_bench(:south, 1, 0, 0), 200),
   ]
   with_server(() => {
     expect follow(season.map(step => step.0)) == season.map(step => step.1)
