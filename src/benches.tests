@@ -1,10 +1,11 @@
+import sql
 import tasks
 import time { Date }
 import server/scenarios { Reply, TestClient, anonymous }
 import ./helpers {
   SentMove, admin, all_rows, book, delete_closure, is_refused, new_crop, new_person, new_zone,
   overflows, overflows_zone, post_bench, post_delay, post_moves, put_closure, skip_weeks,
-  with_server,
+  while_locked, with_older_database, with_server,
 }
 
 with scenarios
@@ -295,5 +296,90 @@ test "a removal allows for other benches' closures, and takes a closed bench's a
     expect remove(n2).status() == 204
     expect plant(ann, 50, 1).status() == 201
     expect forecast(top: 1) == [(week(4), 60_000, 0)]
+  })
+}
+
+test "a closure or a reopening that's sent again with its key doesn't undo a later one" {
+  with_server(() => {
+    _ = set_up()
+    closer = admin().with_header("idempotency-key", "first")
+    opener = admin().with_header("idempotency-key", "second")
+    expect put_closure(closer, north_id, n2, week(1), week(2)).status() == 200
+    expect delete_closure(opener, north_id, n2).status() == 204
+    expect close(n2, 5, 6).status() == 200
+
+    expect put_closure(closer, north_id, n2, week(1), week(2)).body == n2_closed(1, 2)
+    expect delete_closure(opener, north_id, n2).status() == 204
+    expect listed(n2) == n2_closed(5, 6)
+  })
+}
+
+// A batch needs both benches this week.
+const rows_before_closures: Sql = """
+  insert into zone (name) values ('North');
+  insert into bench (zone_id, name, area_cm2) values (1, 'B0', 60000), (1, 'B1', 40000);
+  insert into crop (name, cm2_per_pot) values ('Fern', array[400]);
+  insert into zone_week values (1, '2027-W09');
+  with booked as (insert into batch (grower_id, zone_id, crop_id, pots, start_week, last_week)
+    values (1, 1, 1, 200, '2027-W09', '2027-W09'))
+  insert into reservation values (1, 1, '2027-W09', 80000)
+  """
+
+test "a bench from before there were closures has none, and can be closed" {
+  with_older_database(18, rows_before_closures, () => {
+    expect listed(n2) == n2_open and forecast() == [(week(0), 100_000, 20_000)]
+    expect overflows(close(n2, 0, 1), week(0), 80_000, of: 60_000)
+    expect close(n2, 1, 1).body == n2_closed(1, 1)
+  })
+}
+
+// ## Closures that race other changes
+// test/closures.py races two real servers too.
+
+const lock_north: Sql = "update zone set name = name where id = 1"
+
+test "of a closure and a booking that need the same bench at once, the second is refused" {
+  is_closed_first = each(true, false)
+  with_server(() => {
+    ann = set_up()
+    (first, second) = if is_closed_first {
+      while_locked(lock_north, () => close(n2, 3, 4), () => plant(ann, 200, 1))
+    } else {
+      while_locked(lock_north, () => plant(ann, 200, 1), () => close(n2, 3, 4))
+    }
+
+    expect first.status() < 300 and overflows(second, week(4), 80_000, of: 60_000)
+  })
+}
+
+test "two benches that can each be spared aren't both closed at once" {
+  with_server(() => {
+    expect plant(set_up(), 100, 1).status() == 201
+    replies = simulate(only: [], () => tasks.map_index(2, i => close([n1, n2][i], 3, 4)))
+    expect replies.count(reply => reply.status() == 200) == 1
+    expect replies.any(reply => overflows(reply, week(3), 22_500, of: 0))
+  })
+}
+
+test "a booking that waits behind a reopening gets the bench" {
+  with_server(() => {
+    ann = set_up()
+    expect close(n2, 3, 4).status() == 200
+    (reopened, booked) = while_locked(lock_north, () => reopen(n2), () => plant(ann, 200, 1))
+    expect (reopened.status(), booked.status()) == (204, 201)
+  })
+}
+
+test "a closure or a reopening that waits behind a removal finds no bench" {
+  is_closing = each(true, false)
+  with_server(() => {
+    _ = set_up()
+    (removed, late) = while_locked(
+      lock_north,
+      () => remove(n2),
+      () => if is_closing { close(n2, 3, 4) } else { reopen(n2) },
+    )
+
+    expect (removed.status(), late.status()) == (204, 404)
   })
 }

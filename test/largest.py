@@ -27,6 +27,23 @@ with server(), ThreadPoolExecutor(4) as pool:
     assert (status, refusal["week"]) == (409, week(261)), refusal
     must("POST", f"/batches/{batch['id']}/cancel")
 
+    # The largest bench gets the longest closure, beside the longest batch and many other closures.
+    hall = new_zone("Hall", [])
+
+    def add_closed_bench(n):
+        bench = must("POST", f"/zones/{hall}/benches", {"name": f"{WIDE[:97]}{n:03}", "area_cm2": 10**9})
+        path = f"/zones/{hall}/benches/{bench['id']}/closure"
+        assert must("PUT", path, longest)["closure"] == longest
+        return path
+
+    longest = {"from": week(1), "to": week(520)}
+    closures = list(pool.map(add_closed_bench, range(200)))
+    must("DELETE", closures[0])
+    assert book(hall, giant, 1000, 261)[0] == 201
+    status, refusal = call("PUT", closures[0], longest)
+    assert (status, refusal["week"], refusal["capacity_cm2"]) == (409, week(261), 0), refusal
+    must("PUT", closures[1], longest)
+
     # A full page of zones, each with the most weeks, each with more batches than are shown.
     year = must("POST", "/crops", {"name": WIDE + "b", "cm2_per_pot": list(range(1, 53))})["id"]
     for status, reply in pool.map(lambda zone: book(zone, year, 10, 2), zones * 21):
