@@ -113,6 +113,32 @@ fn remove_bench(manager: Manager, edit tx: Tx, zone_id: Int, id: Int) {
 
 // What's reserved has to fit without the bench in those weeks.
 fn close_bench(manager: Manager, edit tx: Tx, zone_id: Int, id: Int, wanted: Closure) -> BenchView {
+  // What's saved is the closure that was asked for, and only once the bench's locked zone can spare
+  // its area in those weeks.
+  claim before find(_, in_zone, _) {
+    any ledger.lock(_, ids) returned _ { ids == [in_zone] }
+  }
+
+  claim before set_closure(_, _, closed_id, saved) {
+    closed_id == id and saved == wanted and any ledger.lock(_, ids) returned locked {
+      ids == [zone_id]
+        and check_weeks(wanted, locked.this_week) returned _
+        and any find(_, in_zone, found_id) returned found {
+          (in_zone, found_id) == (zone_id, id)
+            and ledger.LockedZones.check_can_spare(locked, _, zone_id, :closure(ClosedBench {
+              id,
+              area: found.area_cm2,
+              from: wanted.from.weeks_after(locked.this_week),
+              to: wanted.to.weeks_after(locked.this_week),
+            })) returned _
+        }
+    }
+  }
+
+  claim if succeeds { set_closure returned _ }
+  claim ledger.lock.calls.size <= 1
+  claim ledger.LockedZones.reserve never called
+
   locked = ledger.lock(edit tx, [zone_id])
   bench = find(edit tx, zone_id, id)
   check_weeks(wanted, locked.this_week)
@@ -127,6 +153,9 @@ fn close_bench(manager: Manager, edit tx: Tx, zone_id: Int, id: Int, wanted: Clo
 }
 
 fn check_weeks(closure: Closure, this_week: Week) {
+  claim succeeds
+    == (this_week <= closure.from <= closure.to and closure.to.weeks_after(this_week) <= 520)
+
   error.check(closure.from >= this_week, "the week in `from` has passed", code: "week_passed")
   error.check(closure.to >= closure.from, "`to` is before `from`", code: "bad_closure")
   error.check(
@@ -139,6 +168,19 @@ fn check_weeks(closure: Closure, this_week: Week) {
 // This only adds area, so it needs no check. It still takes its turn, so that a locked zone's
 // closures never change.
 fn reopen_bench(manager: Manager, edit tx: Tx, zone_id: Int, id: Int) {
+  // It only drops a closure, of a bench that it has found in the locked zone.
+  claim before find(_, in_zone, _) {
+    any ledger.lock(_, ids) returned _ { ids == [in_zone] }
+  }
+
+  claim before set_closure(_, _, reopened_id, saved) {
+    reopened_id == id and saved is none and find(_, zone_id, id) returned _
+  }
+
+  claim if succeeds { set_closure returned _ }
+  claim ledger.lock.calls.size <= 1
+  claim ledger.LockedZones.reserve never called
+
   _ = ledger.lock(edit tx, [zone_id])
   _ = find(edit tx, zone_id, id)
   _ = set_closure(manager, edit tx, id, none)

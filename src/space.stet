@@ -67,8 +67,25 @@ pub fn Capacity.open_in(self, week: Int) -> Int {
 // The ways in which a zone can lose one of its benches.
 pub type Loss = removal(id: Int, area: Int) | closure(ClosedBench)
 
+// What would be open in that week if this bench had no closure.
+spec fn open_if_reopened(capacity: Capacity, id: Int, week: Int) -> Int {
+  capacity.total - capacity.closed.sum(bench => {
+    if bench.id != id and bench.from <= week <= bench.to { bench.area } else { 0 }
+  })
+}
+
 // Either kind of loss ends any closure that the bench had, so its area is never taken twice.
 pub fn Capacity.after(self, loss: Loss) -> Capacity {
+  // A closure takes just that bench's area, in just its weeks. A removal takes it in every week.
+  claim every week: Int {
+    open_area(result, week) == match loss {
+      :removal(id, area) => open_if_reopened(self, id, week) - area
+      :closure(bench) if bench.from <= week <= bench.to =>
+        open_if_reopened(self, bench.id, week) - bench.area
+      :closure(bench) => open_if_reopened(self, bench.id, week)
+    }
+  }
+
   match loss {
     :removal(id, area) => Capacity { total: @total - area, closed: @closed_apart_from(id) }
     :closure(bench) => Capacity { total: @total, closed: @closed_apart_from(bench.id) + [bench] }

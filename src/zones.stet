@@ -47,6 +47,18 @@ pub fn closures(edit tx: Tx, ids: [Int], first: Week) -> List<ClosureRow> {
 
 // Returns its capacity, where `first` is week 0. The closures may include other zones'.
 pub fn Zone.capacity(self, closed: [ClosureRow], first: Week) -> Capacity {
+  // Each week lacks just the benches of this zone that are closed in it.
+  claim every week: Week {
+    space.open_area(result, week.weeks_after(first))
+      == @capacity_cm2 - closed.sum(row => {
+        if row.zone_id == @id.value and row.closed_from <= week <= row.closed_to {
+          row.area_cm2
+        } else {
+          0
+        }
+      })
+  }
+
   Capacity {
     total: @capacity_cm2,
     closed: closed.filter(row => row.zone_id == @id.value).map(row => ClosedBench {
@@ -61,6 +73,19 @@ pub fn Zone.capacity(self, closed: [ClosureRow], first: Week) -> Capacity {
 // Returns these locked zones' capacities, by id. Adding a bench takes no lock, so their totals come
 // from one statement, which sees them all as they were at one moment.
 pub fn capacities(edit tx: Tx, ids: [Int], this_week: Week) -> Map<Int, Capacity> {
+  // Each is made from its own zone's row, and the closures that aren't over.
+  claim if succeeds {
+    any Tx.all<Zone> returned rows {
+      any closures(_, read_ids, first) returned benches {
+        read_ids == ids and first == this_week and every id, capacity in result {
+          any zone in rows {
+            zone.id.value == id and capacity == zone.capacity(benches, this_week)
+          }
+        }
+      }
+    }
+  }
+
   found = tx.all<Zone>("select * from {with_capacity()} zone where id = any({ids})")
   closed = closures(edit tx, ids, this_week)
   Map.of(found, zone => (zone.id.value, zone.capacity(closed, this_week)))
