@@ -37,7 +37,12 @@ It fits if it moves to another zone in its third week. The last line then puts t
     as $ANN /batches/3/move --json '{"moves": [
       {"week": "'$(week 2)'", "zone_id": 1}, {"week": "'$(week 3)'", "zone_id": 2}]}'
 
-**When you upgrade from a version without moves, stop every older copy first.** Its delay would put all of a moved batch's remaining weeks back in the zone that it started in. Those copies can't start again afterward.
+A manager can close a bench for some weeks, as long as what's reserved still fits. The first of these gets a 409 `zone_full`, since a batch needs S1 then, and the second is accepted:
+
+    as $ADMIN_TOKEN /zones/2/benches/2/closure -X PUT --json '{"from": "'$(week 3)'", "to": "'$(week 4)'"}'
+    as $ADMIN_TOKEN /zones/2/benches/2/closure -X PUT --json '{"from": "'$(week 4)'", "to": "'$(week 5)'"}'
+
+**When you upgrade from a version without closures, stop every older copy first.** It would count a closed bench's area as free. If it's from before moves too, its delay would put all of a moved batch's remaining weeks back in the zone that it started in. Those copies can't start again afterward.
 
 ## Routes
 Areas are whole square centimeters, and weeks are ISO weeks, such as `2027-W09`. "Anyone" means any grower or manager.
@@ -49,18 +54,20 @@ Areas are whole square centimeters, and weeks are ISO weeks, such as `2027-W09`.
 | `POST /batches/:id/delay` | Manager | Pushes its remaining weeks later, each with its zone: `weeks` |
 | `POST /batches/:id/cancel` | Its grower, or a manager | Frees its space from this week on |
 | `GET /batches`, `/batches/:id` | Anyone | The list takes `grower_id`, and `zone_id` for those that start there or have any week there. One batch has its zone and area in each week |
-| `GET /forecast` | Anyone | Each zone's `top` tightest weeks (5 by default), with the 20 largest batches in each. `zone_id`, `from` and `to` narrow it |
+| `GET /forecast` | Anyone | Each zone's `top` tightest weeks (5 by default). Each has the `capacity_cm2` that's open then, the `free_cm2` that's left of it, and its 20 largest batches. `zone_id`, `from` and `to` narrow it |
 | `GET /zones/:id/weeks/:week/batches` | Anyone | All of a week's batches, largest first |
 | `POST /zones` | Manager | `name` |
 | `POST /zones/:id/benches` | Manager | `name`, `area_cm2` |
 | `DELETE /zones/:id/benches/:id` | Manager | Removes it, if every batch still fits |
+| `PUT /zones/:id/benches/:id/closure` | Manager | Closes it in the weeks `from` to `to`, both included, if every batch still fits. This replaces any closure that it had |
+| `DELETE /zones/:id/benches/:id/closure` | Manager | Drops its closure, if it has one |
 | `POST /crops` | Manager | `name`, and `cm2_per_pot`, which has an area for each week of its age |
 | `PUT /crops/:id/schedule` | Manager | `cm2_per_pot`. Batches that are already reserved keep their areas, until they're cancelled and booked again |
 | `POST /accounts` | Manager | `name`, and a `role` of `grower` or `manager` |
 | `POST /accounts/:id/token` | Manager | Issues a token in place of the last. Only ADMIN_TOKEN issues a manager's, and nobody issues admin's |
 | `DELETE /accounts/:id/token` | Manager | Revokes anyone's token, and with a manager's, every token that they issued |
 | `GET /accounts` | Anyone | A manager also sees `has_token`, and while there's one, `token_issued_by`, the issuer's account id |
-| `GET /zones`, `/zones/:id/benches`, `/crops`, `/crops/:id` | Anyone | A zone has its `capacity_cm2` |
+| `GET /zones`, `/zones/:id/benches`, `/crops`, `/crops/:id` | Anyone | A zone's `capacity_cm2` counts all of its benches, closed or not. A bench has its `closure` until that's over |
 | `GET /healthz` | No token needed | Says that the server is up |
 
 A list has `items`, and a `next` if there are more, which you pass as `?after=`. Send a write with an `Idempotency-Key` header, and for a day it's safe to send again: it won't book, move or delay twice. After that, the key counts as new.
@@ -78,24 +85,28 @@ In both cases, do the managers first, and revoke each one's token before you iss
 - A delay pushes every remaining week later by just that much, with its zone, and keeps this week's zone and area until then.
 - Moves put each week in the zone of the latest move by then. They change no area, and no week before the first of them.
 - The check of moves' weeks passes exactly when they ascend, none has passed, and all are in the range that it's given.
-- The check accepts a batch exactly when each of its weeks fits beside the others in that week's zone, and otherwise finds the first that doesn't, with its zone.
-- The tightest weeks come in order, and none is left out that's tighter than one that's shown.
+- A week's open area is its zone's, less just those of its benches that are closed in that week. A closure takes away just its bench's area in just its weeks, in place of that bench's last one. Removing a closed bench takes its area only once.
+- The check of a closure's weeks passes exactly when they run forward, from this week at the soonest to 520 weeks on.
+- The check accepts a batch exactly when each of its weeks fits beside the others in what's open of that week's zone, and otherwise finds the first that doesn't, with its zone.
+- The tightest weeks come in order of free area. Of the weeks with something reserved, none is left out that's tighter than one that's shown.
 
 **Proved,** of the way from a request to the database:
 - A reservation plans the pots, crop and start week that were asked for, in the zone and with the moves that were asked for. Its crop is locked as the schedule is read. A move makes just the moves that were asked for to what that batch holds, a delay pushes that later by the weeks that were asked for, and a cancellation leaves it nothing from this week on. Nothing else writes a reservation.
-- Each of those, and a bench's removal, first locks its zones in order of id, in the same transaction. Their capacities, their totals and the clock are read after that. A move, a delay or a cancellation locks its batch before it reads which zones that's in.
-- A plan is checked against each of its zones' capacity, beside the totals of that zone's other batches. If it fits, the ledger goes on to save it. If not, the ledger writes nothing, and refuses it with the first week that would overflow and that week's zone.
+- Each of those, and a bench's removal, closure or reopening, first locks its zones in order of id, in the same transaction. Their capacities, their totals and the clock are read after that. A move, a delay or a cancellation locks its batch before it reads which zones that's in.
+- A plan is checked against each of its zones' open area, beside the totals of that zone's other batches. If it fits, the ledger goes on to save it. If not, the ledger writes nothing, and refuses it with the first week that would overflow and that week's zone.
 - The rows that are inserted are that plan: one for each week that needs area, in that week's zone, and none for a past week.
 - A bench is only marked as removed once its zone's totals have been found to fit without its area, in this week and every later one.
-- A zone's forecast has the tightest weeks of its totals, each with the area that's reserved and free.
+- A closure is saved as it was asked for, and only once its zone's totals have been found to fit without the bench in those weeks. Neither closing nor reopening writes a reservation.
+- A zone's forecast has the tightest weeks of its totals, each with the area that's open, reserved and free.
 - Every route but the health check needs a token. Every route that writes needs a manager, apart from reserving, moving and cancelling.
 - No route writes until its transaction has checked the token again. ADMIN_TOKEN needs no second check.
 - No token is issued for admin. One for any other account is only issued after that account has been looked up, and found to be a grower's unless the caller has ADMIN_TOKEN.
 
-**Where the proofs stop.** They know which functions are called, with which values and in what order, but not what a SQL statement finds or changes. So they take on trust that the lock makes others wait, that a capacity and the totals are the right rows added up, and that a write reaches the rows that it names. They count weeks by number, and say nothing of dates. They end before a reply becomes JSON, and don't rule out a panic or a failure of the database, which rolls the change back. That a plan needs area only in zones that were locked is checked on every call.
+**Where the proofs stop.** They know which functions are called, with which values and in what order, but not what a SQL statement finds or changes. So they take on trust that the lock makes others wait, that a capacity and the totals are the right rows added up, that the right closures are found, and that a write reaches the rows that it names. They count weeks by number, and say nothing of dates. They end before a reply becomes JSON, and don't rule out a panic or a failure of the database, which rolls the change back. That a plan needs area only in zones that were locked is checked on every call.
 
 **Checked on every commit,** by the database, whichever program makes it:
-- No week of a zone has more reserved than the area of the benches that hadn't been removed by then.
+- No week of a zone has more reserved than the area of the benches that hadn't been removed by then, and aren't closed in it.
+- A closure has both of its weeks, and doesn't end before it begins.
 - A batch has some area in every week from its `start_week` to its `last_week`, and in no other. A cancelled one keeps only an unbroken run from its start, if anything, and never its last week.
 - A batch is in just one zone in each of its weeks, and in its start week that's its `zone_id`.
 - admin has no stored token, and no token's recorded issuer is a manager whose own has been revoked.
@@ -103,10 +114,11 @@ In both cases, do the managers first, and revoke each one's token before you iss
 **Only tested:**
 - What each statement does, including that a change leaves past weeks alone, that a refused one leaves nothing behind, and that simultaneous ones take turns.
 - Which code a bad list of moves gets, and that a booking can't have a move in its start week or outside its life.
+- Which code a bad closure gets, when a bench shows one, and that closing or reopening leaves a batch's own row alone.
 - The calendar, the limits, the lists and replies, and a forecast's choice of zones, first week and batches.
 - Whose token a request has, its role and whether it's ADMIN_TOKEN, that a revoked one saves nothing more, who may move or cancel a batch, and that no reply to a grower depends on someone else's token.
 - That a token's issuer is recorded and listed, and that a revocation ends just that person's token and those that they issued, even one that's being issued or used.
 
 The tests include a plain model of two zones and three people, another of who holds which token, random sequences of requests, simulated races and crashes, and two real servers on one database. Each simulated race runs in only some of its possible orders.
 
-Changes that are made with one issued token take turns, and so do reservations of one crop. Changes to one zone take turns too, and each adds up that zone's coming weeks. A change to a batch takes a turn in every zone that the batch has a week in. With 5,000 batches of 26 weeks in one zone, a change took about 0.1 s. A list of 521 moves, each to another empty zone, took about 0.3 s. Revoking a manager who had issued 10,000 tokens took about 0.6 s.
+Changes that are made with one issued token take turns, and so do reservations of one crop. Changes to one zone take turns too, and each adds up that zone's coming weeks. A change to a batch takes a turn in every zone that the batch has a week in. With 5,000 batches of 26 weeks in one zone, a change took about 0.1 s. A list of 521 moves, each to another empty zone, took about 0.3 s. With 10,000 closed benches in a zone that's booked for 520 weeks, closing another took about 0.9 s. Revoking a manager who had issued 10,000 tokens took about 0.6 s.
