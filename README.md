@@ -82,27 +82,30 @@ In both cases, do the managers first, and revoke each one's token before you iss
 ## What's proved, and what's tested
 **Proved,** of the arithmetic, for any areas that it's given:
 - A new batch needs its pots times its crop's area in each week of its age, and nothing before it starts.
-- A delay pushes every remaining week later by just that much, with its zone, and keeps this week's zone and area until then.
+- A delay pushes every remaining week later by just that much, with its zone. The batch keeps this week's zone and area while it waits.
 - Moves put each week in the zone of the latest move by then. They change no area, and no week before the first of them.
-- The check of moves' weeks passes exactly when they ascend, none has passed, and all are in the range that it's given.
-- A week's open area is its zone's, less just those of its benches that are closed in that week. A closure takes away just its bench's area in just its weeks, in place of that bench's last one. Removing a closed bench takes its area only once.
-- The check of a closure's weeks passes exactly when they run forward, from this week at the soonest to 520 weeks on.
-- The check accepts a batch exactly when each of its weeks fits beside the others in what's open of that week's zone, and otherwise finds the first that doesn't, with its zone.
-- The tightest weeks come in order of free area. Of the weeks with something reserved, none is left out that's tighter than one that's shown.
+- A list of moves has valid weeks exactly when they ascend, none has passed, and all are within the weeks allowed for that batch.
+- A week's open area is that of its zone's benches, less those that are closed in that week. A closure takes away just its bench's area in just its weeks, and replaces that bench's last closure. Removing a closed bench takes its area only once.
+- A closure has valid weeks exactly when `from` hasn't passed, and `to` is neither before it nor more than 520 weeks after this one.
+- A batch is found to fit exactly when, in each of its weeks, that week's zone has enough open area for it and the other batches. Otherwise the first week that would overflow is found, with its zone.
+- The tightest weeks come in order of free area. Of the weeks with something reserved, none is left out that's tighter than one that's shown. A week with nothing reserved is never shown, even if all of its benches are closed.
 
-**Proved,** of the way from a request to the database:
-- A reservation plans the pots, crop and start week that were asked for, in the zone and with the moves that were asked for. Its crop is locked as the schedule is read. A move makes just the moves that were asked for to what that batch holds, a delay pushes that later by the weeks that were asked for, and a cancellation leaves it nothing from this week on. Nothing else writes a reservation.
-- Each of those, and a bench's removal, closure or reopening, first locks its zones in order of id, in the same transaction. Their capacities, their totals and the clock are read after that. A move, a delay or a cancellation locks its batch before it reads which zones that's in.
-- A plan is checked against each of its zones' open area, beside the totals of that zone's other batches. If it fits, the ledger goes on to save it. If not, the ledger writes nothing, and refuses it with the first week that would overflow and that week's zone.
-- The rows that are inserted are that plan: one for each week that needs area, in that week's zone, and none for a past week.
-- A bench is only marked as removed once its zone's totals have been found to fit without its area, in this week and every later one.
-- A closure is saved as it was asked for, and only once its zone's totals have been found to fit without the bench in those weeks. Neither closing nor reopening writes a reservation.
-- A zone's forecast has the tightest weeks of its totals, each with the area that's open, reserved and free.
-- Every route but the health check needs a token. Every route that writes needs a manager, apart from reserving, moving and cancelling.
-- No route writes until its transaction has checked the token again. ADMIN_TOKEN needs no second check.
-- No token is issued for admin. One for any other account is only issued after that account has been looked up, and found to be a grower's unless the caller has ADMIN_TOKEN.
+**Proved,** of the steps between a request and its SQL:
+- A booking uses the pots, crop, start week, zone and moves that were asked for, and locks the crop as it reads the schedule. A move or a delay makes just the change that was asked for, and a cancellation leaves the batch nothing from this week on. Nothing else changes what's reserved, so closing or reopening a bench doesn't.
+- Each of those four, and a bench's removal, closure or reopening, locks its zones in order of id. Only then does it read their area, what's reserved in them, and the clock. A move, a delay or a cancellation locks its batch before it reads which zones that's in.
+- A batch's weeks are checked and saved in the transaction that locked its zones. If they don't fit, none is saved, and the refusal names the first week that would overflow, with its zone.
+- The weeks that are sent to be saved are those that were checked, each once, with its zone and area. None is a past week.
+- A bench is removed only if what's reserved in its zone fits without it, in this week and every later one. It's closed only if that fits in the weeks that were asked for.
+- A zone's forecast shows the tightest weeks as above, each with the area that's open, reserved and free.
+- Every route but the health check needs a token. Every route that writes needs a manager, apart from booking, moving and cancelling.
+- No route writes until its transaction has run the token check again. That check lets ADMIN_TOKEN straight through.
+- `POST /accounts/:id/token` issues no token for admin, and issues a manager's only to a caller who has ADMIN_TOKEN.
 
-**Where the proofs stop.** They know which functions are called, with which values and in what order, but not what a SQL statement finds or changes. So they take on trust that the lock makes others wait, that a capacity and the totals are the right rows added up, that the right closures are found, and that a write reaches the rows that it names. They count weeks by number, and say nothing of dates. They end before a reply becomes JSON, and don't rule out a panic or a failure of the database, which rolls the change back. That a plan needs area only in zones that were locked is checked on every call.
+**Where the proofs stop.**
+- They don't see what a SQL statement finds or changes. So they take on trust that a lock makes others wait, that the right benches, closures and reservations are read and added up, and that a write puts the right values in the right rows, such as a closure's two weeks.
+- They say what has to be true before a change is saved, and not that every good request is accepted. Nor do they rule out a panic or a failure of the database, which rolls the change back.
+- They count weeks by number, and say nothing of dates. They end before a reply becomes JSON.
+- That a batch needs area only in zones that were locked is checked on every call.
 
 **Checked on every commit,** by the database, whichever program makes it:
 - No week of a zone has more reserved than the area of the benches that hadn't been removed by then, and aren't closed in it.
@@ -113,10 +116,12 @@ In both cases, do the managers first, and revoke each one's token before you iss
 
 **Only tested:**
 - What each statement does, including that a change leaves past weeks alone, that a refused one leaves nothing behind, and that simultaneous ones take turns.
+- That a valid change which fits is accepted.
 - Which code a bad list of moves gets, and that a booking can't have a move in its start week or outside its life.
 - Which code a bad closure gets, when a bench shows one, and that closing or reopening leaves a batch's own row alone.
 - The calendar, the limits, the lists and replies, and a forecast's choice of zones, first week and batches.
 - Whose token a request has, its role and whether it's ADMIN_TOKEN, that a revoked one saves nothing more, who may move or cancel a batch, and that no reply to a grower depends on someone else's token.
+- That the token which is checked again is the caller's own, and that only the token route issues one.
 - That a token's issuer is recorded and listed, and that a revocation ends just that person's token and those that they issued, even one that's being issued or used.
 
 The tests include a plain model of two zones and three people, another of who holds which token, random sequences of requests, simulated races and crashes, and two real servers on one database. Each simulated race runs in only some of its possible orders.
