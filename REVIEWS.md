@@ -1,5 +1,31 @@
 # Reviews
 
+## 2027-01-06, at 1ff04d2 (a second look at the same code)
+**No bug found.** I looked where the review below didn't. Its questions for the owner are still open.
+
+### For the owner to decide
+No rule forbids any of these, but each could hurt a user. I saw each in the running program. Week 0 is this week.
+
+1. **A batch that started before this week can't be "cancelled and booked again",** which is README.md's way to give it a corrected schedule. 200 pots started two weeks ago in a zone of 100,000 cm², on the schedule 100, 100, 225, 400. A manager corrects the 400 to 450, and cancels the batch. Booking it again from its real start gets 400 `week_passed`, and the cancellation can't be undone. Booking it from week 0 gets 201, but as new plants: week 1 reserves 20,000 where they need 90,000, and another grower's 80,000 is then accepted for that week. The only way round is to enter another crop with just the remaining weeks. Should a batch be bookable at its present age, or should README.md warn of this?
+2. **A cancellation or a bench's removal ignores what's sent with it.** `POST /batches/:id/cancel` with `{"pots": 50}` gets 200, and cancels all 200 pots. With a `from` of week 2, in the body or the query, it frees weeks 0 and 1 too. `DELETE` of a bench with a `from` of week 10 gets 204, and removes it now. Neither route offers those fields, but a booking answers 400 to one that it doesn't know. Should these too, given item 1?
+3. **Restoring a backup brings revoked tokens back.** I dumped the database, revoked a manager (whose token then got 401), and restored the dump. That token then added a zone. Should "When someone leaves" in README.md say to repeat revocations after a restore?
+4. **A mistyped delay can't be taken back.** After a delay of 20 that was meant to be 2, one of -18 gets 400. For a batch that started before this week, cancelling leads to item 1. Should a manager be able to shorten a delay?
+5. **One stuck zone can hold up all the others.** With zone 1's row locked from outside for 20 s, one grower sent 14 bookings for it. On that server, a booking in zone 2, zone 2's forecast and the revocation of another person's token each waited 18.6 s, until the lock ended. `/healthz` answered 200 at once. Nothing was lost. Should one caller's open requests be limited?
+6. **An ADMIN_TOKEN that ends in a newline signs nobody in.** The server starts and is healthy, and the token without its newline gets 401. Should it refuse to start, as it does for a short one?
+
+### What I tried
+All but the first were over HTTP, on the built program and Postgres. I put past weeks and bulk rows in by SQL.
+- **The turn of a week,** in a scratch test with a simulated clock. A booking, a move, two delays, a cancellation, a closure and a removal were each sent on Sunday, and got their zone's lock on Monday. Each went by the new week, and the delays and the cancellation kept the old one.
+- **Forecasts during changes:** 14,800 of them on two servers, while batches were booked, delayed and cancelled, and benches were added, closed and removed. In each, every week's batches added up to its total, and no free area was negative.
+- **Losing the database's connections,** 32 times during that load. The 332 requests that got 503 were sent again with their keys, and no booking or delay was lost or made twice.
+- **A frozen server** with 20 bookings under way. The other's booking in that zone waited up to 12 s, and was accepted.
+- **Keys:** 30 rounds of one booking sent 12 times at once to two servers, which all got the same reply. Also empty and very long keys, and repeats after a revocation, a new token and a bench's removal.
+- **Years of use:** 62,400 batches over six years in 20 zones. Each kind of change to a batch or a bench took under 0.1 s, and the largest forecast took under 2 s, even with 20,000 closed benches.
+- **The upgrade from the first version** (738ddd7), with three copies starting at once. Its 200 batches were unchanged, and those that weren't cancelled could be moved and delayed.
+- **A dump and a restore.** The forecast and the lists of batches and accounts were the same, and the database still refused an overfull week.
+- **Input:** odd numbers, repeated and unknown fields, a NUL and half a surrogate in names, huge years, other spellings of admin's id in a path, and eight forms of ADMIN_TOKEN.
+- **Pages** of batches by zone and by grower, and of the forecast, at four sizes. README.md's examples also gave what it says.
+
 ## 2027-01-06, at 5eb92e9 (after bench closures)
 **No bug found.**
 
