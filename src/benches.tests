@@ -1,11 +1,10 @@
 import sql
 import tasks
-import time { Date }
 import server/scenarios { Reply, TestClient, anonymous }
 import ./helpers {
   SentMove, admin, all_rows, book, delete_closure, is_refused, new_crop, new_person, new_zone,
   overflows, overflows_zone, post_bench, post_delay, post_moves, put_closure, skip_weeks,
-  while_locked, with_older_database, with_server,
+  while_locked, with_older_database, with_server, n1, n2, s1, north_id, south_id, set_up, week,
 }
 
 with scenarios
@@ -105,28 +104,6 @@ test "two benches that can each be spared aren't both removed at once" {
 }
 
 // ## Closures
-
-const north_id = 1
-const south_id = 2
-
-// The benches' ids.
-const n1 = 1
-const n2 = 2
-const s1 = 3
-
-// Each scene begins in week 0.
-fn week(number: Int) -> Text {
-  monday = Date.of(2027, 3, 1)?.plus_days(7 * number) else panic("the week is in the calendar")
-  (year, in_year) = monday.iso_week()
-  "{year}-W{in_year.zero_pad(2)}"
-}
-
-// Returns the grower ann.
-fn set_up() -> TestClient {
-  _ = (new_zone("North", [60_000, 40_000]), new_zone("South", [100_000]))
-  _ = new_crop("Geranium", [100, 100, 225, 400])
-  new_person("ann")
-}
 
 fn close(bench_id: Int, from: Int, to: Int) -> Reply {
   put_closure(admin(), north_id, bench_id, week(from), week(to))

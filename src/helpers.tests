@@ -3,6 +3,7 @@
 import json { Json }
 import sql
 import tasks
+import time { Date }
 import server/db { Schema }
 import server/scenarios { Reply, TestClient, as_user, day, move_clock, wait }
 import server/test_db
@@ -117,15 +118,15 @@ pub fn zones_of(batch: Reply) -> List<Int> {
   List.filled_by(batch.int_at("weeks.size"), at => batch.int_at("weeks.{at}.zone_id"))
 }
 
-pub fn overflows(reply: Reply, week: Str, needed_cm2: Int, of: Int) -> Bool {
+pub fn overflows(reply: Reply, in_week: Str, needed_cm2: Int, of: Int) -> Bool {
   is_refused(reply, 409, "zone_full")
-    and reply.text_at("week") == week
+    and reply.text_at("week") == in_week
     and reply.int_at("needed_cm2") == needed_cm2
     and reply.int_at("capacity_cm2") == of
 }
 
-pub fn overflows_zone(reply: Reply, zone_id: Int, week: Str, needed_cm2: Int, of: Int) -> Bool {
-  overflows(reply, week, needed_cm2, of) and reply.int_at("zone_id") == zone_id
+pub fn overflows_zone(reply: Reply, zone_id: Int, in_week: Str, needed_cm2: Int, of: Int) -> Bool {
+  overflows(reply, in_week, needed_cm2, of) and reply.int_at("zone_id") == zone_id
 }
 
 // Every row that a change to a zone's space may touch.
@@ -164,4 +165,28 @@ pub fn while_locked<A: Owned, B: Owned>(
   )
 
   (a, b)
+}
+
+// ## A small greenhouse
+
+pub const north_id = 1
+pub const south_id = 2
+
+// The benches' ids.
+pub const n1 = 1
+pub const n2 = 2
+pub const s1 = 3
+
+// Each scene begins in week 0.
+pub fn week(number: Int) -> Text {
+  monday = Date.of(2027, 3, 1)?.plus_days(7 * number) else panic("the week is in the calendar")
+  (year, in_year) = monday.iso_week()
+  "{year}-W{in_year.zero_pad(2)}"
+}
+
+// Adds those zones and benches, and crop 1. Returns the grower ann.
+pub fn set_up() -> TestClient {
+  _ = (new_zone("North", [60_000, 40_000]), new_zone("South", [100_000]))
+  _ = new_crop("Geranium", [100, 100, 225, 400])
+  new_person("ann")
 }
