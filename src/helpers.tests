@@ -94,6 +94,20 @@ pub fn book_moving(
   client.post("/batches", body.put("start_week", start_week).put("moves", moves).finish())
 }
 
+pub fn book_at_age(
+  client: TestClient,
+  zone_id: Int,
+  crop_id: Int,
+  pots: Int,
+  start_week: Str,
+  age_weeks: Int,
+  moves: [SentMove] = [],
+) -> Reply {
+  body = json.object().put("zone_id", zone_id).put("crop_id", crop_id).put("pots", pots)
+  timed = body.put("start_week", start_week).put("age_weeks", age_weeks)
+  client.post("/batches", timed.put("moves", moves).finish())
+}
+
 pub fn post_moves(client: TestClient, batch_id: Int, moves: [SentMove]) -> Reply {
   client.post("/batches/{batch_id}/move", json.object().put("moves", moves).finish())
 }
