@@ -2,7 +2,7 @@
 import json
 import server/scenarios { Reply, TestClient, move_clock }
 import ./helpers {
-  SentMove, admin, all_rows, book, book_moving, delete_closure, is_refused, new_crop, new_person,
+  SentMove, admin, all_rows, book, book_at_age, delete_closure, is_refused, new_crop, new_person,
   new_zone, overflows_zone, post_bench, post_delay, post_moves, put_closure, skip_weeks, weeks_of,
   with_server, zones_of,
 }
@@ -164,7 +164,7 @@ fn moves_along(route: Route, from: Int) -> List<Move> {
 // A batch is named by how many have been accepted since, and a bench by its place in its zone's
 // list.
 type Action =
-  | reserve(by: Person, zone: Zone, crop: Crop, pots: Few, wait: Few, route: Route)
+  | reserve(by: Person, zone: Zone, crop: Crop, pots: Few, wait: Few, age: Few, route: Route)
   | move(by: Person, batch: Few, wait: Few, route: Route)
   | delay(batch: Few, weeks: Few)
   | cancel(by: Person, batch: Few)
@@ -180,18 +180,28 @@ fn Model.act(edit self, clients: [TestClient], step: Int, action: Action) -> Rep
   var changed = copy self
   manager = clients[Int(Person.meg)]
   reply = match action {
-    :reserve(by, zone, crop, few, wait, route) => {
+    :reserve(by, zone, crop, few, wait, age, route) => {
       (pots, first, schedule) = (few + 1, @now + wait, @schedules[Int(crop)])
       moves = moves_along(route, first)
-      booked = book_moving(clients[Int(by)], zone.id, crop.id, pots, name_of(first), sent(moves))
+      booked =
+        book_at_age(clients[Int(by)], zone.id, crop.id, pots, name_of(first), age, sent(moves))
+
+      // The plants live out their whole schedule, which began `age` weeks before the booking does.
+      whole_life = List.filled_by(schedule.size, weeks_old => Stay {
+        week: first - age + weeks_old,
+        zone,
+        area: pots * schedule[weeks_old],
+      })
+
       var batch = Batch {
         id: if booked.status() == 201 { booked.int_at("id") } else { 0 },
         grower: by,
-        life: List.filled_by(schedule.size, age => Stay {
-          week: first + age,
-          zone,
-          area: pots * schedule[age],
-        }),
+        life: whole_life.filter(stay => stay.week >= first),
+      }
+
+      if batch.life.is_empty() {
+        expect is_refused(booked, 400, "bad_age")
+        return booked
       }
 
       if moves.any(move => move.week == first) or batch.make_moves(@now, moves) is not none {
@@ -380,9 +390,9 @@ test "the service agrees with a plain model" (actions: Actions) {
 
   // Three batches are there from the start, so that few actions have nothing to act on.
   first: List<Action> = [
-    :reserve(:ann, :north, :fern, 1, 0, []),
-    :reserve(:bo, :south, :fern, 1, 1, []),
-    :reserve(:bo, :north, :sage, 1, 2, [(:two, :south)]),
+    :reserve(:ann, :north, :fern, 1, 0, 0, []),
+    :reserve(:bo, :south, :fern, 1, 1, 0, []),
+    :reserve(:bo, :north, :sage, 1, 2, 0, [(:two, :south)]),
   ]
   with_server(() => { _ = follow(first + actions) })
 }
@@ -391,10 +401,10 @@ test "the service agrees with a plain model" (actions: Actions) {
 // each kind of refusal.
 test "the service agrees with the model through a season" {
   season: List<(Action, Int?)> = [
-    (:reserve(:ann, :north, :fern, 2, 0, []), 201),
-    (:reserve(:bo, :south, :fern, 1, 0, []), 201),
-    (:reserve(:meg, :south, :ivy, 0, 2, []), 409),
-    (:reserve(:meg, :north, :ivy, 0, 2, []), 201),
+    (:reserve(:ann, :north, :fern, 2, 0, 0, []), 201),
+    (:reserve(:bo, :south, :fern, 1, 0, 0, []), 201),
+    (:reserve(:meg, :south, :ivy, 0, 2, 0, []), 409),
+    (:reserve(:meg, :north, :ivy, 0, 2, 0, []), 201),
     (:remove_bench(:north), 409),
     (:cancel(:ann, 1), 403),
     (:cancel(:bo, 2), 403),
@@ -406,13 +416,13 @@ test "the service agrees with the model through a season" {
     (:add_bench(:north), 201),
     (:delay(0, 0), 200),
     (:delay(1, 1), 200),
-    (:reserve(:bo, :north, :fern, 0, 0, []), 201),
+    (:reserve(:bo, :north, :fern, 0, 0, 0, []), 201),
     (:next_week, none),
     (:cancel(:meg, 2), 200),
     (:cancel(:bo, 2), 409),
     (:remove_bench(:south), 204),
     (:remove_bench(:south), 204),
-    (:reserve(:ann, :south, :ivy, 0, 0, []), 409),
+    (:reserve(:ann, :south, :ivy, 0, 0, 0, []), 409),
     (:next_week, none),
     (:next_week, none),
     (:delay(1, 0), 409),
@@ -425,11 +435,11 @@ test "the service agrees with the model through a season" {
 
 test "the service agrees with the model through a season of moves" {
   season: List<(Action, Int?)> = [
-    (:reserve(:ann, :south, :fern, 2, 1, []), 409),
-    (:reserve(:ann, :south, :fern, 2, 1, [(:same, :north)]), 400),
-    (:reserve(:ann, :south, :fern, 2, 1, [(:two, :north)]), 201),
-    (:reserve(:bo, :south, :fern, 2, 1, [(:two, :north)]), 409),
-    (:reserve(:bo, :north, :sage, 1, 0, [(:one, :south), (:two, :north)]), 201),
+    (:reserve(:ann, :south, :fern, 2, 1, 0, []), 409),
+    (:reserve(:ann, :south, :fern, 2, 1, 0, [(:same, :north)]), 400),
+    (:reserve(:ann, :south, :fern, 2, 1, 0, [(:two, :north)]), 201),
+    (:reserve(:bo, :south, :fern, 2, 1, 0, [(:two, :north)]), 409),
+    (:reserve(:bo, :north, :sage, 1, 0, 0, [(:one, :south), (:two, :north)]), 201),
     (:move(:ann, 0, 0, [(:one, :south)]), 403),
     (:move(:bo, 0, 0, [(:same, :south)]), 400),
     (:move(:bo, 0, 0, [(:one, :south)]), 200),
@@ -454,7 +464,7 @@ test "the service agrees with the model through a season of moves" {
 
 test "the service agrees with the model through a season of closures" {
   season: List<(Action, Int?)> = [
-    (:reserve(:ann, :north, :fern, 2, 0, []), 201),
+    (:reserve(:ann, :north, :fern, 2, 0, 0, []), 201),
     (:close_bench(:north, 0, 0, 2), 409),
     (:close_bench(:north, 0, 0, 1), 200),
     (:close_bench(:north, 1, 1, 0), 409),
@@ -462,7 +472,7 @@ test "the service agrees with the model through a season of closures" {
     (:close_bench(:north, 2, 2, 2), 200),
     (:close_bench(:south, 0, 1, 1), 200),
     (:move(:ann, 0, 1, [(:one, :south), (:one, :north)]), 409),
-    (:reserve(:bo, :north, :ivy, 0, 2, []), 409),
+    (:reserve(:bo, :north, :ivy, 0, 2, 0, []), 409),
     (:remove_bench(:north), 409),
     (:next_week, none),
     (:delay(0, 0), 200),
