@@ -17,6 +17,7 @@
 11. A revocation ends no token but that person's own and those that they issued.
 12. A closure takes away just that bench's area, in just its weeks.
 13. Closing or reopening a bench changes no batch.
+14. A batch booked at any age reserves its pots times the schedule's area for its age, in each week that it has left.
 
 ## Other rules
 - A grower has no quota.
@@ -24,12 +25,13 @@
 - A zone's bench area is one pool. A batch isn't placed on particular benches, and may span several.
 - Weeks turn on Monday at 00:00 UTC, wherever the greenhouse is.
 - A batch has started from the Monday of its first week, and from then on holds this week's zone and area through a delay. One that hasn't started holds nothing until its new start. One whose plants never came is cancelled and booked again.
+- A booking's `age_weeks` has to leave a week of the schedule, or it gets `bad_age`. The age isn't kept or shown, and the batch is like any other. So if it's delayed before its start week, it holds nothing until its new start.
 - A new schedule leaves reserved batches alone. They keep the areas that they were accepted with, even through a delay or a move.
 - A batch may start this week or later, and has to end within 520 weeks of this one, even after a delay.
 - A batch that has finished or been cancelled can't be moved, delayed or cancelled. It stays in the lists, with the weeks that it had used. A cancelled one keeps the `zone_id`, `start_week` and `last_week` that were planned.
 - A move puts the whole batch in one zone, from its week until the next move. A list of moves replaces all that was planned from its first week on, and a delay pushes each remaining week later with its zone.
 - A batch's `zone_id` is the zone of its start week. It's listed for that zone, and for any that has one of its `weeks`.
-- A move that's wrong in several ways gets the first of these: 403, 404 for a zone, 409 for a cancelled or finished batch, `week_passed` for any move in the list, `bad_move`, and `zone_full`. A booking's zones, crop, start week and reach are checked before its moves' weeks.
+- A move that's wrong in several ways gets the first of these: 403, 404 for a zone, 409 for a cancelled or finished batch, `week_passed` for any move in the list, `bad_move`, and `zone_full`. A booking's zones, crop, start week, age and reach are checked in that order, before its moves' weeks.
 - The tightest week is the one with the least of its open area free, and a tie goes to the sooner. The forecast leaves out past weeks, and weeks with nothing reserved. It shows up to 52 weeks a zone, and 20 zones a page.
 - A bench counts as soon as it's added, and stops counting in the week that it's removed. To resize one, add the new one and then remove the old.
 - A closure is refused with `zone_full` if what's reserved wouldn't fit in one of its weeks, as a removal is (rules 1 and 3). The bench then keeps any closure that it had.

@@ -42,6 +42,14 @@ A manager can close a bench for some weeks, as long as what's reserved still fit
     as $ADMIN_TOKEN /zones/2/benches/2/closure -X PUT --json '{"from": "'$(week 3)'", "to": "'$(week 4)'"}'
     as $ADMIN_TOKEN /zones/2/benches/2/closure -X PUT --json '{"from": "'$(week 4)'", "to": "'$(week 5)'"}'
 
+A batch keeps the areas that it was booked with. To give it a corrected schedule, cancel it and book it again. If it has started, book it from this week, and give the plants' age as `age_weeks`, or they're taken to be new. An age is 0 in the schedule's first week, and doesn't count weeks that a delay added. This corrects the 400, and books batch 1 again in South, as plants that are two weeks old. They get 225 and then 450 cm² a pot:
+
+    as $ADMIN_TOKEN /crops/1/schedule -X PUT --json '{"cm2_per_pot": [100, 100, 225, 450]}'
+    as $ANN /batches/1/cancel -X POST
+    as $ANN /batches --json '{"zone_id": 2, "crop_id": 1, "pots": 200, "start_week": "'$(week 0)'", "age_weeks": 2}'
+
+**Others can take the space between the cancellation and the booking,** and a cancellation can't be undone. The booking is refused if it doesn't fit, so look at the forecast first. Send any moves again too.
+
 **When you upgrade from a version without closures, stop every older copy first.** It would count a closed bench's area as free. If it's from before moves too, its delay would put all of a moved batch's remaining weeks back in the zone that it started in. Those copies can't start again afterward.
 
 ## Routes
@@ -49,7 +57,7 @@ Areas are whole square centimeters, and weeks are ISO weeks, such as `2027-W09`.
 
 | Route | Who | What it takes, or does |
 |-|-|-|
-| `POST /batches` | Anyone | Reserves space: `zone_id`, `crop_id`, `pots`, `start_week`, and any `moves`, each a `week` after its start and a `zone_id` |
+| `POST /batches` | Anyone | Reserves space: `zone_id`, `crop_id`, `pots`, `start_week`, the plants' `age_weeks` in that week (0 by default), and any `moves`, each a `week` after its start and a `zone_id` |
 | `POST /batches/:id/move` | Its grower, or a manager | `moves`, which replace where it was going to be from the first one's week on |
 | `POST /batches/:id/delay` | Manager | Pushes its remaining weeks later, each with its zone: `weeks` |
 | `POST /batches/:id/cancel` | Its grower, or a manager | Frees its space from this week on |
@@ -81,7 +89,7 @@ In both cases, do the managers first, and revoke each one's token before you iss
 
 ## What's proved, and what's tested
 **Proved,** of the arithmetic, for any areas that it's given:
-- A new batch needs its pots times its crop's area in each week of its age, and nothing before it starts.
+- A batch that's booked at any age needs its pots times its crop's area for its age, in each week that it has left, and nothing before it starts.
 - A delay pushes every remaining week later by just that much, with its zone. The batch keeps this week's zone and area while it waits.
 - Moves put each week in the zone of the latest move by then. They change no area, and no week before the first of them.
 - A list of moves has valid weeks exactly when they ascend, none has passed, and all are within the weeks allowed for that batch.
@@ -91,7 +99,7 @@ In both cases, do the managers first, and revoke each one's token before you iss
 - The tightest weeks come in order of free area. Of the weeks with something reserved, none is left out that's tighter than one that's shown. A week with nothing reserved is never shown, even if all of its benches are closed.
 
 **Proved,** of the steps between a request and its SQL:
-- A booking uses the pots, crop, start week, zone and moves that were asked for, and locks the crop as it reads the schedule. A move or a delay makes just the change that was asked for, and a cancellation leaves the batch nothing from this week on. Nothing else changes what's reserved, so closing or reopening a bench doesn't.
+- A booking uses the pots, crop, start week, age, zone and moves that were asked for, and locks the crop as it reads the schedule. A move or a delay makes just the change that was asked for, and a cancellation leaves the batch nothing from this week on. Nothing else changes what's reserved, so closing or reopening a bench doesn't.
 - Each of those four, and a bench's removal, closure or reopening, locks its zones in order of id. Only then does it read their area, what's reserved in them, and the clock. A move, a delay or a cancellation locks its batch before it reads which zones that's in.
 - A batch's weeks are checked and saved in the transaction that locked its zones. If they don't fit, none is saved, and the refusal names the first week that would overflow, with its zone.
 - The weeks that are sent to be saved are those that were checked, each once, with its zone and area. None is a past week.
@@ -117,7 +125,7 @@ In both cases, do the managers first, and revoke each one's token before you iss
 **Only tested:**
 - What each statement does, including that a change leaves past weeks alone, that a refused one leaves nothing behind, and that simultaneous ones take turns.
 - That a valid change which fits is accepted.
-- Which code a bad list of moves gets, and that a booking can't have a move in its start week or outside its life.
+- Which code a bad age or list of moves gets, and that a booking can't have a move in its start week or outside its life.
 - Which code a bad closure gets, when a bench shows one, and that closing or reopening leaves a batch's own row alone.
 - The calendar, the limits, the lists and replies, and a forecast's choice of zones, first week and batches.
 - Whose token a request has, its role and whether it's ADMIN_TOKEN, that a revoked one saves nothing more, who may move or cancel a batch, and that no reply to a grower depends on someone else's token.

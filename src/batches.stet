@@ -13,7 +13,7 @@ import ./calendar { Week }
 import ./crops
 import ./ledger { BatchWeek, LockedZones }
 import ./moves { Move }
-import ./space { Place, Pots }
+import ./space { Age, Place, Pots }
 
 pub fn add_routes(edit router: http.Router<Bearer>) {
   router.read("GET /batches", list_batches)
@@ -75,6 +75,7 @@ data NewBatch is Json {
   crop_id: Int,
   pots: Pots,
   start_week: Week,
+  age_weeks: Age = 0,  // in `start_week`
   moves: List<Move> = [],
 }
 
@@ -89,7 +90,7 @@ fn reserve(grower: Writer, edit tx: Tx, new: NewBatch) -> Created<BatchWithWeeks
         crop_id == new.crop_id
           and Size.of(new.start_week.weeks_after(locked.this_week)) is some(weeks_to_start)
           and plan == moves.applied(
-            space.planted(new.pots, crop.cm2_per_pot, weeks_to_start, new.zone_id),
+            space.planted(new.pots, crop.cm2_per_pot, new.age_weeks, weeks_to_start, new.zone_id),
             new.moves,
             locked.this_week,
           )
@@ -104,7 +105,9 @@ fn reserve(grower: Writer, edit tx: Tx, new: NewBatch) -> Created<BatchWithWeeks
   crop = crops.lock(edit tx, new.crop_id)
   weeks_to_start = Size.of(new.start_week.weeks_after(locked.this_week))
     else fail error.bad_request("the start week has passed", code: "week_passed")
-  weeks_to_last = weeks_to_start + crop.cm2_per_pot.size - 1
+  weeks_left = crop.cm2_per_pot.size - new.age_weeks
+  error.check(weeks_left > 0, "the crop's schedule ends before that age", code: "bad_age")
+  weeks_to_last = weeks_to_start + weeks_left - 1
   check_reach(weeks_to_last)
 
   last_week = locked.this_week.plus(weeks_to_last)
@@ -114,7 +117,7 @@ fn reserve(grower: Writer, edit tx: Tx, new: NewBatch) -> Created<BatchWithWeeks
     insert into {access.own_batches(grower)} (zone_id, crop_id, pots, start_week, last_week)
     values ({new.zone_id}, {crop.id}, {new.pots}, {new.start_week}, {last_week}) returning *
     """))
-  plan = space.planted(new.pots, crop.cm2_per_pot, weeks_to_start, new.zone_id)
+  plan = space.planted(new.pots, crop.cm2_per_pot, new.age_weeks, weeks_to_start, new.zone_id)
   locked.reserve(edit tx, batch.id.value, moves.applied(plan, new.moves, locked.this_week))
   Created(with_weeks(edit tx, batch))
 }

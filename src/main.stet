@@ -86,7 +86,7 @@ claim before ledger.LockedZones.check_can_spare(locked, _, _, _) inside db.chang
 }
 
 // A batch is planned from a schedule that can't be replaced until its transaction ends.
-claim before space.planted(_, schedule, _, _) inside db.change {
+claim before space.planted(_, schedule, _, _, _) inside db.change {
   any Tx.find_for_update<crops.Crop, access.Crops, sql.Everyone, Int> returned some(crop) {
     crop.cm2_per_pot == schedule
   }

@@ -11,20 +11,34 @@ pub type Pots = Int where 1 <= it <= 10_000_000
 // A crop's area per pot, for each week of its age. Its size is the crop's life.
 pub type Schedule = List<PotArea> where 1 <= it.size <= 260, "must have 1 to 260 weeks"
 
+// In whole weeks, so it's 0 in the first week of a schedule.
+pub type Age = Int where it >= 0
+
 // Where a batch is in one week, and how much it needs there. Before it starts, its area is 0.
 pub data Place { zone_id: Int, area: Int }
 
 spec fn area_in(totals: [Int], week: Int) -> Int { totals.get(week) else 0 }
 
-// Returns the plan of a new batch that stays in one zone.
-pub fn planted(pots: Pots, schedule: Schedule, weeks_to_start: Size, zone_id: Int) -> List<Place> {
-  claim result.size == weeks_to_start + schedule.size
+// Returns the plan of a new batch that stays in one zone. Its plants are `start_age` weeks old in
+// its first week.
+pub fn planted(
+  pots: Pots,
+  schedule: Schedule,
+  start_age: Age,
+  weeks_to_start: Size,
+  zone_id: Int,
+) -> List<Place> {
+  require start_age < schedule.size
+  claim result.size == weeks_to_start + schedule.size - start_age
   claim every week in 0..weeks_to_start { result[week].area == 0 }
-  claim every age in 0..schedule.size { result[weeks_to_start + age].area == pots * schedule[age] }
+  claim every age in start_age..schedule.size {
+    result[weeks_to_start + age - start_age].area == pots * schedule[age]
+  }
+
   claim every place in result { place.zone_id == zone_id }
 
   List.filled(weeks_to_start, Place { zone_id, area: 0 })
-    + schedule.map(per_pot => Place { zone_id, area: pots * per_pot })
+    + schedule[start_age..].map(per_pot => Place { zone_id, area: pots * per_pot })
 }
 
 // Returns the plan of a batch whose remaining weeks come `weeks` later. Until then it stays as it

@@ -1,7 +1,8 @@
 fn in_zone(zone_id: Int, areas: [Int]) -> List<Place> { areas.map(area => Place { zone_id, area }) }
 
-expect planted(10, [1, 2, 5], 0, 7) == in_zone(7, [10, 20, 50])
-expect planted(10, [1, 2, 5], 2, 7) == in_zone(7, [0, 0, 10, 20, 50])
+expect planted(10, [1, 2, 5], 0, 0, 7) == in_zone(7, [10, 20, 50])
+expect planted(10, [1, 2, 5], 0, 2, 7) == in_zone(7, [0, 0, 10, 20, 50])
+expect planted(10, [1, 2, 5], 1, 2, 7) == in_zone(7, [0, 0, 20, 50])
 
 expect delayed(in_zone(1, [10, 20, 50]), 2) == in_zone(1, [10, 10, 10, 20, 50])
 expect delayed(in_zone(1, [0, 10, 20]), 2) == in_zone(1, [0, 0, 0, 10, 20])

@@ -27,6 +27,12 @@ with server(), ThreadPoolExecutor(4) as pool:
     assert (status, refusal["week"]) == (409, week(261)), refusal
     must("POST", f"/batches/{batch['id']}/cancel")
 
+    # The oldest plants have one week left, which may be that last one.
+    oldest = {"zone_id": zones[0], "crop_id": giant, "pots": 1000, "start_week": week(520), "age_weeks": 259}
+    batch = must("POST", "/batches", oldest, token=grower)
+    assert batch["weeks"] == [{"week": week(520), "zone_id": zones[0], "area_cm2": 10**9}], batch
+    must("POST", f"/batches/{batch['id']}/cancel")
+
     # The largest bench gets the longest closure, beside the longest batch and many other closures.
     hall = new_zone("Hall", [])
 
