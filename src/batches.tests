@@ -285,6 +285,23 @@ test "cancelling keeps a batch's past weeks, and is too late once it has finishe
   })
 }
 
+test "a cancellation that's sent pots, a week or junk is refused, and the batch stays" {
+  with_server(() => {
+    ann = set_up()
+    booked = book(ann, south_id, 1, 200, week(0))
+    for body in [`{"pots": 50}`, `{"from": "2027-W11"}`, "junk"] {
+      expect ann.post("/batches/1/cancel", body).status() == 400
+    }
+
+    expect ann.post("/batches/1/cancel?from={week(2)}", "").status() == 400
+    expect ann.get("/batches/1").body == booked.body
+
+    expect ann.post("/batches/1/cancel", `{}`).json_at("is_cancelled") == "true"
+    other = book(ann, south_id, 1, 200, week(0)).int_at("id")
+    expect ann.post("/batches/{other}/cancel", "").json_at("is_cancelled") == "true"
+  })
+}
+
 test "a delay doesn't bring back a batch that's cancelled at the same time" {
   with_server(() => {
     ann = ann_with_batch()

@@ -276,6 +276,21 @@ test "a removal allows for other benches' closures, and takes a closed bench's a
   })
 }
 
+test "a reopening or a removal that's sent a week is refused, and isn't made now instead" {
+  with_server(() => {
+    _ = set_up()
+    expect close(n2, 0, 5).status() == 200
+    for (path, from) in [("/zones/1/benches/2/closure", 3), ("/zones/1/benches/1", 10)] {
+      body = json.object().put("from", week(from)).finish()
+      expect admin().call("DELETE", path, body).status() == 400
+      expect admin().delete("{path}?from={week(from)}").status() == 400
+    }
+
+    expect listed(n1) == n1_open and listed(n2) == n2_closed(0, 5)
+    expect reopen(n2).status() == 204 and remove(n1).status() == 204
+  })
+}
+
 test "a closure or a reopening that's sent again with its key doesn't undo a later one" {
   with_server(() => {
     _ = set_up()
