@@ -37,6 +37,7 @@
 - A closure is refused with `zone_full` if what's reserved wouldn't fit in one of its weeks, as a removal is (rules 1 and 3). The bench then keeps any closure that it had.
 - A closure may begin this week or later, and has to end within 520 weeks of this one. To extend one that's under way, send it again from this week. No record is kept of one that's replaced or dropped.
 - A closure that's wrong in several ways gets the first of these: 403, 404, `week_passed`, `bad_closure`, `too_far_ahead`, and `zone_full`.
+- A cancellation, a removal or a reopening that's sent something gets its 400 once the caller's token and role have been checked, and before any other refusal. A `?` with no parameter after it counts as nothing, but a body of just spaces doesn't.
 - A closed bench may be removed, and its closure goes with it.
 - A crop's area per pot may shrink as well as grow.
 - A schedule has up to 260 weeks, a pot takes up to 100 m², a batch has up to 10,000,000 pots, and a bench has up to 100,000 m².

@@ -78,6 +78,8 @@ Areas are whole square centimeters, and weeks are ISO weeks, such as `2027-W09`.
 | `GET /zones`, `/zones/:id/benches`, `/crops`, `/crops/:id` | Anyone | A zone's `capacity_cm2` counts all of its benches, closed or not. A bench has its `closure` until that's over |
 | `GET /healthz` | No token needed | Says that the server is up |
 
+A cancellation, a bench's removal and the dropping of a closure are each made whole, and at once. So those three routes answer 400, and change nothing, if they're sent any query parameter, or any body but `{}`.
+
 A list has `items`, and a `next` if there are more, which you pass as `?after=`. Send a write with an `Idempotency-Key` header, and for a day it's safe to send again: it won't book, move or delay twice. After that, the key counts as new.
 
 ## When someone leaves
@@ -127,6 +129,7 @@ In both cases, do the managers first, and revoke each one's token before you iss
 - That a valid change which fits is accepted.
 - Which code a bad age or list of moves gets, and that a booking can't have a move in its start week or outside its life.
 - Which code a bad closure gets, when a bench shows one, and that closing or reopening leaves a batch's own row alone.
+- That a cancellation, a removal or a reopening refuses whatever it's sent.
 - The calendar, the limits, the lists and replies, and a forecast's choice of zones, first week and batches.
 - Whose token a request has, its role and whether it's ADMIN_TOKEN, that a revoked one saves nothing more, who may move or cancel a batch, and that no reply to a grower depends on someone else's token.
 - That the token which is checked again is the caller's own, and that only the token route issues one.

@@ -1,15 +1,26 @@
 import server/access_test { Customer }
 import server/request_search
-import server/scenarios
+import server/scenarios { TestClient }
 import server/test_db
 import ./helpers {
-  SentMove, admin, book, book_moving, new_crop, new_person, new_zone, post_delay, post_moves,
-  put_closure, with_server,
+  SentMove, admin, book, book_moving, delete_closure, post_bench, new_crop, new_person, new_zone,
+  post_delay, post_moves, put_closure, with_server,
 }
 
 with scenarios
 
 fn first_bench(zone: Int) -> Int { admin().get("/zones/{zone}/benches").int_at("items.0.id") }
+
+// These routes refuse a body that's made up for them, so each test needs a request to copy.
+fn cancel_reopen_and_remove(grower: TestClient, zone: Int, crop: Int) {
+  batch = book(grower, zone, crop, 1, "2027-W20").int_at("id")
+  expect grower.post("/batches/{batch}/cancel", "").status() == 200
+
+  bench = post_bench(admin(), zone, "spare", 1).int_at("id")
+  expect put_closure(admin(), zone, bench, "2027-W09", "2027-W10").status() == 200
+  expect delete_closure(admin(), zone, bench).status() == 204
+  expect admin().delete("/zones/{zone}/benches/{bench}").status() == 204
+}
 
 fn set_up_grower(name: Str) -> Customer {
   (grower, zone, crop) = (new_person(name), new_zone(name, [500, 500, 500]), new_crop(name, [1, 2]))
@@ -26,6 +37,7 @@ fn set_up_grower(name: Str) -> Customer {
   _ = book_moving(grower, zone, new_crop("{name} 3", [1, 1, 1]), 10, "2027-W10", there_and_back)
   _ = post_moves(grower, ids[1], there_and_back)
   _ = put_closure(admin(), zone, first_bench(zone), "2027-W11", "2027-W12")
+  cancel_reopen_and_remove(grower, zone, crop)
   _ = grower.get("/forecast?from=2027-W10&to=2027-W12")
   for list in [
     "/accounts",
@@ -72,6 +84,7 @@ fn set_up_small_zone(name: Str) -> Customer {
   _ = post_delay(admin(), id, 1)
   _ = post_moves(grower, id, [SentMove { week: "2027-W11", zone_id: new_zone("{name} 2", [3]) }])
   _ = put_closure(admin(), zone, first_bench(zone), "2027-W10", "2027-W11")
+  cancel_reopen_and_remove(grower, zone, crop)
   Customer { people: [grower], staff: [admin()] }
 }
 

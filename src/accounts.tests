@@ -103,6 +103,8 @@ test "no reply to a grower or a stranger depends on someone else's token" {
       outsiders: [bo, anonymous()],
       () => admin().delete("/accounts/2/token"),
     )
+    expect bo.post("/batches/1/cancel", "").status() == 403
+    expect anonymous().post("/batches/1/cancel", "").status() == 401
     worlds.also_get(["/zones/{zone}/weeks/2027-W10/batches"])
   })
 }

@@ -11,6 +11,7 @@ import server/verbs { Verbs }
 import ./access { Batches, Bearer, Manager, Paging, Writer }
 import ./calendar { Week }
 import ./crops
+import ./inputs
 import ./ledger { BatchWeek, LockedZones }
 import ./moves { Move }
 import ./space { Age, Place, Pots }
@@ -250,7 +251,13 @@ fn delay(manager: Manager, edit tx: Tx, id: Int, wanted: Delay) -> BatchWithWeek
 }
 
 // This frees the batch's space from this week on. Its past weeks stay, as a record.
-fn cancel(writer: Writer, edit tx: Tx, id: Int) -> BatchWithWeeks {
+fn cancel(
+  writer: Writer,
+  edit tx: Tx,
+  id: Int,
+  request: http.Request,
+  body: http.Body,
+) -> BatchWithWeeks {
   claim before LockedZones.reserve(locked, _, batch_id, plan) {
     batch_id == id
       and plan.is_empty()
@@ -260,6 +267,7 @@ fn cancel(writer: Writer, edit tx: Tx, id: Int) -> BatchWithWeeks {
   claim if succeeds { LockedZones.reserve returned _ }
   claim ledger.lock.calls.size <= 1
 
+  inputs.check_none(request, body)
   changeable = access.changeable_batches(writer)
   if tx.find<Batch>(changeable, find(edit tx, id).id) is none {
     fail error.forbidden("only its grower or a manager may cancel a batch")

@@ -9,6 +9,7 @@ import server/row_ids { Id }
 import server/verbs { Verbs }
 import ./access { Bearer, Benches, Manager, Name, Paging }
 import ./calendar { Week }
+import ./inputs
 import ./ledger
 import ./space { BenchArea, ClosedBench }
 import ./zones
@@ -81,7 +82,14 @@ fn add_bench(manager: Manager, edit tx: Tx, zone_id: Int, new: NewBench) -> Crea
 }
 
 // The bench is gone from this week on, so every batch has to fit without it.
-fn remove_bench(manager: Manager, edit tx: Tx, zone_id: Int, id: Int) {
+fn remove_bench(
+  manager: Manager,
+  edit tx: Tx,
+  zone_id: Int,
+  id: Int,
+  request: http.Request,
+  body: http.Body,
+) {
   // The bench is looked up under its zone's lock, and goes only once that zone can spare its area.
   claim before find(_, in_zone, _) {
     any ledger.lock(_, ids) returned _ { ids == [in_zone] }
@@ -106,6 +114,7 @@ fn remove_bench(manager: Manager, edit tx: Tx, zone_id: Int, id: Int) {
   claim if succeeds { mark_removed called }
   claim ledger.lock.calls.size <= 1
 
+  inputs.check_none(request, body)
   locked = ledger.lock(edit tx, [zone_id])
   locked.check_can_spare(edit tx, zone_id, :removal(id, find(edit tx, zone_id, id).area_cm2))
   mark_removed(manager, edit tx, id, locked.this_week)
@@ -167,7 +176,14 @@ fn check_weeks(closure: Closure, this_week: Week) {
 
 // This only adds area, so it needs no check. It still takes its turn, so that a locked zone's
 // closures never change.
-fn reopen_bench(manager: Manager, edit tx: Tx, zone_id: Int, id: Int) {
+fn reopen_bench(
+  manager: Manager,
+  edit tx: Tx,
+  zone_id: Int,
+  id: Int,
+  request: http.Request,
+  body: http.Body,
+) {
   // It only drops a closure, of a bench that it has found in the locked zone.
   claim before find(_, in_zone, _) {
     any ledger.lock(_, ids) returned _ { ids == [in_zone] }
@@ -181,6 +197,7 @@ fn reopen_bench(manager: Manager, edit tx: Tx, zone_id: Int, id: Int) {
   claim ledger.lock.calls.size <= 1
   claim ledger.LockedZones.reserve never called
 
+  inputs.check_none(request, body)
   _ = ledger.lock(edit tx, [zone_id])
   _ = find(edit tx, zone_id, id)
   _ = set_closure(manager, edit tx, id, none)
