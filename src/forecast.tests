@@ -1,5 +1,8 @@
 import server/scenarios { Reply }
-import ./helpers { admin, book, new_crop, new_person, new_zone, skip_weeks, with_server }
+import ./helpers {
+  admin, book, new_crop, new_person, new_zone, skip_weeks, with_server, n2, north_id, put_closure,
+  s1, set_up, south_id, week,
+}
 
 with scenarios
 
@@ -77,13 +80,55 @@ test "a crowded week shows its largest batches, and where to find the rest" {
       expect book(ann, zone, crop, pots, "2027-W10").status() == 201
     }
 
-    (seen, week) = (ann.get("/forecast"), "items.0.tightest_weeks.0")
-    expect seen.int_at("{week}.reserved_cm2") == 253
-      and seen.int_at("{week}.batches.items.size") == 20
+    (seen, tightest) = (ann.get("/forecast"), "items.0.tightest_weeks.0")
+    expect seen.int_at("{tightest}.reserved_cm2") == 253
+      and seen.int_at("{tightest}.batches.items.size") == 20
 
-    rest =
-      ann.get("/zones/{zone}/weeks/2027-W10/batches?after={seen.text_at("{week}.batches.next")}")
+    rest = ann.get(
+      "/zones/{zone}/weeks/2027-W10/batches?after={seen.text_at("{tightest}.batches.next")}"
+    )
     expect rest.int_at("items.size") == 2 and rest.int_at("items.0.pots") == 2
     expect ann.get("/zones/99/weeks/2027-W10/batches").status() == 404
+  })
+}
+
+// ## Closed weeks
+
+// Whether a zone's forecast has just these weeks in this order, each with its free area.
+fn shows(zone_id: Int, query: Str, weeks: [(Int, Int)]) -> Bool {
+  free_weeks(admin().get("/forecast?zone_id={zone_id}&{query}"))
+    == weeks.map(((number, free)) => "{week(number)}={free}").join(" ")
+}
+
+test "a closed week is ranked though it has no batch, and a range applies to it" {
+  with_server(() => {
+    ann = set_up()
+    expect put_closure(admin(), south_id, s1, week(5), week(6)).status() == 200
+    expect book(ann, south_id, 1, 100, week(1)).status() == 201
+    expect shows(south_id, "", [(5, 0), (6, 0), (4, 60_000), (3, 77_500), (1, 90_000)])
+    for rank in 0..2 {
+      (seen, at) = (ann.get("/forecast?zone_id={south_id}"), "items.0.tightest_weeks.{rank}")
+      expect (seen.int_at("{at}.capacity_cm2"), seen.int_at("{at}.reserved_cm2")) == (0, 0)
+      expect seen.json_at("{at}.batches.items") == "[]"
+    }
+
+    expect shows(south_id, "from={week(5)}&to={week(8)}", [(5, 0), (6, 0)])
+    expect shows(south_id, "from={week(6)}", [(6, 0)]) and shows(south_id, "from={week(7)}", [])
+    expect shows(south_id, "to={week(4)}", [(4, 60_000), (3, 77_500), (1, 90_000), (2, 90_000)])
+    expect shows(south_id, "to={week(5)}&top=2", [(5, 0), (4, 60_000)])
+  })
+}
+
+test "a partly closed week is ranked among those with batches, until its bench is removed" {
+  with_server(() => {
+    ann = set_up()
+    expect put_closure(admin(), north_id, n2, week(6), week(7)).status() == 200
+    expect shows(north_id, "", [(6, 60_000), (7, 60_000)])
+    expect ann.get("/forecast").int_at("items.0.tightest_weeks.0.capacity_cm2") == 60_000
+
+    expect book(ann, north_id, 1, 100, week(1)).status() == 201
+    expect shows(north_id, "", [(4, 60_000), (6, 60_000), (7, 60_000), (3, 77_500), (1, 90_000)])
+    expect admin().delete("/zones/{north_id}/benches/{n2}").status() == 204
+    expect shows(north_id, "", [(4, 20_000), (3, 37_500), (1, 50_000), (2, 50_000)])
   })
 }
