@@ -123,8 +123,7 @@ fn Model.used(self, zone: Zone, week: Int) -> Int {
 }
 
 fn Model.weeks_from(self, first: Int) -> List<Int> {
-  end = @batches.map(batch => batch.last_week() + 1).max() else 0
-  List.filled_by(max(end - first, 0), ahead => first + ahead)
+  List.filled_by(100 - first, ahead => first + ahead)
 }
 
 // Takes on a change if it fits, and expects the service to have done the same.
@@ -296,10 +295,14 @@ fn Model.act(edit self, clients: [TestClient], step: Int, action: Action) -> Rep
   reply
 }
 
-fn Model.expect_forecast(self, seen: Reply, first: Int) {
+fn Model.has_closed_bench(self, zone: Zone, week: Int) -> Bool {
+  @benches_in(zone).any(bench => bench.closed_weeks.has(week))
+}
+
+fn Model.expect_forecast(self, seen: Reply, first: Int, last: Int = 99) {
   for zone in Zone.all {
     weeks = @weeks_from(first)
-      .filter(week => @used(zone, week) > 0)
+      .filter(week => week <= last and (@used(zone, week) > 0 or @has_closed_bench(zone, week)))
       .sorted_by(week => @capacity(zone, week) - @used(zone, week))
     tightest = "items.{Int(zone)}.tightest_weeks"
     expect seen.int_at("{tightest}.size") == min(weeks.size, 3)
@@ -308,6 +311,7 @@ fn Model.expect_forecast(self, seen: Reply, first: Int) {
       expect seen.text_at("{at}.week") == name_of(week)
       expect seen.int_at("{at}.capacity_cm2") == @capacity(zone, week)
       expect seen.int_at("{at}.free_cm2") == @capacity(zone, week) - @used(zone, week)
+      expect seen.int_at("{at}.reserved_cm2") == @used(zone, week)
       holders = @batches
         .filter(batch => batch.area_in(zone, week) > 0)
         .sorted_by(batch => (-batch.area_in(zone, week), -batch.id))
@@ -380,6 +384,7 @@ fn follow(actions: [Action]) -> List<Int?> {
 
   later = model.now + 1
   model.expect_forecast(clients[1].get("/forecast?top=3&from={name_of(later)}"), later)
+  model.expect_forecast(clients[1].get("/forecast?top=3&to={name_of(later)}"), model.now, later)
   statuses
 }
 

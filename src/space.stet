@@ -178,7 +178,12 @@ pub fn tightest(capacity: Capacity, reserved: [Int], most: Size) -> List<Int> {
   claim every week in result { 0 <= week < reserved.size and reserved[week] > 0 }
   claim every at in 1..result.size { is_tighter(capacity, reserved, result[at - 1], result[at]) }
 
-  // The harm: a week is only left out when the list is full of tighter ones.
+  // The harm: no week that's left out is tighter than one that's shown, whatever is in it.
+  claim every week: Size {
+    result.has(week) or every shown in result { is_tighter(capacity, reserved, shown, week) }
+  }
+
+  // A week that has something reserved is only left out when the list is full of tighter ones.
   claim every week in 0..reserved.size {
     if reserved[week] > 0 and not result.has(week) {
       result.size == most and every shown in result { is_tighter(capacity, reserved, shown, week) }
