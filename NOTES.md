@@ -1,7 +1,7 @@
 # Notes
 
 ## Open questions for the owner
-- **Should the forecast show a week that has a closure and nothing reserved?** It doesn't, since it has always left out empty weeks, and rule 6 is read as being about the weeks to come that have a batch. But an empty week can now have less free area than one that's shown, even none. A grower learns of that from the list of benches, or from a refusal. The alternative is to rank those weeks too, though a long closure could then push every week that has a batch out of the list.
+None.
 
 ## What must always hold
 1. No zone is ever promised more bench area in a week than it has, even when people act at once.
@@ -9,7 +9,7 @@
 3. A refused change leaves everything as it was, and names the first week that would overflow, with its zone.
 4. In every week of its life a batch is in exactly one zone, with all the area that it needs. A delay leaves no gap under its plants, loses none of its weeks, and doesn't rewrite the past. No move changes an area, or a week that has passed.
 5. Only a manager delays a batch or changes zones, benches, crops and accounts. No grower moves or cancels another's batch.
-6. The forecast never leaves out a week that's tighter than one that it shows.
+6. The forecast never leaves out a week in its range that's tighter than one that it shows, with or without a batch.
 7. Once a token's revocation or replacement has been answered, nothing more is saved with that token, even by a request that had already begun. That includes a token that ends with its issuer's.
 8. A batch is accepted on its crop's schedule as it is at that moment, and never on one that has been replaced.
 9. Nobody gets a manager's token except from ADMIN_TOKEN.
@@ -32,7 +32,7 @@
 - A move puts the whole batch in one zone, from its week until the next move. A list of moves replaces all that was planned from its first week on, and a delay pushes each remaining week later with its zone.
 - A batch's `zone_id` is the zone of its start week. It's listed for that zone, and for any that has one of its `weeks`.
 - A move that's wrong in several ways gets the first of these: 403, 404 for a zone, 409 for a cancelled or finished batch, `week_passed` for any move in the list, `bad_move`, and `zone_full`. A booking's zones, crop, start week, age and reach are checked in that order, before its moves' weeks.
-- The tightest week is the one with the least of its open area free, and a tie goes to the sooner. The forecast leaves out past weeks, and weeks with nothing reserved. It shows up to 52 weeks a zone, and 20 zones a page.
+- The tightest week is the one with the least of its open area free, and a tie goes to the sooner. The forecast leaves out past weeks, and weeks with neither a batch nor a closed bench. So a long closure can fill the list. It shows up to 52 weeks a zone, and 20 zones a page.
 - A bench counts as soon as it's added, and stops counting in the week that it's removed. To resize one, add the new one and then remove the old.
 - A closure is refused with `zone_full` if what's reserved wouldn't fit in one of its weeks, as a removal is (rules 1 and 3). The bench then keeps any closure that it had.
 - A closure may begin this week or later, and has to end within 520 weeks of this one. To extend one that's under way, send it again from this week. No record is kept of one that's replaced or dropped.

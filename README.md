@@ -62,7 +62,7 @@ Areas are whole square centimeters, and weeks are ISO weeks, such as `2027-W09`.
 | `POST /batches/:id/delay` | Manager | Pushes its remaining weeks later, each with its zone: `weeks` |
 | `POST /batches/:id/cancel` | Its grower, or a manager | Frees its space from this week on |
 | `GET /batches`, `/batches/:id` | Anyone | The list takes `grower_id`, and `zone_id` for those that start there or have any week there. One batch has its zone and area in each week |
-| `GET /forecast` | Anyone | Each zone's `top` tightest weeks (5 by default). Each has the `capacity_cm2` that's open then, the `free_cm2` that's left of it, and its 20 largest batches. `zone_id`, `from` and `to` narrow it |
+| `GET /forecast` | Anyone | Each zone's `top` tightest weeks (5 by default), of those with a batch or a closed bench. Each has the `capacity_cm2` that's open then, the `free_cm2` that's left of it, and its 20 largest batches. `zone_id`, `from` and `to` narrow it |
 | `GET /zones/:id/weeks/:week/batches` | Anyone | All of a week's batches, largest first |
 | `POST /zones` | Manager | `name` |
 | `POST /zones/:id/benches` | Manager | `name`, `area_cm2` |
@@ -98,7 +98,7 @@ In both cases, do the managers first, and revoke each one's token before you iss
 - A week's open area is that of its zone's benches, less those that are closed in that week. A closure takes away just its bench's area in just its weeks, and replaces that bench's last closure. Removing a closed bench takes its area only once.
 - A closure has valid weeks exactly when `from` hasn't passed, and `to` is neither before it nor more than 520 weeks after this one.
 - A batch is found to fit exactly when, in each of its weeks, that week's zone has enough open area for it and the other batches. Otherwise the first week that would overflow is found, with its zone.
-- The tightest weeks come in order of free area. Of the weeks with something reserved, none is left out that's tighter than one that's shown. A week with nothing reserved is never shown, even if all of its benches are closed.
+- The tightest weeks come in order of free area. No week in the range is left out that's tighter than one that's shown, with or without a batch. Just the weeks that have something reserved or a closed bench are shown, and one of those is left out only if the list is full.
 
 **Proved,** of the steps between a request and its SQL:
 - A booking uses the pots, crop, start week, age, zone and moves that were asked for, and locks the crop as it reads the schedule. A move or a delay makes just the change that was asked for, and a cancellation leaves the batch nothing from this week on. Nothing else changes what's reserved, so closing or reopening a bench doesn't.

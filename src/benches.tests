@@ -163,7 +163,8 @@ test "a booking has to fit what's open in each of its weeks" {
 test "the forecast gives each week's open area, and ranks weeks by what's left of it" {
   with_server(() => {
     ann = set_up()
-    expect close(n2, 3, 4).status() == 200 and forecast().is_empty()
+    expect close(n2, 3, 4).status() == 200
+    expect forecast() == [(week(3), 60_000, 60_000), (week(4), 60_000, 60_000)]
     expect plant(ann, 100, 1).status() == 201
     expect forecast() == [
       (week(4), 60_000, 20_000),

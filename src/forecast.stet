@@ -85,10 +85,14 @@ fn forecast_of(edit tx: Tx, zone: Zone, first: Week, question: Question) -> Zone
         and any zones.closures(_, ids, since) returned closed {
           ids == [zone.id.value]
             and since == first
-            and result.tightest_weeks.map(shown => shown.week.weeks_after(first))
-              == space.tightest(zone.capacity(closed, first), reserved, question.top)
+            and result.tightest_weeks.map(shown => shown.week.weeks_after(first)) == space.tightest(
+              zone.capacity(closed, first),
+              reserved,
+              question.to?.weeks_after(first),
+              question.top,
+            )
             and every shown in result.tightest_weeks {
-              reserved.get(shown.week.weeks_after(first)) == shown.reserved_cm2
+              (reserved.get(shown.week.weeks_after(first)) else 0) == shown.reserved_cm2
                 and shown.capacity_cm2
                   == space.open_area(zone.capacity(closed, first), shown.week.weeks_after(first))
                 and shown.reserved_cm2 + shown.free_cm2 == shown.capacity_cm2
@@ -100,15 +104,30 @@ fn forecast_of(edit tx: Tx, zone: Zone, first: Week, question: Question) -> Zone
   zone_id = zone.id.value
   reserved = ledger.totals(edit tx, :zone(zone_id), first, question.to)
   capacity = zone.capacity(zones.closures(edit tx, [zone_id], first), first)
+  last = question.to?.weeks_after(first)
 
-  tightest_weeks = space.tightest(capacity, reserved, question.top).map(ahead => TightWeek {
-    week: first.plus(ahead),
-    capacity_cm2: capacity.open_in(ahead),
-    reserved_cm2: reserved[ahead],
-    free_cm2: capacity.open_in(ahead) - reserved[ahead],
-    batches: holders(edit tx, zone_id, first.plus(ahead), PageRequest { limit: holders_shown }),
+  weeks = space.tightest(capacity, reserved, last, question.top)
+  tightest_weeks = weeks.map(ahead => {
+    reserved_cm2 = reserved.get(ahead) else 0  // The totals end with the last batch.
+    TightWeek {
+      week: first.plus(ahead),
+      capacity_cm2: capacity.open_in(ahead),
+      reserved_cm2,
+      free_cm2: capacity.open_in(ahead) - reserved_cm2,
+      batches: holders(edit tx, zone_id, first.plus(ahead), PageRequest { limit: holders_shown }),
+    }
   })
 
+  prove tightest_weeks.map(shown => shown.week.weeks_after(first)) == weeks
+  prove every shown in tightest_weeks {
+    (reserved.get(shown.week.weeks_after(first)) else 0) == shown.reserved_cm2
+  }
+
+  prove every shown in tightest_weeks {
+    shown.capacity_cm2 == space.open_area(capacity, shown.week.weeks_after(first))
+  }
+
+  prove every shown in tightest_weeks { shown.reserved_cm2 + shown.free_cm2 == shown.capacity_cm2 }
   ZoneForecast { zone, tightest_weeks }
 }
 

@@ -57,7 +57,7 @@ pub fn delayed(plan: [Place], weeks: Size) -> List<Place> {
 
 // A bench that's out of use in these weeks, both included. They count as a plan's do, so `from` is
 // negative if it began before this week.
-pub data ClosedBench { id: Int, area: Int, from: Int, to: Int }
+pub data ClosedBench { id: Int, area: BenchArea, from: Int, to: Int }
 
 // `total` is the area of all of a zone's benches, closed or not.
 pub data Capacity { total: Int, closed: List<ClosedBench> = [] }
@@ -172,26 +172,45 @@ spec fn is_tighter(capacity: Capacity, reserved: [Int], week: Int, other: Int) -
   free < other_free or (free == other_free and week < other)
 }
 
-// Returns up to `most` of the weeks that have something reserved, with the tightest first.
-pub fn tightest(capacity: Capacity, reserved: [Int], most: Size) -> List<Int> {
-  claim result.size <= most
-  claim every week in result { 0 <= week < reserved.size and reserved[week] > 0 }
-  claim every at in 1..result.size { is_tighter(capacity, reserved, result[at - 1], result[at]) }
+spec fn is_in_range(week: Int, last: Int?) -> Bool { 0 <= week <= (last else week) }
 
-  // The harm: no week that's left out is tighter than one that's shown, whatever is in it.
-  claim every week: Size {
-    result.has(week) or every shown in result { is_tighter(capacity, reserved, shown, week) }
+spec fn is_ranked(capacity: Capacity, reserved: [Int], week: Int) -> Bool {
+  area_in(reserved, week) > 0 or any bench in capacity.closed { bench.from <= week <= bench.to }
+}
+
+// Returns up to `most` of the weeks that have something reserved or a closed bench, with the
+// tightest first. None is after `last`.
+pub fn tightest(capacity: Capacity, reserved: [Int], last: Int?, most: Size) -> List<Int> {
+  require reserved.all(area => area >= 0)
+  claim result.size <= most
+  claim every week in result {
+    is_in_range(week, last) and is_ranked(capacity, reserved, week)
   }
 
-  // A week that has something reserved is only left out when the list is full of tighter ones.
-  claim every week in 0..reserved.size {
-    if reserved[week] > 0 and not result.has(week) {
-      result.size == most and every shown in result { is_tighter(capacity, reserved, shown, week) }
+  claim every at in 1..result.size { is_tighter(capacity, reserved, result[at - 1], result[at]) }
+
+  // Such a week is only left out when the list is full.
+  claim every week: Int {
+    if is_in_range(week, last) and is_ranked(capacity, reserved, week) {
+      result.has(week) or result.size == most
     }
   }
 
-  free = List.filled_by(reserved.size, week => capacity.open_in(week) - reserved[week])
-  var weeks = List.filled_by(reserved.size, week => week).filter(week => reserved[week] > 0)
+  // The harm: no week that's left out is tighter than one that's shown, whatever is in it.
+  claim every week: Int {
+    if is_in_range(week, last) and not result.has(week) {
+      every shown in result { is_tighter(capacity, reserved, shown, week) }
+    }
+  }
+
+  all_free_from = max(reserved.size, capacity.closed.map(bench => bench.to + 1).max() else 0)
+  end = if last is some(week) { min(all_free_from, week + 1) } else { all_free_from }
+  prove every week: Int {
+    is_ranked(capacity, reserved, week) == (free_area(capacity, reserved, week) < capacity.total)
+  }
+
+  free = List.filled_by(end, week => capacity.open_in(week) - (reserved.get(week) else 0))
+  var weeks = List.filled_by(end, week => week).filter(week => free[week] < capacity.total)
   weeks.sort_by(week => (free[week], week))
   weeks.truncate(most)
   weeks

@@ -41,9 +41,9 @@ test "each week has to fit its own zone, and the earliest that doesn't is found"
 
 test "the tightest weeks are the fullest, and a tie goes to the sooner" {
   open = Capacity { total: 10 }
-  expect tightest(open, [5, 0, 9, 5, 9], 9) == [2, 4, 0, 3]
-  expect tightest(open, [5, 0, 9, 5, 9], 3) == [2, 4, 0]
-  expect tightest(open, [0, 0], 3).is_empty() and tightest(open, [], 3).is_empty()
+  expect tightest(open, [5, 0, 9, 5, 9], none, 9) == [2, 4, 0, 3]
+  expect tightest(open, [5, 0, 9, 5, 9], none, 3) == [2, 4, 0]
+  expect tightest(open, [0, 0], none, 3).is_empty() and tightest(open, [], none, 3).is_empty()
 }
 
 const in_repair = Capacity {
@@ -73,5 +73,11 @@ test "a plan has to fit what's open in each week" {
 }
 
 test "a closure can make a week tighter than a fuller one" {
-  expect tightest(in_repair, [30, 5, 10, 40], 3) == [1, 0, 2]
+  expect tightest(in_repair, [30, 5, 10, 40], none, 3) == [1, 0, 2]
+}
+
+test "a closed week is ranked with nothing reserved, from this week to the last one asked for" {
+  expect tightest(in_repair, [], none, 9) == [1, 2, 0]
+  expect tightest(in_repair, [0, 0, 0, 0, 35], none, 9) == [1, 4, 2, 0]
+  expect tightest(in_repair, [0, 0, 0, 0, 35], 1, 9) == [1, 0]
 }

@@ -50,6 +50,10 @@ with server(), ThreadPoolExecutor(4) as pool:
     assert (status, refusal["week"], refusal["capacity_cm2"]) == (409, week(261), 0), refusal
     must("PUT", closures[1], longest)
 
+    # The weeks before that batch have nothing reserved, and are ranked for their closures.
+    tightest = must("GET", f"/forecast?zone_id={hall}&top=52&to={week(260)}")["items"][0]["tightest_weeks"]
+    assert [(tight["week"], tight["free_cm2"]) for tight in tightest] == [(week(n), 10**9) for n in range(1, 53)]
+
     # A full page of zones, each with the most weeks, each with more batches than are shown.
     year = must("POST", "/crops", {"name": WIDE + "b", "cm2_per_pot": list(range(1, 53))})["id"]
     for status, reply in pool.map(lambda zone: book(zone, year, 10, 2), zones * 21):
