@@ -250,6 +250,32 @@ test "a closure that's under way is extended from this week, and ends by itself"
   })
 }
 
+fn close_s1(from: Int, to: Int) -> Reply {
+  put_closure(admin(), south_id, s1, week(from), week(to))
+}
+
+test "a later closure doesn't replace one that's under way, until that's over" {
+  with_server(() => {
+    ann = set_up()
+    expect close_s1(0, 3).status() == 200 and book(ann, south_id, 1, 100, week(10)).status() == 201
+    before = all_rows()
+    for (from, to) in [(30, 31), (1, 3), (10, 11)] {
+      expect is_refused(close_s1(from, to), 409, "closure_under_way")
+    }
+
+    expect is_refused(close_s1(30, 521), 400, "too_far_ahead")
+    expect all_rows() == before
+    expect ann.get("/zones/{south_id}/benches").text_at("items.0.closure.to") == week(3)
+    expect overflows(book(ann, south_id, 1, 1, week(0)), week(0), 100, of: 0)
+
+    expect close_s1(0, 1).status() == 200
+    skip_weeks(1)
+    expect is_refused(close_s1(30, 31), 409, "closure_under_way")
+    skip_weeks(1)
+    expect close_s1(30, 31).status() == 200 and close_s1(40, 41).status() == 200
+  })
+}
+
 test "a closure is refused if a week needs its bench, and neither route changes a batch" {
   with_server(() => {
     ann = set_up()
@@ -342,6 +368,15 @@ test "of a closure and a booking that need the same bench at once, the second is
     }
 
     expect first.status() < 300 and overflows(second, week(4), 80_000, of: 60_000)
+  })
+}
+
+test "a later closure that waits behind one from this week doesn't reopen the bench" {
+  with_server(() => {
+    _ = set_up()
+    (repair, cleaning) = while_locked(lock_north, () => close(n2, 0, 3), () => close(n2, 30, 31))
+    expect repair.status() == 200 and is_refused(cleaning, 409, "closure_under_way")
+    expect listed(n2) == n2_closed(0, 3)
   })
 }
 
