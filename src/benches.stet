@@ -120,6 +120,10 @@ fn remove_bench(
   mark_removed(manager, edit tx, id, locked.this_week)
 }
 
+spec fn spans(from: Week?, to: Week?, week: Week) -> Bool {
+  from is some(first) and to is some(last) and first <= week <= last
+}
+
 // What's reserved has to fit without the bench in those weeks.
 fn close_bench(manager: Manager, edit tx: Tx, zone_id: Int, id: Int, wanted: Closure) -> BenchView {
   // What's saved is the closure that was asked for, and only once the bench's locked zone can spare
@@ -141,6 +145,18 @@ fn close_bench(manager: Manager, edit tx: Tx, zone_id: Int, id: Int, wanted: Clo
               to: wanted.to.weeks_after(locked.this_week),
             })) returned _
         }
+    }
+  }
+
+  // The harm: a bench that's closed this week is still closed this week afterward.
+  claim before set_closure(_, _, closed_id, saved) {
+    any ledger.lock returned locked {
+      any find(_, _, found_id) returned found {
+        found_id == closed_id
+          and if spans(found.closed_from, found.closed_to, locked.this_week) {
+            spans(saved?.from, saved?.to, locked.this_week)
+          }
+      }
     }
   }
 

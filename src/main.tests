@@ -270,9 +270,15 @@ fn Model.act(edit self, clients: [TestClient], step: Int, action: Action) -> Rep
       manager.delete("/zones/{zone.id}/benches/{changed.benches.remove(at).id}")
     }
     :close_bench(zone, which, wait, more_weeks) => {
-      (id, first) = ((try @benches_in(zone).get(which)).id, @now + wait)
-      changed.set_closed_weeks(id, List.filled_by(more_weeks + 1, n => first + n))
-      put_closure(manager, zone.id, id, name_of(first), name_of(first + more_weeks))
+      (bench, first) = (try @benches_in(zone).get(which), @now + wait)
+      closed = put_closure(manager, zone.id, bench.id, name_of(first), name_of(first + more_weeks))
+      if bench.closed_weeks.has(@now) and first > @now {
+        expect is_refused(closed, 409, "closure_under_way")
+        return closed
+      }
+
+      changed.set_closed_weeks(bench.id, List.filled_by(more_weeks + 1, n => first + n))
+      closed
     }
     :reopen_bench(zone, which) => {
       id = (try @benches_in(zone).get(which)).id
@@ -474,6 +480,7 @@ test "the service agrees with the model through a season of closures" {
     (:close_bench(:north, 0, 0, 1), 200),
     (:close_bench(:north, 1, 1, 0), 409),
     (:close_bench(:north, 1, 0, 0), 200),
+    (:close_bench(:north, 0, 1, 0), 409),
     (:close_bench(:north, 2, 2, 2), 200),
     (:close_bench(:south, 0, 1, 1), 200),
     (:move(:ann, 0, 1, [(:one, :south), (:one, :north)]), 409),
