@@ -18,6 +18,7 @@ None.
 12. A closure takes away just that bench's area, in just its weeks.
 13. Closing or reopening a bench changes no batch.
 14. A batch booked at any age reserves its pots times the schedule's area for its age, in each week that it has left.
+15. A bench that's closed this week opens early only if a manager drops that closure, or sends one from this week.
 
 ## Other rules
 - A grower has no quota.
@@ -36,7 +37,7 @@ None.
 - A bench counts as soon as it's added, and stops counting in the week that it's removed. To resize one, add the new one and then remove the old.
 - A closure is refused with `zone_full` if what's reserved wouldn't fit in one of its weeks, as a removal is (rules 1 and 3). The bench then keeps any closure that it had.
 - A closure may begin this week or later, and has to end within 520 weeks of this one. To extend one that's under way, send it again from this week. No record is kept of one that's replaced or dropped.
-- A closure that's wrong in several ways gets the first of these: 403, 404, `week_passed`, `bad_closure`, `too_far_ahead`, and `zone_full`.
+- A closure that's wrong in several ways gets the first of these: 403, 404, `week_passed`, `bad_closure`, `too_far_ahead`, `closure_under_way`, and `zone_full`.
 - A cancellation, a removal or a reopening that's sent something gets its 400 once the caller's token and role have been checked, and before any other refusal. A `?` with no parameter after it counts as nothing, but a body of just spaces doesn't.
 - A closed bench may be removed, and its closure goes with it.
 - A crop's area per pot may shrink as well as grow.

@@ -42,6 +42,8 @@ A manager can close a bench for some weeks, as long as what's reserved still fit
     as $ADMIN_TOKEN /zones/2/benches/2/closure -X PUT --json '{"from": "'$(week 3)'", "to": "'$(week 4)'"}'
     as $ADMIN_TOKEN /zones/2/benches/2/closure -X PUT --json '{"from": "'$(week 4)'", "to": "'$(week 5)'"}'
 
+**A bench has only one closure at a time.** While it's closed this week, a closure that begins later gets a 409 `closure_under_way`, so enter the next one once that's over. Any other replaces the one that it had, without warning. So a closure that hasn't begun is lost when you enter another, and one that's under way can be shortened or extended by sending it from this week.
+
 A batch keeps the areas that it was booked with. To give it a corrected schedule, cancel it and book it again. If it has started, book it from this week, and give the plants' age as `age_weeks`, or they're taken to be new. An age is 0 in the schedule's first week, and doesn't count weeks that a delay added. This corrects the 400, and books batch 1 again in South, as plants that are two weeks old. They get 225 and then 450 cm² a pot:
 
     as $ADMIN_TOKEN /crops/1/schedule -X PUT --json '{"cm2_per_pot": [100, 100, 225, 450]}'
@@ -67,7 +69,7 @@ Areas are whole square centimeters, and weeks are ISO weeks, such as `2027-W09`.
 | `POST /zones` | Manager | `name` |
 | `POST /zones/:id/benches` | Manager | `name`, `area_cm2` |
 | `DELETE /zones/:id/benches/:id` | Manager | Removes it, if every batch still fits |
-| `PUT /zones/:id/benches/:id/closure` | Manager | Closes it in the weeks `from` to `to`, both included, if every batch still fits. This replaces any closure that it had |
+| `PUT /zones/:id/benches/:id/closure` | Manager | Closes it in the weeks `from` to `to`, both included, if every batch still fits. This replaces any closure that it had, but one that's under way is only replaced from this week |
 | `DELETE /zones/:id/benches/:id/closure` | Manager | Drops its closure, if it has one |
 | `POST /crops` | Manager | `name`, and `cm2_per_pot`, which has an area for each week of its age |
 | `PUT /crops/:id/schedule` | Manager | `cm2_per_pot`. Batches that are already reserved keep their areas, until they're cancelled and booked again |
@@ -106,6 +108,7 @@ In both cases, do the managers first, and revoke each one's token before you iss
 - A batch's weeks are checked and saved in the transaction that locked its zones. If they don't fit, none is saved, and the refusal names the first week that would overflow, with its zone.
 - The weeks that are sent to be saved are those that were checked, each once, with its zone and area. None is a past week.
 - A bench is removed only if what's reserved in its zone fits without it, in this week and every later one. It's closed only if that fits in the weeks that were asked for.
+- If a bench is closed this week, a new closure is saved only if it includes this week.
 - A zone's forecast shows the tightest weeks as above, each with the area that's open, reserved and free.
 - Every route but the health check needs a token. Every route that writes needs a manager, apart from booking, moving and cancelling.
 - No route writes until its transaction has run the token check again. That check lets ADMIN_TOKEN straight through.

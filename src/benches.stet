@@ -50,6 +50,10 @@ data BenchView is Json {
 
 fn Bench.closure(self) -> Closure? { Closure { from: try @closed_from, to: try @closed_to } }
 
+fn Bench.is_closed_in(self, week: Week) -> Bool {
+  @closure() is some(closure) and closure.from <= week <= closure.to
+}
+
 // A closure stays in its row once it's over, but isn't shown.
 fn Bench.view(self, this_week: Week) -> BenchView {
   BenchView {
@@ -167,6 +171,13 @@ fn close_bench(manager: Manager, edit tx: Tx, zone_id: Int, id: Int, wanted: Clo
   locked = ledger.lock(edit tx, [zone_id])
   bench = find(edit tx, zone_id, id)
   check_weeks(wanted, locked.this_week)
+  if bench.is_closed_in(locked.this_week) and wanted.from > locked.this_week {
+    fail error.conflict(
+      "the bench is closed this week, and a later closure would reopen it",
+      code: "closure_under_way",
+    )
+  }
+
   locked.check_can_spare(edit tx, zone_id, :closure(ClosedBench {
     id,
     area: bench.area_cm2,
