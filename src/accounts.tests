@@ -5,6 +5,7 @@ import tasks
 import server/scenarios { Reply, TestClient, anonymous, wait }
 import server/test_db
 import server/two_worlds
+import ./database
 import ./helpers {
   admin, all_rows, book, is_refused, new_account, new_crop, new_person, new_zone, while_locked,
   with_older_database, with_server, with_token,
@@ -75,6 +76,43 @@ test "the server doesn't start with an ADMIN_TOKEN that could be guessed" {
     ran = scenarios.run_command("")
     expect ran.exit_code == 2 and ran.stderr.contains("under 16 bytes")
   })
+}
+
+const half_a_token: Str = "0123456789abcdef"
+
+// Returns what the server says if it refuses this ADMIN_TOKEN. It's given no database, so otherwise
+// it stops at that.
+fn refusal_of(token: Str) -> Text? {
+  var refusal: Text? = none
+  scenarios.run(main.main, autostart: false, settings: ["ADMIN_TOKEN={token}"], () => {
+    ran = scenarios.run_command("")
+    expect ran.exit_code == 2 and not "{ran.stdout}{ran.stderr}".contains(half_a_token)
+    if ran.stderr.contains("ADMIN_TOKEN") { refusal = ran.stderr }
+  })
+
+  refusal
+}
+
+fn expect_signs_in(token: Str) {
+  test_db.run(main.main, database.Migrations.steps, settings: ["ADMIN_TOKEN={token}"], () => {
+    expect with_token("admin", token).get("/zones").status() == 200
+  })
+}
+
+test "the server doesn't start with an ADMIN_TOKEN that no request could send" {
+  half = half_a_token
+  (token, reason) = each(
+    ("{half}{half}\n", "control character"),
+    ("{half}{half}\r", "control character"),
+    ("{half}\n{half}", "control character"),
+    ("{half}{half} ", "begins or ends with a space"),
+    (" {half}{half}", "begins or ends with a space"),
+  )
+  expect refusal_of(token)?.contains(reason) == true
+}
+
+test "an ADMIN_TOKEN signs in with or without a space inside it" {
+  expect_signs_in(half_a_token + each("", " ") + half_a_token)
 }
 
 test "a token isn't stored in its account, and a retry with the same key gets a new one" {
