@@ -115,6 +115,18 @@ test "an ADMIN_TOKEN signs in with or without a space inside it" {
   expect_signs_in(half_a_token + each("", " ") + half_a_token)
 }
 
+test "whatever character ADMIN_TOKEN has, and wherever, it signs in or the server doesn't start" {
+  set_time_limit(5m)
+
+  // The environment can't hold a NUL. The rest are the ends of each range of control characters,
+  // their neighbors, punctuation that a list or a header uses, and other kinds of space.
+  odd_ones = "\u{1}\t\n\r\u{1f} !\",:~\u{7f}\u{80}\u{85}\u{9f}\u{a0}\u{2028}\u{3000}"
+  (odd, half) = (each(odd_ones.char_list()), half_a_token)
+  token = each("{odd}{half}{half}", "{half}{odd}{half}", "{half}{half}{odd}")
+  if refusal_of(token) is none { return expect_signs_in(token) }
+  expect Int(odd) <= 0x20 or 0x7f <= Int(odd) <= 0x9f
+}
+
 test "a token isn't stored in its account, and a retry with the same key gets a new one" {
   with_server(() => {
     _ = new_person("ann")
