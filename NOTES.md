@@ -47,7 +47,8 @@ None.
 - A grower who has had a new token from someone else keeps it when the manager who issued their earlier one is revoked.
 - Replacing a manager's token ends only that one. Revoking them later ends what they issued with any of their tokens.
 - A token from before issuers were recorded ends only when its own account's token is revoked or replaced.
-- A revocation waits for any change that's being made with a token that it ends, and leaves everyone's batches in place. ADMIN_TOKEN is only revoked by changing the setting, and the server doesn't start if it's under 16 bytes.
+- A revocation waits for any change that's being made with a token that it ends, and leaves everyone's batches in place. ADMIN_TOKEN is only revoked by changing the setting.
+- ADMIN_TOKEN is sent exactly as it's set, and nothing in it is trimmed or decoded. The server also doesn't start if it's over 16,384 bytes, isn't UTF-8, or has a control character from outside ASCII, since the library can't sign those in.
 - Without ADMIN_TOKEN, a manager who asks for a manager's token gets 403, even for their own account, and the token that it has goes on working.
 - Nobody issues a token for admin (403), and any that it had from an older version has ended. Revoking admin's answers 204, and ends nothing.
 - In a manager's list of accounts, ADMIN_TOKEN issues as account 1, which itself shows `has_token` false. A token from before issuers were recorded shows no `token_issued_by`.

@@ -8,7 +8,9 @@ Build it with `stet build`, which writes tmp/main, or with `stet release` to shi
     export ADMIN_TOKEN=$(openssl rand -hex 16)
     tmp/main &
 
-ADMIN_TOKEN signs in the first manager. This sets up a zone of 10 m², a crop and a grower, who books it twice:
+ADMIN_TOKEN signs in the first manager. The server doesn't start if it's under 16 bytes, begins or ends with a space, or has a control character, such as a newline.
+
+This sets up a zone of 10 m², a crop and a grower, who books it twice:
 
     as() { curl -s -w '\n' -H "Authorization: Bearer $1" "127.0.0.1:8080$2" "${@:3}"; }
     as $ADMIN_TOKEN /zones --json '{"name": "North"}'
@@ -134,6 +136,7 @@ In both cases, do the managers first, and revoke each one's token before you iss
 - Which code a bad closure gets, when a bench shows one, and that closing or reopening leaves a batch's own row alone.
 - That a cancellation, a removal or a reopening refuses whatever it's sent.
 - The calendar, the limits, the lists and replies, and a forecast's choice of zones, first week and batches.
+- Which values of ADMIN_TOKEN the server starts with.
 - Whose token a request has, its role and whether it's ADMIN_TOKEN, that a revoked one saves nothing more, who may move or cancel a batch, and that no reply to a grower depends on someone else's token.
 - That the token which is checked again is the caller's own, and that only the token route issues one.
 - That a token's issuer is recorded and listed, and that a revocation ends just that person's token and those that they issued, even one that's being issued or used.

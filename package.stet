@@ -9,3 +9,6 @@ limits src/main.stet
   only src/access may use server/tables
   only src/ledger may use src/access.zones_to_lock, src/access.reservations_to_write, src/access.zone_weeks_to_write
   nobody may use db.unchecked
+
+  // ADMIN_TOKEN's text is only looked at when the server starts.
+  only src/main may use settings.Secret.expose

@@ -3,9 +3,9 @@
 
 import error
 import json { Json }
-import keys
 import sql { Row }
 import server/auth
+import server/config
 import server/db { Tx }
 import server/http { MaybeStaff, Staff }
 import server/owned
@@ -31,11 +31,8 @@ pub const admin_id = 1
 data TokenOwner is Row { id: Int, role: Role }
 
 // The admin's token is a setting. Every other is stored, as its hash.
-pub fn sign_in(request: http.SignInRequest, admin_token: keys.Key) -> auth.SignIn<Bearer> {
-  proof = auth.verify_key("ADMIN_TOKEN", request.bearer(), admin_token) catch e {
-    return auth.key_unavailable(e)
-  }
-
+pub fn sign_in(request: http.SignInRequest, admin_token: config.Tokens) -> auth.SignIn<Bearer> {
+  proof = auth.verify_token(request.bearer(), admin_token)
   if proof is not none {
     admin = Bearer { account_id: admin_id, token_hash: none }
     return auth.by_proof_lookup_with_id(proof, _ => :found(copy admin, Int(Role.manager)), id_of)

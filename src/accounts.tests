@@ -87,7 +87,7 @@ fn refusal_of(token: Str) -> Text? {
   scenarios.run(main.main, autostart: false, settings: ["ADMIN_TOKEN={token}"], () => {
     ran = scenarios.run_command("")
     expect ran.exit_code == 2 and not "{ran.stdout}{ran.stderr}".contains(half_a_token)
-    if ran.stderr.contains("ADMIN_TOKEN") { refusal = ran.stderr }
+    if ran.stderr.contains("error: ADMIN_TOKEN") { refusal = ran.stderr }
   })
 
   refusal

@@ -2,7 +2,6 @@
 // number of copies can share the database. NOTES.md lists the rules that must always hold.
 
 import cores
-import keys
 import settings
 import sql
 import system
@@ -102,6 +101,28 @@ claim never uses ledger.check_fits except [
   ledger.LockedZones.check_can_spare,
 ]
 
+// Fails unless a request could send the token, and nobody could guess it. No message has its text.
+fn read_admin_token() -> config.Tokens {
+  secret = settings.secret("ADMIN_TOKEN") else fail config.invalid("ADMIN_TOKEN", "it isn't set")
+  token: Str = secret.expose()
+  if token.size < 16 {
+    fail config.invalid("ADMIN_TOKEN", "it's under 16 bytes, so it could be guessed")
+  }
+
+  if token.starts_with(" ") or token.ends_with(" ") {
+    fail config.invalid("ADMIN_TOKEN", "it begins or ends with a space, which no request can send")
+  }
+
+  if token.char_list().any(c => c is '\u{0}'..='\u{1f}' | '\u{7f}'..='\u{9f}') {
+    fail config.invalid(
+      "ADMIN_TOKEN",
+      "it has a control character, such as a newline, which no request can send",
+    )
+  }
+
+  config.token_from_env("ADMIN_TOKEN", owner: "ADMIN_TOKEN")
+}
+
 // HOSTS lists the names that the server answers to, and DATABASE_URL names the database.
 pub fn main() {
   // The routes that are for staff need a manager's rank.
@@ -110,11 +131,7 @@ pub fn main() {
   system.private_file_modes()  // so that this machine's other users can't read what it saves
   host = settings.host("HOST") else "127.0.0.1"
   port = settings.port("PORT") else 8080
-  admin_token = Keys.get("ADMIN_TOKEN") else fail config.invalid("ADMIN_TOKEN", "it isn't set")
-  if not keys.has_min_size(admin_token, 16) {
-    fail config.invalid("ADMIN_TOKEN", "it's under 16 bytes, so it could be guessed")
-  }
-
+  admin_token = read_admin_token()
   http_config = http.Config { max_body: 65_536, staff_role: Int(Role.manager) }
 
   // Check the settings first, since a migration can't be undone.
