@@ -120,7 +120,7 @@ In both cases, do the managers first, and revoke each one's token before you iss
 - They don't see what a SQL statement finds or changes. So they take on trust that a lock makes others wait, that the right benches, closures and reservations are read and added up, and that a write puts the right values in the right rows, such as a closure's two weeks.
 - They say what has to be true before a change is saved, and not that every good request is accepted. Nor do they rule out a panic or a failure of the database, which rolls the change back.
 - They count weeks by number, and say nothing of dates. They end before a reply becomes JSON.
-- That a batch needs area only in zones that were locked is checked on every call.
+- That a batch needs area only in zones that were locked is checked on every call. So is that a forecast is given no negative total, and no closed bench without area.
 
 **Checked on every commit,** by the database, whichever program makes it:
 - No week of a zone has more reserved than the area of the benches that hadn't been removed by then, and aren't closed in it.
@@ -143,4 +143,4 @@ In both cases, do the managers first, and revoke each one's token before you iss
 
 The tests include a plain model of two zones and three people, another of who holds which token, random sequences of requests, simulated races and crashes, and two real servers on one database. Each simulated race runs in only some of its possible orders.
 
-Changes that are made with one issued token take turns, and so do reservations of one crop. Changes to one zone take turns too, and each adds up that zone's coming weeks. A change to a batch takes a turn in every zone that the batch has a week in. With 5,000 batches of 26 weeks in one zone, a change took about 0.1 s. A list of 521 moves, each to another empty zone, took about 0.3 s. With 10,000 closed benches in a zone that's booked for 520 weeks, closing another took about 0.9 s. Revoking a manager who had issued 10,000 tokens took about 0.6 s.
+Changes that are made with one issued token take turns, and so do reservations of one crop. Changes to one zone take turns too, and each adds up that zone's coming weeks. A change to a batch takes a turn in every zone that the batch has a week in. With 5,000 batches of 26 weeks in one zone, a change took about 0.1 s. A list of 521 moves, each to another empty zone, took about 0.3 s. With 10,000 closed benches in a zone that's booked for 520 weeks, closing another took about 0.9 s. A forecast of 18 zones, each with 10,000 benches that are closed for 520 weeks, took about 0.3 s. Revoking a manager who had issued 10,000 tokens took about 0.6 s.

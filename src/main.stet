@@ -101,7 +101,7 @@ claim never uses ledger.check_fits except [
   ledger.LockedZones.check_can_spare,
 ]
 
-// Fails unless a request could send the token, and nobody could guess it. No message has its text.
+// Fails if the token is short, or no request could send it. No message has its text.
 fn read_admin_token() -> config.Tokens {
   secret = settings.secret("ADMIN_TOKEN") else fail config.invalid("ADMIN_TOKEN", "it isn't set")
   token: Str = secret.expose()
