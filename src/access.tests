@@ -3,8 +3,8 @@ import server/request_search
 import server/scenarios { TestClient }
 import server/test_db
 import ./helpers {
-  SentMove, admin, book, book_moving, delete_closure, post_bench, new_crop, new_person, new_zone,
-  post_delay, post_moves, put_closure, with_server,
+  SentMove, admin, book, delete_closure, new_crop, new_person, new_zone, post_bench, post_delay,
+  post_moves, put_closure, with_server,
 }
 
 with scenarios
@@ -34,7 +34,7 @@ fn set_up_grower(name: Str) -> Customer {
     SentMove { week: "2027-W11", zone_id: new_zone("{name} 3", [500]) },
     SentMove { week: "2027-W12", zone_id: zone },
   ]
-  _ = book_moving(grower, zone, new_crop("{name} 3", [1, 1, 1]), 10, "2027-W10", there_and_back)
+  _ = book(grower, zone, new_crop("{name} 3", [1, 1, 1]), 10, "2027-W10", moves: there_and_back)
   _ = post_moves(grower, ids[1], there_and_back)
   _ = put_closure(admin(), zone, first_bench(zone), "2027-W11", "2027-W12")
   cancel_reopen_and_remove(grower, zone, crop)

@@ -1,9 +1,9 @@
 import tasks
 import server/scenarios { Reply, TestClient, day, move_clock }
 import ./helpers {
-  admin, all_rows, book, is_refused, new_crop, new_person, new_zone, overflows, post_delay,
-  skip_weeks, weeks_of, with_server, SentMove, book_at_age, north_id, south_id, overflows_zone,
-  set_up, week, zones_of,
+  SentMove, admin, all_rows, book, geranium, is_refused, new_crop, new_person, new_zone, north_id,
+  overflows, overflows_zone, post_delay, set_up, skip_weeks, south_id, week, weeks_of, with_server,
+  zones_of,
 }
 
 with scenarios
@@ -106,39 +106,41 @@ fn has_areas(batch: Reply, first: Int, areas: [Int]) -> Bool {
 test "a growing batch that's booked again at its age gets the rest of a corrected schedule" {
   with_server(() => {
     (ann, bob) = (set_up(), new_person("bob"))
-    expect book(ann, south_id, 1, 200, week(0)).status() == 201
+    expect book(ann, south_id, geranium, 200, week(0)).status() == 201
     skip_weeks(2)
     expect admin().put("/crops/1/schedule", `{"cm2_per_pot":[100,100,225,450]}`).status() == 200
     expect has_areas(ann.post("/batches/1/cancel", ""), 0, [20_000, 20_000])
 
-    again = book_at_age(ann, south_id, 1, 200, week(2), age_weeks: 2)
+    again = book(ann, south_id, geranium, 200, week(2), age_weeks: 2)
     expect again.status() == 201 and has_areas(again, 2, [45_000, 90_000])
     expect (again.text_at("start_week"), again.text_at("last_week")) == (week(2), week(3))
     expect not again.contains("age_weeks") and ann.get("/batches/2").body == again.body
 
-    expect overflows_zone(book(bob, south_id, 1, 200, week(3)), 2, week(3), 110_000, of: 100_000)
+    crowded = book(bob, south_id, geranium, 200, week(3))
+    expect overflows_zone(crowded, south_id, week(3), 110_000, of: 100_000)
     expect has_areas(post_delay(admin(), 2, 1), 2, [45_000, 45_000, 90_000])
   })
-}
-
-fn plant_at_age(grower: TestClient, start: Int, age: Int, moves: [SentMove] = []) -> Reply {
-  book_at_age(grower, south_id, 1, 100, week(start), age, moves)
 }
 
 test "an age has to leave a week of the schedule, and only the weeks left have to be in reach" {
   with_server(() => {
     ann = set_up()
-    for age in [4, 5, Int.max_value()] {
-      expect is_refused(plant_at_age(ann, 1, age), 400, "bad_age")
+    for (start, age_weeks, code) in [
+      (1, 4, "bad_age"),
+      (1, 5, "bad_age"),
+      (1, Int.max_value(), "bad_age"),
+      (-1, 4, "week_passed"),
+      (600, 4, "bad_age"),
+      (520, 2, "too_far_ahead"),
+    ] {
+      expect is_refused(book(ann, south_id, geranium, 100, week(start), age_weeks), 400, code)
     }
 
-    expect plant_at_age(ann, 1, -1).status() == 400
-    expect is_refused(plant_at_age(ann, -1, 4), 400, "week_passed")
-    expect is_refused(plant_at_age(ann, 600, 4), 400, "bad_age")
-    expect is_refused(plant_at_age(ann, 520, 2), 400, "too_far_ahead")
-    expect has_areas(plant_at_age(ann, 520, 3), 520, [40_000])
+    expect book(ann, south_id, geranium, 100, week(1), age_weeks: -1).status() == 400
+    expect has_areas(book(ann, south_id, geranium, 100, week(520), age_weeks: 3), 520, [40_000])
 
-    for new in [plant_at_age(ann, 10, 0), book(ann, south_id, 1, 100, week(10))] {
+    for age_weeks in [some(0), none] {
+      new = book(ann, south_id, geranium, 100, week(10), age_weeks)
       expect has_areas(new, 10, [10_000, 10_000, 22_500, 40_000])
     }
   })
@@ -147,10 +149,14 @@ test "an age has to leave a week of the schedule, and only the weeks left have t
 test "a batch that's booked at an age moves only in the weeks that it has left" {
   with_server(() => {
     ann = set_up()
-    too_late = plant_at_age(ann, 1, 1, [SentMove { week: week(4), zone_id: north_id }])
+    too_late = book(ann, south_id, geranium, 100, week(1), age_weeks: 1, moves: [
+      SentMove { week: week(4), zone_id: north_id },
+    ])
     expect is_refused(too_late, 400, "bad_move")
 
-    booked = plant_at_age(ann, 1, 1, [SentMove { week: week(3), zone_id: north_id }])
+    booked = book(ann, south_id, geranium, 100, week(1), age_weeks: 1, moves: [
+      SentMove { week: week(3), zone_id: north_id },
+    ])
     expect has_areas(booked, 1, [10_000, 22_500, 40_000])
     expect zones_of(booked) == [south_id, south_id, north_id]
   })
@@ -288,7 +294,7 @@ test "cancelling keeps a batch's past weeks, and is too late once it has finishe
 test "a cancellation that's sent pots, a week or junk is refused, and the batch stays" {
   with_server(() => {
     ann = set_up()
-    booked = book(ann, south_id, 1, 200, week(0))
+    booked = book(ann, south_id, geranium, 200, week(0))
     for body in [`{"pots": 50}`, `{"from": "2027-W11"}`, "junk"] {
       expect ann.post("/batches/1/cancel", body).status() == 400
     }
@@ -297,7 +303,7 @@ test "a cancellation that's sent pots, a week or junk is refused, and the batch 
     expect ann.get("/batches/1").body == booked.body
 
     expect ann.post("/batches/1/cancel", `{}`).json_at("is_cancelled") == "true"
-    other = book(ann, south_id, 1, 200, week(0)).int_at("id")
+    other = book(ann, south_id, geranium, 200, week(0)).int_at("id")
     expect ann.post("/batches/{other}/cancel", "").json_at("is_cancelled") == "true"
   })
 }

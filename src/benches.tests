@@ -2,9 +2,10 @@ import sql
 import tasks
 import server/scenarios { Reply, TestClient, anonymous }
 import ./helpers {
-  SentMove, admin, all_rows, book, delete_closure, is_refused, new_crop, new_person, new_zone,
-  overflows, overflows_zone, post_bench, post_delay, post_moves, put_closure, skip_weeks,
-  while_locked, with_older_database, with_server, n1, n2, s1, north_id, south_id, set_up, week,
+  SentMove, admin, all_rows, book, delete_closure, geranium, is_refused, n1, n2, new_crop,
+  new_person, new_zone, north_id, overflows, overflows_zone, post_bench, post_delay, post_moves,
+  put_closure, s1, set_up, skip_weeks, south_id, week, while_locked, with_older_database,
+  with_server,
 }
 
 with scenarios
@@ -112,10 +113,6 @@ fn close(bench_id: Int, from: Int, to: Int) -> Reply {
 fn reopen(bench_id: Int) -> Reply { delete_closure(admin(), north_id, bench_id) }
 fn remove(bench_id: Int) -> Reply { admin().delete("/zones/{north_id}/benches/{bench_id}") }
 
-fn plant(grower: TestClient, pots: Int, start: Int) -> Reply {
-  book(grower, north_id, 1, pots, week(start))
-}
-
 fn listed(bench_id: Int) -> Text {
   admin().get("/zones/{north_id}/benches").json_at("items.{bench_id - 1}")
 }
@@ -155,8 +152,9 @@ test "a booking has to fit what's open in each of its weeks" {
   with_server(() => {
     ann = set_up()
     expect close(n2, 3, 4).status() == 200
-    expect overflows_zone(plant(ann, 200, 1), north_id, week(4), 80_000, of: 60_000)
-    expect plant(ann, 200, 2).status() == 201
+    too_soon = book(ann, north_id, geranium, 200, week(1))
+    expect overflows_zone(too_soon, north_id, week(4), 80_000, of: 60_000)
+    expect book(ann, north_id, geranium, 200, week(2)).status() == 201
   })
 }
 
@@ -165,7 +163,7 @@ test "the forecast gives each week's open area, and ranks weeks by what's left o
     ann = set_up()
     expect close(n2, 3, 4).status() == 200
     expect forecast() == [(week(3), 60_000, 60_000), (week(4), 60_000, 60_000)]
-    expect plant(ann, 100, 1).status() == 201
+    expect book(ann, north_id, geranium, 100, week(1)).status() == 201
     expect forecast() == [
       (week(4), 60_000, 20_000),
       (week(3), 60_000, 37_500),
@@ -182,7 +180,7 @@ test "a move and a delay go by the latest closure, until it's dropped" {
   with_server(() => {
     ann = set_up()
     expect close(n2, 3, 4).status() == 200
-    expect book(ann, south_id, 1, 200, week(1)).status() == 201
+    expect book(ann, south_id, geranium, 200, week(1)).status() == 201
     moves = [SentMove { week: week(3), zone_id: north_id }]
     expect overflows_zone(post_moves(ann, 1, moves), north_id, week(4), 80_000, of: 60_000)
     expect close(n2, 6, 6).status() == 200
@@ -239,13 +237,13 @@ test "a closure that's under way is extended from this week, and ends by itself"
     expect close(n2, 1, 2).status() == 200
     skip_weeks(2)
     expect listed(n2) == n2_closed(1, 2)
-    expect overflows(plant(ann, 601, 2), week(2), 60_100, of: 60_000)
+    expect overflows(book(ann, north_id, geranium, 601, week(2)), week(2), 60_100, of: 60_000)
     expect is_refused(close(n2, 1, 3), 400, "week_passed")
     expect close(n2, 2, 3).status() == 200
 
     skip_weeks(2)
     expect listed(n2) == n2_open
-    expect plant(ann, 250, 4).status() == 201
+    expect book(ann, north_id, geranium, 250, week(4)).status() == 201
     expect forecast().has((week(4), 100_000, 75_000))
   })
 }
@@ -257,7 +255,8 @@ fn close_s1(from: Int, to: Int) -> Reply {
 test "a later closure doesn't replace one that's under way, until that's over" {
   with_server(() => {
     ann = set_up()
-    expect close_s1(0, 3).status() == 200 and book(ann, south_id, 1, 100, week(10)).status() == 201
+    expect close_s1(0, 3).status() == 200
+    expect book(ann, south_id, geranium, 100, week(10)).status() == 201
     before = all_rows()
     for (from, to) in [(30, 31), (1, 3), (10, 11)] {
       expect is_refused(close_s1(from, to), 409, "closure_under_way")
@@ -266,7 +265,7 @@ test "a later closure doesn't replace one that's under way, until that's over" {
     expect is_refused(close_s1(30, 521), 400, "too_far_ahead")
     expect all_rows() == before
     expect ann.get("/zones/{south_id}/benches").text_at("items.0.closure.to") == week(3)
-    expect overflows(book(ann, south_id, 1, 1, week(0)), week(0), 100, of: 0)
+    expect overflows(book(ann, south_id, geranium, 1, week(0)), week(0), 100, of: 0)
 
     expect close_s1(0, 1).status() == 200
     skip_weeks(1)
@@ -279,7 +278,7 @@ test "a later closure doesn't replace one that's under way, until that's over" {
 test "a closure is refused if a week needs its bench, and neither route changes a batch" {
   with_server(() => {
     ann = set_up()
-    booked = plant(ann, 200, 1)
+    booked = book(ann, north_id, geranium, 200, week(1))
     expect close(n2, 2, 3).status() == 200
     before = all_rows()
     expect overflows_zone(close(n2, 3, 9), north_id, week(4), 80_000, of: 60_000)
@@ -295,10 +294,11 @@ test "a closure is refused if a week needs its bench, and neither route changes 
 test "a removal allows for other benches' closures, and takes a closed bench's area only once" {
   with_server(() => {
     ann = set_up()
-    expect plant(ann, 100, 1).status() == 201 and close(n2, 3, 4).status() == 200
+    expect book(ann, north_id, geranium, 100, week(1)).status() == 201
+    expect close(n2, 3, 4).status() == 200
     expect overflows(remove(n1), week(3), 22_500, of: 0)
     expect remove(n2).status() == 204
-    expect plant(ann, 50, 1).status() == 201
+    expect book(ann, north_id, geranium, 50, week(1)).status() == 201
     expect forecast(top: 1) == [(week(4), 60_000, 0)]
   })
 }
@@ -362,9 +362,17 @@ test "of a closure and a booking that need the same bench at once, the second is
   with_server(() => {
     ann = set_up()
     (first, second) = if is_closed_first {
-      while_locked(lock_north, () => close(n2, 3, 4), () => plant(ann, 200, 1))
+      while_locked(
+        lock_north,
+        () => close(n2, 3, 4),
+        () => book(ann, north_id, geranium, 200, week(1)),
+      )
     } else {
-      while_locked(lock_north, () => plant(ann, 200, 1), () => close(n2, 3, 4))
+      while_locked(
+        lock_north,
+        () => book(ann, north_id, geranium, 200, week(1)),
+        () => close(n2, 3, 4),
+      )
     }
 
     expect first.status() < 300 and overflows(second, week(4), 80_000, of: 60_000)
@@ -382,7 +390,7 @@ test "a later closure that waits behind one from this week doesn't reopen the be
 
 test "two benches that can each be spared aren't both closed at once" {
   with_server(() => {
-    expect plant(set_up(), 100, 1).status() == 201
+    expect book(set_up(), north_id, geranium, 100, week(1)).status() == 201
     replies = simulate(only: [], () => tasks.map_index(2, i => close([n1, n2][i], 3, 4)))
     expect replies.count(reply => reply.status() == 200) == 1
     expect replies.any(reply => overflows(reply, week(3), 22_500, of: 0))
@@ -393,7 +401,8 @@ test "a booking that waits behind a reopening gets the bench" {
   with_server(() => {
     ann = set_up()
     expect close(n2, 3, 4).status() == 200
-    (reopened, booked) = while_locked(lock_north, () => reopen(n2), () => plant(ann, 200, 1))
+    (reopened, booked) =
+      while_locked(lock_north, () => reopen(n2), () => book(ann, north_id, geranium, 200, week(1)))
     expect (reopened.status(), booked.status()) == (204, 201)
   })
 }

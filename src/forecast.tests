@@ -1,7 +1,7 @@
 import server/scenarios { Reply }
 import ./helpers {
-  admin, book, new_crop, new_person, new_zone, skip_weeks, with_server, n2, north_id, put_closure,
-  s1, set_up, south_id, week,
+  admin, book, geranium, n2, new_crop, new_person, new_zone, north_id, put_closure, s1, set_up,
+  skip_weeks, south_id, week, with_server,
 }
 
 with scenarios
@@ -104,7 +104,7 @@ test "a closed week is ranked though it has no batch, and a range applies to it"
   with_server(() => {
     ann = set_up()
     expect put_closure(admin(), south_id, s1, week(5), week(6)).status() == 200
-    expect book(ann, south_id, 1, 100, week(1)).status() == 201
+    expect book(ann, south_id, geranium, 100, week(1)).status() == 201
     expect shows(south_id, "", [(5, 0), (6, 0), (4, 60_000), (3, 77_500), (1, 90_000)])
     for rank in 0..2 {
       (seen, at) = (ann.get("/forecast?zone_id={south_id}"), "items.0.tightest_weeks.{rank}")
@@ -126,7 +126,7 @@ test "a partly closed week is ranked among those with batches, until its bench i
     expect shows(north_id, "", [(6, 60_000), (7, 60_000)])
     expect ann.get("/forecast").int_at("items.0.tightest_weeks.0.capacity_cm2") == 60_000
 
-    expect book(ann, north_id, 1, 100, week(1)).status() == 201
+    expect book(ann, north_id, geranium, 100, week(1)).status() == 201
     expect shows(north_id, "", [(4, 60_000), (6, 60_000), (7, 60_000), (3, 77_500), (1, 90_000)])
     expect admin().delete("/zones/{north_id}/benches/{n2}").status() == 204
     expect shows(north_id, "", [(4, 20_000), (3, 37_500), (1, 50_000), (2, 50_000)])

@@ -75,37 +75,29 @@ pub fn new_zone(name: Str, benches_cm2: [Int]) -> Int {
   id
 }
 
-pub fn book(client: TestClient, zone_id: Int, crop_id: Int, pots: Int, start_week: Str) -> Reply {
-  body = json.object().put("zone_id", zone_id).put("crop_id", crop_id).put("pots", pots)
-  client.post("/batches", body.put("start_week", start_week).finish())
-}
-
 pub data SentMove is Json { week: Text, zone_id: Int }
 
-pub fn book_moving(
-  client: TestClient,
+data SentBooking is Json {
   zone_id: Int,
   crop_id: Int,
   pots: Int,
-  start_week: Str,
-  moves: [SentMove],
-) -> Reply {
-  body = json.object().put("zone_id", zone_id).put("crop_id", crop_id).put("pots", pots)
-  client.post("/batches", body.put("start_week", start_week).put("moves", moves).finish())
+  start_week: Text,
+  age_weeks: Int?,
+  moves: List<SentMove>?,
 }
 
-pub fn book_at_age(
+// The request has an age or a list of moves only if it's given one.
+pub fn book(
   client: TestClient,
   zone_id: Int,
   crop_id: Int,
   pots: Int,
   start_week: Str,
-  age_weeks: Int,
-  moves: [SentMove] = [],
+  age_weeks: Int? = none,
+  moves: [SentMove]? = none,
 ) -> Reply {
-  body = json.object().put("zone_id", zone_id).put("crop_id", crop_id).put("pots", pots)
-  timed = body.put("start_week", start_week).put("age_weeks", age_weeks)
-  client.post("/batches", timed.put("moves", moves).finish())
+  booking = SentBooking { zone_id, crop_id, pots, start_week, age_weeks, moves }
+  client.post("/batches", json.encode(booking))
 }
 
 pub fn post_moves(client: TestClient, batch_id: Int, moves: [SentMove]) -> Reply {
@@ -191,6 +183,9 @@ pub const n1 = 1
 pub const n2 = 2
 pub const s1 = 3
 
+// The crop's id.
+pub const geranium = 1
+
 // Each scene begins in week 0.
 pub fn week(number: Int) -> Text {
   monday = Date.of(2027, 3, 1)?.plus_days(7 * number) else panic("the week is in the calendar")
@@ -198,7 +193,7 @@ pub fn week(number: Int) -> Text {
   "{year}-W{in_year.zero_pad(2)}"
 }
 
-// Adds those zones and benches, and crop 1. Returns the grower ann.
+// Adds those zones and benches, and the crop. Returns the grower ann.
 pub fn set_up() -> TestClient {
   _ = (new_zone("North", [60_000, 40_000]), new_zone("South", [100_000]))
   _ = new_crop("Geranium", [100, 100, 225, 400])

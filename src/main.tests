@@ -2,9 +2,9 @@
 import json
 import server/scenarios { Reply, TestClient, move_clock }
 import ./helpers {
-  SentMove, admin, all_rows, book, book_at_age, delete_closure, is_refused, new_crop, new_person,
-  new_zone, overflows_zone, post_bench, post_delay, post_moves, put_closure, skip_weeks, weeks_of,
-  with_server, zones_of, north_id, south_id, n2, set_up, week,
+  SentMove, admin, all_rows, book, delete_closure, geranium, is_refused, n2, new_crop, new_person,
+  new_zone, north_id, overflows_zone, post_bench, post_delay, post_moves, put_closure, set_up,
+  skip_weeks, south_id, week, weeks_of, with_server, zones_of,
 }
 
 with scenarios
@@ -182,8 +182,7 @@ fn Model.act(edit self, clients: [TestClient], step: Int, action: Action) -> Rep
     :reserve(by, zone, crop, few, wait, age, route) => {
       (pots, first, schedule) = (few + 1, @now + wait, @schedules[Int(crop)])
       moves = moves_along(route, first)
-      booked =
-        book_at_age(clients[Int(by)], zone.id, crop.id, pots, name_of(first), age, sent(moves))
+      booked = book(clients[Int(by)], zone.id, crop.id, pots, name_of(first), age, sent(moves))
 
       // The plants live out their whole schedule, which began `age` weeks before the booking does.
       whole_life = List.filled_by(schedule.size, weeks_old => Stay {
@@ -516,7 +515,7 @@ table Bare | method: Str | path: Str                    | status: Int {
 // Gives each of those something to change.
 fn with_batch_and_closure(scene: fn()) {
   with_server(() => {
-    expect book(set_up(), south_id, 1, 200, week(0)).status() == 201
+    expect book(set_up(), south_id, geranium, 200, week(0)).status() == 201
     expect put_closure(admin(), north_id, n2, week(0), week(5)).status() == 200
     scene()
   })

@@ -2,7 +2,7 @@ import sql
 import tasks
 import server/scenarios { Reply, TestClient }
 import ./helpers {
-  SentMove, admin, all_rows, book_moving, is_refused, new_crop, new_person, new_zone,
+  SentMove, admin, all_rows, book, geranium, is_refused, new_crop, new_person, new_zone,
   overflows_zone, post_delay, post_moves, skip_weeks, while_locked, with_older_database,
   with_server, zones_of,
 }
@@ -24,12 +24,8 @@ fn set_up() -> (TestClient, TestClient) {
 
 fn to(zone_id: Int, in_week: Int) -> SentMove { SentMove { week: week(in_week), zone_id } }
 
-fn plant(grower: TestClient, pots: Int, zone_id: Int, start: Int, moves: [SentMove]) -> Reply {
-  book_moving(grower, zone_id, 1, pots, week(start), moves)
-}
-
 fn plant_warm_then_cool(grower: TestClient, pots: Int) -> Reply {
-  plant(grower, pots, warm, 1, [to(cool, 3)])
+  book(grower, warm, geranium, pots, week(1), moves: [to(cool, 3)])
 }
 
 // Whether the batch has just these weeks, which run from `first`.
@@ -55,7 +51,8 @@ fn forecast(zone_id: Int) -> List<(Text, Int)> {
 test "a batch that outgrows one zone is booked with a move, and counts in each for its weeks there" {
   with_server(() => {
     (ann, _) = set_up()
-    expect overflows_zone(plant(ann, 200, warm, 1, []), warm, week(3), 45_000, of: 30_000)
+    staying = book(ann, warm, geranium, 200, week(1))
+    expect overflows_zone(staying, warm, week(3), 45_000, of: 30_000)
 
     booked = plant_warm_then_cool(ann, 200)
     expect booked.status() == 201 and booked.int_at("zone_id") == warm
@@ -88,7 +85,7 @@ test "a delay takes each week's zone along, and the batch waits in this week's" 
     (ann, bob) = set_up()
     id = plant_warm_then_cool(ann, 200).int_at("id")
     skip_weeks(2)
-    other = plant(bob, 150, warm, 3, [to(cool, 5)]).int_at("id")
+    other = book(bob, warm, geranium, 150, week(3), moves: [to(cool, 5)]).int_at("id")
     expect overflows_zone(post_delay(admin(), id, 1), warm, week(3), 35_000, of: 30_000)
 
     expect bob.post("/batches/{other}/cancel", "").status() == 200
@@ -139,14 +136,15 @@ test "a booking's moves ascend through its life after its start, and may name an
       [SentMove { week: "9999-W51", zone_id: cool }],
     ]
     for moves in bad {
-      expect is_refused(plant(ann, 200, warm, 1, moves), 400, "bad_move")
+      expect is_refused(book(ann, warm, geranium, 200, week(1), moves: moves), 400, "bad_move")
     }
 
-    expect is_refused(plant(ann, 200, warm, 1, [to(cool, 5), to(cool, -1)]), 400, "week_passed")
-    expect plant(ann, 200, warm, 1, [to(99, 3)]).status() == 404
+    backdated = book(ann, warm, geranium, 200, week(1), moves: [to(cool, 5), to(cool, -1)])
+    expect is_refused(backdated, 400, "week_passed")
+    expect book(ann, warm, geranium, 200, week(1), moves: [to(99, 3)]).status() == 404
     expect ann.get("/batches").int_at("items.size") == 0
 
-    booked = plant(ann, 10, warm, 1, [to(cool, 2), to(cool, 3), to(warm, 4)])
+    booked = book(ann, warm, geranium, 10, week(1), moves: [to(cool, 2), to(cool, 3), to(warm, 4)])
     expect booked.status() == 201 and zones_of(booked) == [warm, cool, cool, warm]
     expect listed_in(warm) == 1
   })
@@ -156,8 +154,11 @@ test "a zone's list has each batch once across its pages, even one that only was
   with_server(() => {
     (ann, bob) = set_up()
     expect plant_warm_then_cool(ann, 1).int_at("id") == 1
-    expect plant(ann, 1, warm, 1, []).int_at("id") == 2
-    for id in [3, 4] { expect plant(bob, 1, cool, 1, []).int_at("id") == id }
+    expect book(ann, warm, geranium, 1, week(1)).int_at("id") == 2
+    for id in [3, 4] {
+      expect book(bob, cool, geranium, 1, week(1)).int_at("id") == id
+    }
+
     expect plant_warm_then_cool(bob, 1).int_at("id") == 5
     expect bob.post("/batches/4/cancel", "").status() == 200
 
@@ -267,7 +268,7 @@ test "when two batches are moved to the last of the space at once, one stays whe
   with_server(() => {
     (ann, bob) = set_up()
     growers = [ann, bob]
-    ids = growers.map(grower => plant(grower, 50, cool, 1, []).int_at("id"))
+    ids = growers.map(grower => book(grower, cool, geranium, 50, week(1)).int_at("id"))
     replies = simulate(only: [], () => tasks.map_index(2, i => post_moves(growers[i], ids[i], [
       to(warm, 1),
     ])))
@@ -286,7 +287,7 @@ const lock_warm: Sql = "update zone set name = name where id = 1"
 test "two batches cross the same zones in opposite ways" {
   with_server(() => {
     (ann, bob) = set_up()
-    _ = (plant(ann, 10, warm, 1, []), plant(bob, 10, cool, 1, []))
+    _ = (book(ann, warm, geranium, 10, week(1)), book(bob, cool, geranium, 10, week(1)))
     zones = while_locked(
       lock_warm,
       () => zones_of(post_moves(ann, 1, [to(cool, 3)])),
@@ -300,7 +301,7 @@ test "two batches cross the same zones in opposite ways" {
 test "a delay that waits for a move finds the batch in its new zone" {
   with_server(() => {
     (ann, _) = set_up()
-    id = plant(ann, 10, warm, 1, []).int_at("id")
+    id = book(ann, warm, geranium, 10, week(1)).int_at("id")
     (moved, delayed) = while_locked(
       lock_warm,
       () => post_moves(ann, id, [to(cool, 1)]),
@@ -315,7 +316,7 @@ test "a delay that waits for a move finds the batch in its new zone" {
 test "a move that waits for a cancellation doesn't bring the batch back" {
   with_server(() => {
     (ann, _) = set_up()
-    id = plant(ann, 10, warm, 1, []).int_at("id")
+    id = book(ann, warm, geranium, 10, week(1)).int_at("id")
     (cancelled, moved) = while_locked(
       lock_warm,
       () => admin().post("/batches/{id}/cancel", ""),
@@ -330,7 +331,7 @@ test "a move that waits for a cancellation doesn't bring the batch back" {
 test "a move that waits for one zone finds that the other has lost its bench" {
   with_server(() => {
     (ann, _) = set_up()
-    id = plant(ann, 10, warm, 1, []).int_at("id")
+    id = book(ann, warm, geranium, 10, week(1)).int_at("id")
     (moved, removed) = while_locked(
       lock_warm,
       () => post_moves(ann, id, [to(cool, 2)]),
