@@ -7,8 +7,8 @@ import server/test_db
 import server/two_worlds
 import ./database
 import ./helpers {
-  admin, all_rows, book, is_refused, new_account, new_crop, new_person, new_zone, while_locked,
-  with_older_database, with_server, with_token,
+  admin, all_rows, book, is_refused, lock_zone, new_account, new_crop, new_person, new_zone,
+  while_locked, with_older_database, with_server, with_token,
 }
 import ./main
 
@@ -531,7 +531,7 @@ test "a manager's revocation waits for a change that's using a token that they i
     (meg, _) = new_team()
     (ann, zone, crop) = (issue(meg, 4), new_zone("North", [100]), new_crop("Fern", [1]))
     (status, listed) = while_locked(
-      "update zone set name = name",
+      lock_zone(zone),
       () => book(ann, zone, crop, 1, "2027-W10").status(),
       () => revoke_meg(),
     )

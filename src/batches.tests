@@ -1,9 +1,9 @@
 import tasks
 import server/scenarios { Reply, TestClient, day, move_clock }
 import ./helpers {
-  SentMove, admin, all_rows, book, geranium, is_refused, new_crop, new_person, new_zone, north_id,
-  overflows, overflows_zone, post_delay, set_up, skip_weeks, south_id, week, weeks_of, with_server,
-  zones_of,
+  SentMove, admin, all_rows, book, geranium, has_areas, is_refused, new_crop, new_person, new_zone,
+  north_id, overflows, overflows_zone, post_delay, set_up, skip_weeks, south_id, week, weeks_of,
+  with_server, zones_of,
 }
 
 with scenarios
@@ -97,11 +97,6 @@ test "when two growers want the last of the space at once, one gets it and one i
 }
 
 // ## Plants that are already growing
-
-// Whether the batch has just these areas, in the weeks from `first`.
-fn has_areas(batch: Reply, first: Int, areas: [Int]) -> Bool {
-  weeks_of(batch) == List.filled_by(areas.size, at => "{week(first + at)}={areas[at]}").join(" ")
-}
 
 test "a growing batch that's booked again at its age gets the rest of a corrected schedule" {
   with_server(() => {

@@ -2,10 +2,10 @@ import sql
 import tasks
 import server/scenarios { Reply, TestClient, anonymous }
 import ./helpers {
-  SentMove, admin, all_rows, book, delete_closure, geranium, is_refused, n1, n2, new_crop,
-  new_person, new_zone, north_id, overflows, overflows_zone, post_bench, post_delay, post_moves,
-  put_closure, s1, set_up, skip_weeks, south_id, week, while_locked, with_older_database,
-  with_server,
+  SentMove, admin, all_rows, book, delete_closure, geranium, is_refused, lock_zone, n1, n2,
+  new_crop, new_person, new_zone, north_id, overflows, overflows_zone, post_bench, post_delay,
+  post_moves, put_closure, s1, set_up, skip_weeks, south_id, week, while_locked,
+  with_older_database, with_server,
 }
 
 with scenarios
@@ -355,21 +355,19 @@ test "a bench from before there were closures has none, and can be closed" {
 // ## Closures that race other changes
 // test/closures.py races two real servers too.
 
-const lock_north: Sql = "update zone set name = name where id = 1"
-
 test "of a closure and a booking that need the same bench at once, the second is refused" {
   is_closed_first = each(true, false)
   with_server(() => {
     ann = set_up()
     (first, second) = if is_closed_first {
       while_locked(
-        lock_north,
+        lock_zone(north_id),
         () => close(n2, 3, 4),
         () => book(ann, north_id, geranium, 200, week(1)),
       )
     } else {
       while_locked(
-        lock_north,
+        lock_zone(north_id),
         () => book(ann, north_id, geranium, 200, week(1)),
         () => close(n2, 3, 4),
       )
@@ -382,7 +380,8 @@ test "of a closure and a booking that need the same bench at once, the second is
 test "a later closure that waits behind one from this week doesn't reopen the bench" {
   with_server(() => {
     _ = set_up()
-    (repair, cleaning) = while_locked(lock_north, () => close(n2, 0, 3), () => close(n2, 30, 31))
+    (repair, cleaning) =
+      while_locked(lock_zone(north_id), () => close(n2, 0, 3), () => close(n2, 30, 31))
     expect repair.status() == 200 and is_refused(cleaning, 409, "closure_under_way")
     expect listed(n2) == n2_closed(0, 3)
   })
@@ -401,8 +400,11 @@ test "a booking that waits behind a reopening gets the bench" {
   with_server(() => {
     ann = set_up()
     expect close(n2, 3, 4).status() == 200
-    (reopened, booked) =
-      while_locked(lock_north, () => reopen(n2), () => book(ann, north_id, geranium, 200, week(1)))
+    (reopened, booked) = while_locked(
+      lock_zone(north_id),
+      () => reopen(n2),
+      () => book(ann, north_id, geranium, 200, week(1)),
+    )
     expect (reopened.status(), booked.status()) == (204, 201)
   })
 }
@@ -412,7 +414,7 @@ test "a closure or a reopening that waits behind a removal finds no bench" {
   with_server(() => {
     _ = set_up()
     (removed, late) = while_locked(
-      lock_north,
+      lock_zone(north_id),
       () => remove(n2),
       () => if is_closing { close(n2, 3, 4) } else { reopen(n2) },
     )

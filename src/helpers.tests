@@ -119,6 +119,11 @@ pub fn weeks_of(batch: Reply) -> Text {
     .join(" ")
 }
 
+// Whether the batch has just these areas, in the weeks from `week(first)`.
+pub fn has_areas(batch: Reply, first: Int, areas: [Int]) -> Bool {
+  weeks_of(batch) == List.filled_by(areas.size, at => "{week(first + at)}={areas[at]}").join(" ")
+}
+
 // Returns the zone of each of a batch's weeks.
 pub fn zones_of(batch: Reply) -> List<Int> {
   List.filled_by(batch.int_at("weeks.size"), at => batch.int_at("weeks.{at}.zone_id"))
@@ -143,6 +148,9 @@ pub fn all_rows() -> List<List<Text?>> {
     order by 1
     """)
 }
+
+// The statement with which `while_locked` holds a zone.
+pub fn lock_zone(id: Int) -> Sql { "update zone set name = name where id = {id}" }
 
 // A simulation tries few orders, so this forces one. It locks a row for a second, in which `first`
 // gets as far as it can, and then so does `second`.
@@ -193,9 +201,13 @@ pub fn week(number: Int) -> Text {
   "{year}-W{in_year.zero_pad(2)}"
 }
 
+pub fn add_geranium() {
+  expect new_crop("Geranium", [100, 100, 225, 400]) == geranium
+}
+
 // Adds those zones and benches, and the crop. Returns the grower ann.
 pub fn set_up() -> TestClient {
   _ = (new_zone("North", [60_000, 40_000]), new_zone("South", [100_000]))
-  _ = new_crop("Geranium", [100, 100, 225, 400])
+  add_geranium()
   new_person("ann")
 }

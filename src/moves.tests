@@ -2,9 +2,9 @@ import sql
 import tasks
 import server/scenarios { Reply, TestClient }
 import ./helpers {
-  SentMove, admin, all_rows, book, geranium, is_refused, new_crop, new_person, new_zone,
-  overflows_zone, post_delay, post_moves, skip_weeks, while_locked, with_older_database,
-  with_server, zones_of,
+  SentMove, add_geranium, admin, all_rows, book, geranium, has_areas, is_refused, lock_zone,
+  new_person, new_zone, overflows_zone, post_delay, post_moves, skip_weeks, week, while_locked,
+  with_older_database, with_server, zones_of,
 }
 
 with scenarios
@@ -12,13 +12,11 @@ with scenarios
 const warm = 1
 const cool = 2
 
-// Each scene begins in week 0.
-fn week(number: Int) -> Text { "2027-W{(9 + number).zero_pad(2)}" }
-
-// Returns the growers ann and bob. Each zone's bench has the zone's id.
-fn set_up() -> (TestClient, TestClient) {
+// This greenhouse has a zone that a batch soon outgrows, unlike the one that `helpers.set_up`
+// builds. Each zone's bench has the zone's id. Returns the growers ann and bob.
+fn set_up_warm_and_cool() -> (TestClient, TestClient) {
   _ = (new_zone("Warm", [30_000]), new_zone("Cool", [100_000]))
-  _ = new_crop("Geranium", [100, 100, 225, 400])
+  add_geranium()
   (new_person("ann"), new_person("bob"))
 }
 
@@ -26,12 +24,6 @@ fn to(zone_id: Int, in_week: Int) -> SentMove { SentMove { week: week(in_week), 
 
 fn plant_warm_then_cool(grower: TestClient, pots: Int) -> Reply {
   book(grower, warm, geranium, pots, week(1), moves: [to(cool, 3)])
-}
-
-// Whether the batch has just these weeks, which run from `first`.
-fn has_weeks(batch: Reply, first: Int, zones: [Int], areas: [Int]) -> Bool {
-  weeks = List.filled_by(areas.size, at => "{week(first + at)}={areas[at]}")
-  zones_of(batch) == zones and helpers.weeks_of(batch) == weeks.join(" ")
 }
 
 fn listed_in(zone_id: Int) -> Int {
@@ -50,13 +42,14 @@ fn forecast(zone_id: Int) -> List<(Text, Int)> {
 
 test "a batch that outgrows one zone is booked with a move, and counts in each for its weeks there" {
   with_server(() => {
-    (ann, _) = set_up()
+    (ann, _) = set_up_warm_and_cool()
     staying = book(ann, warm, geranium, 200, week(1))
     expect overflows_zone(staying, warm, week(3), 45_000, of: 30_000)
 
     booked = plant_warm_then_cool(ann, 200)
     expect booked.status() == 201 and booked.int_at("zone_id") == warm
-    expect has_weeks(booked, 1, [warm, warm, cool, cool], [20_000, 20_000, 45_000, 80_000])
+    expect has_areas(booked, 1, [20_000, 20_000, 45_000, 80_000])
+    expect zones_of(booked) == [warm, warm, cool, cool]
     expect forecast(warm) == [(week(1), 10_000), (week(2), 10_000)]
     expect forecast(cool) == [(week(4), 20_000), (week(3), 55_000)]
     expect (listed_in(warm), listed_in(cool)) == (1, 1)
@@ -67,7 +60,7 @@ test "a batch that outgrows one zone is booked with a move, and counts in each f
 
 test "a booking is refused for its earliest overflow, in whichever zone" {
   with_server(() => {
-    (ann, bob) = set_up()
+    (ann, bob) = set_up_warm_and_cool()
     expect plant_warm_then_cool(ann, 200).status() == 201
 
     before = (all_rows(), forecast(warm), forecast(cool))
@@ -82,7 +75,7 @@ test "a booking is refused for its earliest overflow, in whichever zone" {
 
 test "a delay takes each week's zone along, and the batch waits in this week's" {
   with_server(() => {
-    (ann, bob) = set_up()
+    (ann, bob) = set_up_warm_and_cool()
     id = plant_warm_then_cool(ann, 200).int_at("id")
     skip_weeks(2)
     other = book(bob, warm, geranium, 150, week(3), moves: [to(cool, 5)]).int_at("id")
@@ -90,34 +83,28 @@ test "a delay takes each week's zone along, and the batch waits in this week's" 
 
     expect bob.post("/batches/{other}/cancel", "").status() == 200
     once = post_delay(admin(), id, 1)
-    expect has_weeks(
-      once,
-      1,
-      [warm, warm, warm, cool, cool],
-      [20_000, 20_000, 20_000, 45_000, 80_000],
-    )
+    expect has_areas(once, 1, [20_000, 20_000, 20_000, 45_000, 80_000])
+    expect zones_of(once) == [warm, warm, warm, cool, cool]
 
     skip_weeks(2)
     twice = post_delay(admin(), id, 1)
-    expect has_weeks(
-      twice,
-      1,
-      [warm, warm, warm, cool, cool, cool],
-      [20_000, 20_000, 20_000, 45_000, 45_000, 80_000],
-    )
+    expect has_areas(twice, 1, [20_000, 20_000, 20_000, 45_000, 45_000, 80_000])
+    expect zones_of(twice) == [warm, warm, warm, cool, cool, cool]
   })
 }
 
 test "a batch keeps a bench only where it has weeks left, and a cancelled one keeps its past" {
   with_server(() => {
-    (ann, _) = set_up()
+    (ann, _) = set_up_warm_and_cool()
     id = plant_warm_then_cool(ann, 200).int_at("id")
     skip_weeks(3)
     expect is_refused(post_moves(ann, id, [to(cool, 2)]), 400, "week_passed")
     expect admin().delete("/zones/{warm}/benches/1").status() == 204
     expect overflows_zone(admin().delete("/zones/{cool}/benches/2"), cool, week(3), 45_000, of: 0)
 
-    expect has_weeks(ann.post("/batches/{id}/cancel", ""), 1, [warm, warm], [20_000, 20_000])
+    cancelled = ann.post("/batches/{id}/cancel", "")
+    expect has_areas(cancelled, 1, [20_000, 20_000])
+    expect zones_of(cancelled) == [warm, warm]
     expect (listed_in(warm), listed_in(cool)) == (1, 0)
     expect is_refused(post_moves(ann, id, [to(cool, 4)]), 409, "batch_cancelled")
     expect admin().delete("/zones/{cool}/benches/2").status() == 204
@@ -126,7 +113,7 @@ test "a batch keeps a bench only where it has weeks left, and a cancelled one ke
 
 test "a booking's moves ascend through its life after its start, and may name any real zone" {
   with_server(() => {
-    (ann, _) = set_up()
+    (ann, _) = set_up_warm_and_cool()
     bad: List<List<SentMove>> = [
       [to(cool, 0)],
       [to(cool, 1)],
@@ -152,7 +139,7 @@ test "a booking's moves ascend through its life after its start, and may name an
 
 test "a zone's list has each batch once across its pages, even one that only was to start there" {
   with_server(() => {
-    (ann, bob) = set_up()
+    (ann, bob) = set_up_warm_and_cool()
     expect plant_warm_then_cool(ann, 1).int_at("id") == 1
     expect book(ann, warm, geranium, 1, week(1)).int_at("id") == 2
     for id in [3, 4] {
@@ -175,7 +162,7 @@ test "a zone's list has each batch once across its pages, even one that only was
 
 test "its grower or a manager moves a batch, which keeps its areas" {
   with_server(() => {
-    (ann, bob) = set_up()
+    (ann, bob) = set_up_warm_and_cool()
     id = plant_warm_then_cool(ann, 100).int_at("id")
     expect admin().put("/crops/1/schedule", `{"cm2_per_pot":[1,1]}`).status() == 200
     before = all_rows()
@@ -185,17 +172,19 @@ test "its grower or a manager moves a batch, which keeps its areas" {
     expect all_rows() == before
 
     moved = post_moves(ann, id, postponed)
-    expect moved.status() == 200 and has_weeks(moved, 1, [warm, warm, warm, cool], areas)
+    expect moved.status() == 200 and has_areas(moved, 1, areas)
+    expect zones_of(moved) == [warm, warm, warm, cool]
 
     whole = post_moves(new_person("meg", "manager"), id, [to(cool, 1)])
-    expect whole.int_at("zone_id") == cool and has_weeks(whole, 1, [cool, cool, cool, cool], areas)
+    expect whole.int_at("zone_id") == cool and has_areas(whole, 1, areas)
+    expect zones_of(whole) == [cool, cool, cool, cool]
     expect listed_in(warm) == 0 and bob.get("/batches/{id}").body == whole.body
   })
 }
 
 test "a move needs a real batch and zone, and ascending weeks that the batch has left" {
   with_server(() => {
-    (ann, _) = set_up()
+    (ann, _) = set_up_warm_and_cool()
     id = plant_warm_then_cool(ann, 10).int_at("id")
     before = all_rows()
     bad: List<List<SentMove>> = [
@@ -223,7 +212,7 @@ test "a move needs a real batch and zone, and ascending weeks that the batch has
 
 test "a move that's sent again with its key doesn't undo a later one, and a revoked token makes none" {
   with_server(() => {
-    (ann, _) = set_up()
+    (ann, _) = set_up_warm_and_cool()
     id = plant_warm_then_cool(ann, 10).int_at("id")
     keyed = ann.with_header("idempotency-key", "first")
     first = post_moves(keyed, id, [to(cool, 1)])
@@ -252,12 +241,14 @@ const rows_before_moves: Sql = """
 test "a batch from before there were moves keeps its zone, and can be moved" {
   with_older_database(16, rows_before_moves, () => {
     ann = helpers.with_token("ann", admin().post("/accounts/2/token", "").text_at("token"))
-    areas = [5000, 5000, 11_250, 20_000]
-    expect has_weeks(ann.get("/batches/1"), -1, [cool, cool, cool, cool], areas)
+    (found, areas) = (ann.get("/batches/1"), [5000, 5000, 11_250, 20_000])
+    expect has_areas(found, -1, areas)
+    expect zones_of(found) == [cool, cool, cool, cool]
     expect forecast(cool) == [(week(2), 80_000), (week(1), 88_750), (week(0), 95_000)]
 
     moved = post_moves(ann, 1, [to(warm, 0)])
-    expect moved.int_at("zone_id") == cool and has_weeks(moved, -1, [cool, warm, warm, warm], areas)
+    expect moved.int_at("zone_id") == cool and has_areas(moved, -1, areas)
+    expect zones_of(moved) == [cool, warm, warm, warm]
   })
 }
 
@@ -266,7 +257,7 @@ test "a batch from before there were moves keeps its zone, and can be moved" {
 
 test "when two batches are moved to the last of the space at once, one stays where it was" {
   with_server(() => {
-    (ann, bob) = set_up()
+    (ann, bob) = set_up_warm_and_cool()
     growers = [ann, bob]
     ids = growers.map(grower => book(grower, cool, geranium, 50, week(1)).int_at("id"))
     replies = simulate(only: [], () => tasks.map_index(2, i => post_moves(growers[i], ids[i], [
@@ -282,14 +273,12 @@ test "when two batches are moved to the last of the space at once, one stays whe
   })
 }
 
-const lock_warm: Sql = "update zone set name = name where id = 1"
-
 test "two batches cross the same zones in opposite ways" {
   with_server(() => {
-    (ann, bob) = set_up()
+    (ann, bob) = set_up_warm_and_cool()
     _ = (book(ann, warm, geranium, 10, week(1)), book(bob, cool, geranium, 10, week(1)))
     zones = while_locked(
-      lock_warm,
+      lock_zone(warm),
       () => zones_of(post_moves(ann, 1, [to(cool, 3)])),
       () => zones_of(post_moves(bob, 2, [to(warm, 3)])),
     )
@@ -300,25 +289,26 @@ test "two batches cross the same zones in opposite ways" {
 
 test "a delay that waits for a move finds the batch in its new zone" {
   with_server(() => {
-    (ann, _) = set_up()
+    (ann, _) = set_up_warm_and_cool()
     id = book(ann, warm, geranium, 10, week(1)).int_at("id")
     (moved, delayed) = while_locked(
-      lock_warm,
+      lock_zone(warm),
       () => post_moves(ann, id, [to(cool, 1)]),
       () => post_delay(admin(), id, 1),
     )
 
     expect moved.status() == 200 and delayed.int_at("zone_id") == cool
-    expect has_weeks(delayed, 2, [cool, cool, cool, cool], [1000, 1000, 2250, 4000])
+    expect has_areas(delayed, 2, [1000, 1000, 2250, 4000])
+    expect zones_of(delayed) == [cool, cool, cool, cool]
   })
 }
 
 test "a move that waits for a cancellation doesn't bring the batch back" {
   with_server(() => {
-    (ann, _) = set_up()
+    (ann, _) = set_up_warm_and_cool()
     id = book(ann, warm, geranium, 10, week(1)).int_at("id")
     (cancelled, moved) = while_locked(
-      lock_warm,
+      lock_zone(warm),
       () => admin().post("/batches/{id}/cancel", ""),
       () => post_moves(ann, id, [to(cool, 1)]),
     )
@@ -330,10 +320,10 @@ test "a move that waits for a cancellation doesn't bring the batch back" {
 
 test "a move that waits for one zone finds that the other has lost its bench" {
   with_server(() => {
-    (ann, _) = set_up()
+    (ann, _) = set_up_warm_and_cool()
     id = book(ann, warm, geranium, 10, week(1)).int_at("id")
     (moved, removed) = while_locked(
-      lock_warm,
+      lock_zone(warm),
       () => post_moves(ann, id, [to(cool, 2)]),
       () => admin().delete("/zones/{cool}/benches/2"),
     )
@@ -345,7 +335,7 @@ test "a move that waits for one zone finds that the other has lost its bench" {
 test "whatever fails, a move happens whole or not at all" {
   set_time_limit(5m)
   with_server(() => {
-    (ann, _) = set_up()
+    (ann, _) = set_up_warm_and_cool()
     id = plant_warm_then_cool(ann, 10).int_at("id")
     reply = simulate(() => post_moves(ann, id, [to(cool, 1), to(warm, 3)]))
 
