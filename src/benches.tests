@@ -4,7 +4,7 @@ import server/scenarios { Reply, TestClient, anonymous }
 import ./helpers {
   SentMove, admin, all_rows, book, delete_closure, geranium, is_refused, lock_zone, n1, n2,
   new_crop, new_person, new_zone, north_id, overflows, overflows_zone, post_bench, post_delay,
-  post_moves, put_closure, s1, set_up, skip_weeks, south_id, week, while_locked,
+  post_moves, put_closure, s1, set_up, skip_weeks, south_id, tightest_weeks, week, while_locked,
   with_older_database, with_server,
 }
 
@@ -125,15 +125,6 @@ fn n2_closed(from: Int, to: Int) -> Text {
   n2_open.trim_suffix("}") + `,"closure":` + closure + "}"
 }
 
-// Returns North's tightest weeks, each with its capacity and its free area.
-fn forecast(top: Int = 5) -> List<(Text, Int, Int)> {
-  (seen, weeks) = (admin().get("/forecast?top={top}"), "items.0.tightest_weeks")
-  List.filled_by(seen.int_at("{weeks}.size"), rank => {
-    at = "{weeks}.{rank}"
-    (seen.text_at("{at}.week"), seen.int_at("{at}.capacity_cm2"), seen.int_at("{at}.free_cm2"))
-  })
-}
-
 test "a closed bench shows its closure, and stays in its zone's list and capacity" {
   with_server(() => {
     ann = set_up()
@@ -162,9 +153,9 @@ test "the forecast gives each week's open area, and ranks weeks by what's left o
   with_server(() => {
     ann = set_up()
     expect close(n2, 3, 4).status() == 200
-    expect forecast() == [(week(3), 60_000, 60_000), (week(4), 60_000, 60_000)]
+    expect tightest_weeks() == [(week(3), 60_000, 60_000), (week(4), 60_000, 60_000)]
     expect book(ann, north_id, geranium, 100, week(1)).status() == 201
-    expect forecast() == [
+    expect tightest_weeks() == [
       (week(4), 60_000, 20_000),
       (week(3), 60_000, 37_500),
       (week(1), 100_000, 90_000),
@@ -172,7 +163,7 @@ test "the forecast gives each week's open area, and ranks weeks by what's left o
     ]
 
     expect close(n2, 2, 2).status() == 200
-    expect forecast(top: 2) == [(week(2), 60_000, 50_000), (week(4), 100_000, 60_000)]
+    expect tightest_weeks("top=2") == [(week(2), 60_000, 50_000), (week(4), 100_000, 60_000)]
   })
 }
 
@@ -244,7 +235,7 @@ test "a closure that's under way is extended from this week, and ends by itself"
     skip_weeks(2)
     expect listed(n2) == n2_open
     expect book(ann, north_id, geranium, 250, week(4)).status() == 201
-    expect forecast().has((week(4), 100_000, 75_000))
+    expect tightest_weeks().has((week(4), 100_000, 75_000))
   })
 }
 
@@ -299,7 +290,7 @@ test "a removal allows for other benches' closures, and takes a closed bench's a
     expect overflows(remove(n1), week(3), 22_500, of: 0)
     expect remove(n2).status() == 204
     expect book(ann, north_id, geranium, 50, week(1)).status() == 201
-    expect forecast(top: 1) == [(week(4), 60_000, 0)]
+    expect tightest_weeks("top=1") == [(week(4), 60_000, 0)]
   })
 }
 
@@ -346,7 +337,7 @@ const rows_before_closures: Sql = """
 
 test "a bench from before there were closures has none, and can be closed" {
   with_older_database(18, rows_before_closures, () => {
-    expect listed(n2) == n2_open and forecast() == [(week(0), 100_000, 20_000)]
+    expect listed(n2) == n2_open and tightest_weeks() == [(week(0), 100_000, 20_000)]
     expect overflows(close(n2, 0, 1), week(0), 80_000, of: 60_000)
     expect close(n2, 1, 1).body == n2_closed(1, 1)
   })

@@ -1,20 +1,10 @@
-import server/scenarios { Reply }
+import server/scenarios
 import ./helpers {
   admin, book, geranium, n2, new_crop, new_person, new_zone, north_id, put_closure, s1, set_up,
-  skip_weeks, south_id, week, with_server,
+  skip_weeks, south_id, tightest_weeks, week, with_server,
 }
 
 with scenarios
-
-// Returns the first zone's tightest weeks and their free area, as in "2027-W12=0 2027-W11=300".
-fn free_weeks(reply: Reply) -> Text {
-  weeks = "items.0.tightest_weeks"
-  List
-    .filled_by(reply.int_at("{weeks}.size"), at => {
-      "{reply.text_at("{weeks}.{at}.week")}={reply.int_at("{weeks}.{at}.free_cm2")}"
-    })
-    .join(" ")
-}
 
 // North has 100, 600, 900 and 100 reserved in weeks 10 to 13, of 1000. South has 10 to 50, of 50.
 fn fill_greenhouse() {
@@ -32,7 +22,12 @@ test "a grower or a manager sees each zone's tightest weeks, and whose batches f
     _ = new_zone("Bare", [])
     seen = new_person("cy").get("/forecast")
     expect seen.body == admin().get("/forecast").body
-    expect free_weeks(seen) == "2027-W12=100 2027-W11=400 2027-W10=900 2027-W13=900"
+    expect tightest_weeks() == [
+      ("2027-W12", 1000, 100),
+      ("2027-W11", 1000, 400),
+      ("2027-W10", 1000, 900),
+      ("2027-W13", 1000, 900),
+    ]
     expect seen.int_at("items.0.tightest_weeks.0.reserved_cm2") == 900
     expect seen.json_at("items.0.tightest_weeks.0.batches.items")
       == `[{"batch_id":1,"grower_id":2,"grower":"ann","crop":"Fern","pots":100,"area_cm2":500},`
@@ -46,10 +41,10 @@ test "a grower or a manager sees each zone's tightest weeks, and whose batches f
 test "a forecast can be narrowed, and leaves out the past" {
   with_server(() => {
     fill_greenhouse()
-    expect free_weeks(admin().get("/forecast?top=1")) == "2027-W12=100"
-    expect free_weeks(admin().get("/forecast?zone_id=2&top=2")) == "2027-W12=0 2027-W11=30"
-    expect free_weeks(admin().get("/forecast?from=2027-W11&to=2027-W11")) == "2027-W11=400"
-    expect free_weeks(admin().get("/forecast?from=9999-W51")) == ""
+    expect tightest_weeks("top=1") == [("2027-W12", 1000, 100)]
+    expect tightest_weeks("zone_id=2&top=2") == [("2027-W12", 50, 0), ("2027-W11", 50, 30)]
+    expect tightest_weeks("from=2027-W11&to=2027-W11") == [("2027-W11", 1000, 400)]
+    expect tightest_weeks("from=9999-W51").is_empty()
     next = admin().get("/forecast?limit=1").text_at("next")
     expect admin().get("/forecast?after={next}").text_at("items.0.zone.name") == "South"
 
@@ -59,7 +54,7 @@ test "a forecast can be narrowed, and leaves out the past" {
     }
 
     skip_weeks(4)
-    expect free_weeks(admin().get("/forecast")) == "2027-W13=900"
+    expect tightest_weeks() == [("2027-W13", 1000, 900)]
   })
 }
 
@@ -67,9 +62,14 @@ test "a forecast shows five weeks unless it's asked for more" {
   with_server(() => {
     (zone, crop) = (new_zone("North", [10]), new_crop("Fern", [1, 2, 3, 4, 5, 6]))
     expect book(admin(), zone, crop, 1, "2027-W10").status() == 201
-    expect free_weeks(admin().get("/forecast"))
-      == "2027-W15=4 2027-W14=5 2027-W13=6 2027-W12=7 2027-W11=8"
-    expect free_weeks(admin().get("/forecast?top=52")).ends_with("2027-W11=8 2027-W10=9")
+    expect tightest_weeks() == [
+      ("2027-W15", 10, 4),
+      ("2027-W14", 10, 5),
+      ("2027-W13", 10, 6),
+      ("2027-W12", 10, 7),
+      ("2027-W11", 10, 8),
+    ]
+    expect tightest_weeks("top=52")[4..] == [("2027-W11", 10, 8), ("2027-W10", 10, 9)]
   })
 }
 
@@ -94,41 +94,55 @@ test "a crowded week shows its largest batches, and where to find the rest" {
 
 // ## Closed weeks
 
-// Whether a zone's forecast has just these weeks in this order, each with its free area.
-fn shows(zone_id: Int, query: Str, weeks: [(Int, Int)]) -> Bool {
-  free_weeks(admin().get("/forecast?zone_id={zone_id}&{query}"))
-    == weeks.map(((number, free)) => "{week(number)}={free}").join(" ")
-}
-
 test "a closed week is ranked though it has no batch, and a range applies to it" {
   with_server(() => {
-    ann = set_up()
+    (ann, south) = (set_up(), "zone_id={south_id}")
     expect put_closure(admin(), south_id, s1, week(5), week(6)).status() == 200
     expect book(ann, south_id, geranium, 100, week(1)).status() == 201
-    expect shows(south_id, "", [(5, 0), (6, 0), (4, 60_000), (3, 77_500), (1, 90_000)])
+    closed = [(week(5), 0, 0), (week(6), 0, 0)]
+    booked = [
+      (week(4), 100_000, 60_000),
+      (week(3), 100_000, 77_500),
+      (week(1), 100_000, 90_000),
+      (week(2), 100_000, 90_000),
+    ]
+    expect tightest_weeks(south) == closed + booked[..3]
     for rank in 0..2 {
-      (seen, at) = (ann.get("/forecast?zone_id={south_id}"), "items.0.tightest_weeks.{rank}")
+      (seen, at) = (ann.get("/forecast?{south}"), "items.0.tightest_weeks.{rank}")
       expect (seen.int_at("{at}.capacity_cm2"), seen.int_at("{at}.reserved_cm2")) == (0, 0)
       expect seen.json_at("{at}.batches.items") == "[]"
     }
 
-    expect shows(south_id, "from={week(5)}&to={week(8)}", [(5, 0), (6, 0)])
-    expect shows(south_id, "from={week(6)}", [(6, 0)]) and shows(south_id, "from={week(7)}", [])
-    expect shows(south_id, "to={week(4)}", [(4, 60_000), (3, 77_500), (1, 90_000), (2, 90_000)])
-    expect shows(south_id, "to={week(5)}&top=2", [(5, 0), (4, 60_000)])
+    expect tightest_weeks("{south}&from={week(5)}&to={week(8)}") == closed
+    expect tightest_weeks("{south}&from={week(6)}") == [closed[1]]
+    expect tightest_weeks("{south}&from={week(7)}").is_empty()
+    expect tightest_weeks("{south}&to={week(4)}") == booked
+    expect tightest_weeks("{south}&to={week(5)}&top=2") == [closed[0], booked[0]]
   })
 }
 
 test "a partly closed week is ranked among those with batches, until its bench is removed" {
   with_server(() => {
-    ann = set_up()
+    (ann, north) = (set_up(), "zone_id={north_id}")
     expect put_closure(admin(), north_id, n2, week(6), week(7)).status() == 200
-    expect shows(north_id, "", [(6, 60_000), (7, 60_000)])
+    expect tightest_weeks(north) == [(week(6), 60_000, 60_000), (week(7), 60_000, 60_000)]
     expect ann.get("/forecast").int_at("items.0.tightest_weeks.0.capacity_cm2") == 60_000
 
     expect book(ann, north_id, geranium, 100, week(1)).status() == 201
-    expect shows(north_id, "", [(4, 60_000), (6, 60_000), (7, 60_000), (3, 77_500), (1, 90_000)])
+    expect tightest_weeks(north) == [
+      (week(4), 100_000, 60_000),
+      (week(6), 60_000, 60_000),
+      (week(7), 60_000, 60_000),
+      (week(3), 100_000, 77_500),
+      (week(1), 100_000, 90_000),
+    ]
+
     expect admin().delete("/zones/{north_id}/benches/{n2}").status() == 204
-    expect shows(north_id, "", [(4, 20_000), (3, 37_500), (1, 50_000), (2, 50_000)])
+    expect tightest_weeks(north) == [
+      (week(4), 60_000, 20_000),
+      (week(3), 60_000, 37_500),
+      (week(1), 60_000, 50_000),
+      (week(2), 60_000, 50_000),
+    ]
   })
 }

@@ -129,6 +129,16 @@ pub fn zones_of(batch: Reply) -> List<Int> {
   List.filled_by(batch.int_at("weeks.size"), at => batch.int_at("weeks.{at}.zone_id"))
 }
 
+// Asks for a forecast, and returns its first zone's tightest weeks. Each is a week, the area that's
+// open in it, and what's free of that.
+pub fn tightest_weeks(query: Str = "") -> List<(Text, Int, Int)> {
+  (seen, weeks) = (admin().get("/forecast?{query}"), "items.0.tightest_weeks")
+  List.filled_by(seen.int_at("{weeks}.size"), rank => {
+    at = "{weeks}.{rank}"
+    (seen.text_at("{at}.week"), seen.int_at("{at}.capacity_cm2"), seen.int_at("{at}.free_cm2"))
+  })
+}
+
 pub fn overflows(reply: Reply, in_week: Str, needed_cm2: Int, of: Int) -> Bool {
   is_refused(reply, 409, "zone_full")
     and reply.text_at("week") == in_week

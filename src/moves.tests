@@ -3,8 +3,8 @@ import tasks
 import server/scenarios { Reply, TestClient }
 import ./helpers {
   SentMove, add_geranium, admin, all_rows, book, geranium, has_areas, is_refused, lock_zone,
-  new_person, new_zone, overflows_zone, post_delay, post_moves, skip_weeks, week, while_locked,
-  with_older_database, with_server, zones_of,
+  new_person, new_zone, overflows_zone, post_delay, post_moves, skip_weeks, tightest_weeks, week,
+  while_locked, with_older_database, with_server, zones_of,
 }
 
 with scenarios
@@ -30,14 +30,6 @@ fn listed_in(zone_id: Int) -> Int {
   admin().get("/batches?zone_id={zone_id}").int_at("items.size")
 }
 
-// Returns the zone's tightest weeks, each with its free area.
-fn forecast(zone_id: Int) -> List<(Text, Int)> {
-  (seen, weeks) = (admin().get("/forecast?zone_id={zone_id}"), "items.0.tightest_weeks")
-  List.filled_by(seen.int_at("{weeks}.size"), at => {
-    (seen.text_at("{weeks}.{at}.week"), seen.int_at("{weeks}.{at}.free_cm2"))
-  })
-}
-
 // ## Booking with moves
 
 test "a batch that outgrows one zone is booked with a move, and counts in each for its weeks there" {
@@ -50,8 +42,10 @@ test "a batch that outgrows one zone is booked with a move, and counts in each f
     expect booked.status() == 201 and booked.int_at("zone_id") == warm
     expect has_areas(booked, 1, [20_000, 20_000, 45_000, 80_000])
     expect zones_of(booked) == [warm, warm, cool, cool]
-    expect forecast(warm) == [(week(1), 10_000), (week(2), 10_000)]
-    expect forecast(cool) == [(week(4), 20_000), (week(3), 55_000)]
+    expect tightest_weeks("zone_id={warm}")
+      == [(week(1), 30_000, 10_000), (week(2), 30_000, 10_000)]
+    expect tightest_weeks("zone_id={cool}")
+      == [(week(4), 100_000, 20_000), (week(3), 100_000, 55_000)]
     expect (listed_in(warm), listed_in(cool)) == (1, 1)
     expect ann.get("/zones/{warm}/weeks/{week(3)}/batches").int_at("items.size") == 0
     expect ann.get("/zones/{cool}/weeks/{week(3)}/batches").int_at("items.size") == 1
@@ -63,13 +57,13 @@ test "a booking is refused for its earliest overflow, in whichever zone" {
     (ann, bob) = set_up_warm_and_cool()
     expect plant_warm_then_cool(ann, 200).status() == 201
 
-    before = (all_rows(), forecast(warm), forecast(cool))
+    before = (all_rows(), [warm, cool].map(zone => tightest_weeks("zone_id={zone}")))
     expect overflows_zone(plant_warm_then_cool(bob, 101), warm, week(1), 30_100, of: 30_000)
     expect overflows_zone(plant_warm_then_cool(bob, 100), cool, week(4), 120_000, of: 100_000)
-    expect (all_rows(), forecast(warm), forecast(cool)) == before
+    expect (all_rows(), [warm, cool].map(zone => tightest_weeks("zone_id={zone}"))) == before
 
     expect plant_warm_then_cool(bob, 50).status() == 201
-    expect forecast(cool)[0] == (week(4), 0)
+    expect tightest_weeks("zone_id={cool}")[0] == (week(4), 100_000, 0)
   })
 }
 
@@ -244,7 +238,8 @@ test "a batch from before there were moves keeps its zone, and can be moved" {
     (found, areas) = (ann.get("/batches/1"), [5000, 5000, 11_250, 20_000])
     expect has_areas(found, -1, areas)
     expect zones_of(found) == [cool, cool, cool, cool]
-    expect forecast(cool) == [(week(2), 80_000), (week(1), 88_750), (week(0), 95_000)]
+    expect tightest_weeks("zone_id={cool}")
+      == [(week(2), 100_000, 80_000), (week(1), 100_000, 88_750), (week(0), 100_000, 95_000)]
 
     moved = post_moves(ann, 1, [to(warm, 0)])
     expect moved.int_at("zone_id") == cool and has_areas(moved, -1, areas)
