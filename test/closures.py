@@ -2,8 +2,9 @@
 """Benches close and reopen while growers book, through two copies of the server on one database."""
 import random
 from concurrent.futures import ThreadPoolExecutor
+from functools import partial
 
-from service import ADMIN, PORT, call, must, new_grower, new_zone, server, week
+from service import PORT, book, call, must, new_grower, new_zone, server, week
 
 AREA = 1000
 
@@ -13,19 +14,20 @@ with server(PORT), server(PORT + 1), ThreadPoolExecutor(16) as pool:
     zone = new_zone("North", [AREA] * 20)
     rng = random.Random(1)
 
+    # Each of these returns a request, which `count_accepted` sends to one server or the other.
     def booking(start):
-        batch = {"zone_id": zone, "crop_id": crop, "pots": 1, "start_week": week(start)}
-        return "POST", "/batches", batch, rng.choice(growers)
+        return partial(book, rng.choice(growers), zone, crop, 1, start)
 
     def closure(bench, first):
-        return "PUT", f"/zones/{zone}/benches/{bench}/closure", {"from": week(first), "to": week(first + 1)}, ADMIN
+        weeks = {"from": week(first), "to": week(first + 1)}
+        return partial(call, "PUT", f"/zones/{zone}/benches/{bench}/closure", weeks)
 
     def reopening(bench):
-        return "DELETE", f"/zones/{zone}/benches/{bench}/closure", None, ADMIN
+        return partial(call, "DELETE", f"/zones/{zone}/benches/{bench}/closure")
 
     def count_accepted(requests):
         rng.shuffle(requests)
-        replies = list(pool.map(lambda n: call(*requests[n], PORT + n % 2), range(len(requests))))
+        replies = list(pool.map(lambda n: requests[n](port=PORT + n % 2), range(len(requests))))
         for status, reply in replies:
             assert status < 300 or (status, reply["code"]) == (409, "zone_full"), reply
         return sum(status < 300 for status, _ in replies)

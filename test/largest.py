@@ -2,25 +2,21 @@
 """Sends the largest requests that the limits allow, and asks for the largest forecast."""
 from concurrent.futures import ThreadPoolExecutor
 
-from service import call, must, new_grower, new_zone, server, week
+from service import accepted, book, call, must, new_grower, new_zone, server, week
 
 WIDE = "\N{HERB}" * 99  # With one more character, this is the longest name.
 
 with server(), ThreadPoolExecutor(4) as pool:
     grower = new_grower(WIDE + "g")
 
-    def book(zone, crop, pots, start):
-        batch = {"zone_id": zone, "crop_id": crop, "pots": pots, "start_week": week(start)}
-        return call("POST", "/batches", batch, grower)
-
     # The most pots of the widest crop, with the longest life.
     giant = must("POST", "/crops", {"name": WIDE + "a", "cm2_per_pot": [1_000_000] * 260})["id"]
     zones = [new_zone(WIDE + chr(ord("a") + n), [1_000_000_000]) for n in range(20)]
-    status, refusal = book(zones[0], giant, 10_000_000, 2)
+    status, refusal = book(grower, zones[0], giant, 10_000_000, 2)
     assert (status, refusal["week"], refusal["needed_cm2"]) == (409, week(2), 10**13), refusal
 
     # It's pushed out to the last week that can be reserved.
-    status, batch = book(zones[0], giant, 1000, 2)
+    status, batch = book(grower, zones[0], giant, 1000, 2)
     assert status == 201 and len(batch["weeks"]) == 260, batch
     assert must("POST", f"/batches/{batch['id']}/delay", {"weeks": 259})["last_week"] == week(520)
     status, refusal = call("DELETE", f"/zones/{zones[0]}/benches/1")
@@ -28,8 +24,7 @@ with server(), ThreadPoolExecutor(4) as pool:
     must("POST", f"/batches/{batch['id']}/cancel")
 
     # The oldest plants have one week left, which may be that last one.
-    oldest = {"zone_id": zones[0], "crop_id": giant, "pots": 1000, "start_week": week(520), "age_weeks": 259}
-    batch = must("POST", "/batches", oldest, token=grower)
+    batch = accepted(book(grower, zones[0], giant, 1000, 520, age_weeks=259))
     assert batch["weeks"] == [{"week": week(520), "zone_id": zones[0], "area_cm2": 10**9}], batch
     must("POST", f"/batches/{batch['id']}/cancel")
 
@@ -45,7 +40,7 @@ with server(), ThreadPoolExecutor(4) as pool:
     longest = {"from": week(1), "to": week(520)}
     closures = list(pool.map(add_closed_bench, range(200)))
     must("DELETE", closures[0])
-    assert book(hall, giant, 1000, 261)[0] == 201
+    assert book(grower, hall, giant, 1000, 261)[0] == 201
     status, refusal = call("PUT", closures[0], longest)
     assert (status, refusal["week"], refusal["capacity_cm2"]) == (409, week(261), 0), refusal
     must("PUT", closures[1], longest)
@@ -56,7 +51,7 @@ with server(), ThreadPoolExecutor(4) as pool:
 
     # A full page of zones, each with the most weeks, each with more batches than are shown.
     year = must("POST", "/crops", {"name": WIDE + "b", "cm2_per_pot": list(range(1, 53))})["id"]
-    for status, reply in pool.map(lambda zone: book(zone, year, 10, 2), zones * 21):
+    for status, reply in pool.map(lambda zone: book(grower, zone, year, 10, 2), zones * 21):
         assert status == 201, reply
     forecast = must("GET", "/forecast?top=52")["items"]
     assert len(forecast) == 20
@@ -73,8 +68,7 @@ with server(), ThreadPoolExecutor(4) as pool:
     def zones_of(batch):
         return [held["zone_id"] for held in batch["weeks"]]
 
-    wanted = {"zone_id": tour[0], "crop_id": giant, "pots": 1000, "start_week": week(2), "moves": moves(tour)[1:]}
-    batch = must("POST", "/batches", wanted, token=grower)
+    batch = accepted(book(grower, tour[0], giant, 1000, 2, moves=moves(tour)[1:]))
     assert zones_of(batch) == tour
     tour.reverse()
     assert zones_of(must("POST", f"/batches/{batch['id']}/move", {"moves": moves(tour)}, token=grower)) == tour

@@ -4,16 +4,12 @@ import collections
 import random
 from concurrent.futures import ThreadPoolExecutor
 
-from service import ADMIN, PORT, call, must, new_grower, new_zone, server, week
+from service import ADMIN, PORT, accepted, book, call, must, new_grower, new_zone, server, week
 
 with server(PORT), server(PORT + 1), ThreadPoolExecutor(16) as pool:
     growers = [new_grower("ann"), new_grower("bob")]
     warm, cool = new_zone("Warm", [30_000]), new_zone("Cool", [100_000])
     crop = must("POST", "/crops", {"name": "Geranium", "cm2_per_pot": [100, 100, 225, 400]})["id"]
-
-    def book(token, pots, zone):
-        batch = {"zone_id": zone, "crop_id": crop, "pots": pots, "start_week": week(1)}
-        return must("POST", "/batches", batch, token=token)["id"]
 
     def move(batch, moves, token, port):
         body = {"moves": [{"week": week(ahead), "zone_id": zone} for ahead, zone in moves]}
@@ -26,7 +22,7 @@ with server(PORT), server(PORT + 1), ThreadPoolExecutor(16) as pool:
         return [held[field] for held in must("GET", f"/batches/{batch}")["weeks"]]
 
     # Warm has room for just one of these.
-    ids = [book(token, 50, cool) for token in growers]
+    ids = [accepted(book(token, cool, crop, 50, 1))["id"] for token in growers]
     sent = [move(ids[n], [(1, warm)], growers[n], PORT + n) for n in (0, 1)]
     statuses = [request.result()[0] for request in sent]
     assert sorted(statuses) == [200, 409], statuses
@@ -37,7 +33,7 @@ with server(PORT), server(PORT + 1), ThreadPoolExecutor(16) as pool:
 
     # Two batches swap zones while each is delayed.
     must("POST", f"/batches/{ids[loser]}/cancel")
-    ids[loser] = book(growers[loser], 10, cool)
+    ids[loser] = accepted(book(growers[loser], cool, crop, 10, 1))["id"]
     ways = [(cool, warm) if n == loser else (warm, cool) for n in (0, 1)]
     moved = [move(ids[n], [(3, ways[n][1])], growers[n], PORT + n) for n in (0, 1)]
     delayed = [delay(ids[n], PORT + 1 - n) for n in (0, 1)]
@@ -51,7 +47,7 @@ with server(PORT), server(PORT + 1), ThreadPoolExecutor(16) as pool:
     # delayed twice, so weeks 3 and 4 stay in its life.
     rng = random.Random(1)
     zones = [new_zone(f"House {n}", [20_000]) for n in range(3)]
-    ids = [book(ADMIN, 10, zone) for zone in zones * 4]
+    ids = [accepted(book(ADMIN, zone, crop, 10, 1))["id"] for zone in zones * 4]
     jobs = [(batch, n < 2) for batch in ids for n in range(25)]
     rng.shuffle(jobs)
     sent = [

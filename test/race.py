@@ -3,7 +3,7 @@
 import collections
 from concurrent.futures import ThreadPoolExecutor
 
-from service import ADMIN, PORT, call, must, new_grower, new_zone, server, week
+from service import ADMIN, PORT, book, call, must, new_grower, new_zone, server, week
 
 CAPACITY = 20_000
 
@@ -12,12 +12,8 @@ with server(PORT), server(PORT + 1), ThreadPoolExecutor(24) as pool:
     crop = must("POST", "/crops", {"name": "Fern", "cm2_per_pot": [1, 2, 5, 5]})["id"]
     zone = new_zone("North", [CAPACITY])
 
-    def book(n, start):
-        batch = {"zone_id": zone, "crop_id": crop, "pots": 100, "start_week": week(start)}
-        return call("POST", "/batches", batch, growers[n % 4], PORT + n % 2)
-
     # There's room for exactly 40 of these.
-    replies = list(pool.map(lambda n: book(n, 2), range(120)))
+    replies = list(pool.map(lambda n: book(growers[n % 4], zone, crop, 100, 2, PORT + n % 2), range(120)))
     ids = [reply["id"] for status, reply in replies if status == 201]
     assert len(ids) == 40, len(ids)
     for status, reply in replies:
@@ -30,7 +26,7 @@ with server(PORT), server(PORT + 1), ThreadPoolExecutor(24) as pool:
             return call("POST", f"/batches/{batch}/delay", {"weeks": 1 + n % 4}, ADMIN, port)
         if n % 29 == 0:
             return call("POST", f"/batches/{batch}/cancel", None, ADMIN, port)
-        return book(n, 2 + n % 5)
+        return book(growers[n % 4], zone, crop, 100, 2 + n % 5, port)
 
     for status, reply in pool.map(act, range(300)):
         assert status in (200, 201) or reply.get("code") in ("zone_full", "batch_cancelled"), reply

@@ -3,7 +3,7 @@
 import time
 from concurrent.futures import ThreadPoolExecutor
 
-from service import ADMIN, PORT, call, must, new_zone, server, week
+from service import ADMIN, PORT, book, call, must, new_zone, server
 
 
 def new_account(name, role):
@@ -27,12 +27,11 @@ with server(PORT), server(PORT + 1), ThreadPoolExecutor(16) as pool:
 
     for turn in range(30):
         zone = new_zone(f"zone {turn}", [100])
-        batch = {"zone_id": zone, "crop_id": crop, "pots": 1, "start_week": week(2)}
         meg = issue(meg_id, ADMIN)
         kept = {grower: issue(grower, meg) for grower in booking + from_max}
 
-        def send(path, body, token):
-            return pool.submit(call, "POST", path, body, token, PORT + 1)
+        def ask_for_token(account, by):
+            return pool.submit(call, "POST", f"/accounts/{account}/token", None, by, PORT + 1)
 
         def listed():
             return sorted(item["id"] for item in must("GET", f"/batches?zone_id={zone}")["items"])
@@ -43,9 +42,9 @@ with server(PORT), server(PORT + 1), ThreadPoolExecutor(16) as pool:
             return listed()
 
         revocation = pool.submit(revoke)
-        by_meg = [send(f"/accounts/{grower}/token", None, meg) for grower in from_meg]
-        bookings = [send("/batches", batch, kept[grower]) for grower in booking * 2]
-        by_max = [send(f"/accounts/{grower}/token", None, max_token) for grower in from_max]
+        by_meg = [ask_for_token(grower, meg) for grower in from_meg]
+        bookings = [pool.submit(book, kept[grower], zone, crop, 1, 2, PORT + 1) for grower in booking * 2]
+        by_max = [ask_for_token(grower, max_token) for grower in from_max]
 
         replies = [sent.result() for sent in bookings]
         assert all(status in (201, 401) for status, _ in replies), replies

@@ -34,10 +34,20 @@ def call(method, path, body=None, token=ADMIN, port=PORT):
         return reply.status, json.loads(text) if text.startswith(b"{") else text
 
 
-def must(method, path, body=None, **options):
-    status, reply = call(method, path, body, **options)
-    assert status < 300, (method, path, status, reply)
+def accepted(answer):
+    status, reply = answer
+    assert status < 300, answer
     return reply
+
+
+def must(method, path, body=None, **options):
+    return accepted(call(method, path, body, **options))
+
+
+def book(token, zone, crop, pots, start, port=PORT, **fields):
+    """Books a batch from `start` weeks ahead. The other fields are `age_weeks` and `moves`."""
+    batch = {"zone_id": zone, "crop_id": crop, "pots": pots, "start_week": week(start), **fields}
+    return call("POST", "/batches", batch, token, port)
 
 
 def new_grower(name, issuer=ADMIN):
