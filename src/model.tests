@@ -1,0 +1,502 @@
+// A plain model of the whole service. It makes each change to a copy of the greenhouse, and then
+// adds up every week. It shares no code with the service. Its weeks count from the start of 2027,
+// and no list of actions reaches week 100.
+import json
+import server/scenarios { Reply, TestClient }
+import ./helpers {
+  SentMove, all_rows, book, delete_closure, is_refused, new_crop, new_person, new_zone,
+  overflows_zone, post_bench, post_delay, post_moves, put_closure, skip_weeks, weeks_of,
+  with_server, zones_of,
+}
+
+with scenarios
+
+// Each of these is added to the service in this order, after the admin, which gives it its id.
+// meg is a manager.
+table Person | id: Int {
+  ann        | 2
+  bo         | 3
+  meg        | 4
+}
+
+table Zone | id: Int {
+  north    | 1
+  south    | 2
+}
+
+table Crop | id: Int {
+  fern     | 1
+  ivy      | 2
+  sage     | 3
+}
+
+const schedules: List<List<Int>> = [[1, 2, 4], [3], [2, 3, 1, 1]]
+
+data Bench { id: Int, zone: Zone, area: Int, closed_weeks: List<Int> = [] }
+data Stay { week: Int, zone: Zone, area: Int }
+
+// `life` is every week that was planned for it, including any that a cancellation has freed.
+data Batch { id: Int, grower: Person, life: List<Stay>, cancelled_in: Int? = none }
+
+data Model {
+  now: Int = 9,
+  schedules: List<List<Int>>,
+  benches: List<Bench>,
+  batches: List<Batch> = [],
+}
+
+fn name_of(week: Int) -> Text {
+  if week <= 52 { "2027-W{week.zero_pad(2)}" } else { "2028-W{(week - 52).zero_pad(2)}" }
+}
+
+fn Batch.stays(self) -> List<Stay> { @life.filter(stay => stay.week < (@cancelled_in else 100)) }
+
+fn Batch.area_in(self, zone: Zone, week: Int) -> Int {
+  @stays().filter(s => (s.zone, s.week) == (zone, week)).sum(s => s.area)
+}
+
+fn Batch.last_week(self) -> Int { @life[@life.size - 1].week }
+
+fn Batch.delayed(self, now: Int, weeks: Int) -> Batch {
+  life = @life.flat_map(stay => {
+    if stay.week < now { return [stay] }
+    first = if stay.week == now { stay.week } else { stay.week + weeks }
+    List.filled_by(stay.week + weeks + 1 - first, n => Stay { ..stay, week: first + n })
+  })
+
+  Batch { ..self, life }
+}
+
+fn Batch.is_listed_in(self, zone: Zone) -> Bool {
+  @life[0].zone == zone or @stays().any(stay => stay.zone == zone)
+}
+
+data Move { week: Int, zone: Zone }
+
+fn sent(moves: [Move]) -> List<SentMove> {
+  moves.map(move => SentMove { week: name_of(move.week), zone_id: move.zone.id })
+}
+
+// Makes the moves one at a time, or returns the code with which they're refused.
+fn Batch.make_moves(edit self, now: Int, moves: [Move]) -> Text? {
+  if moves.any(move => move.week < now) { return "week_passed" }
+  var previous = 0
+  for move in moves {
+    if move.week <= previous or not @life.any(stay => stay.week == move.week) { return "bad_move" }
+    previous = move.week
+    for edit stay in @life {
+      if stay.week >= move.week { stay.zone = move.zone }
+    }
+  }
+
+  none
+}
+
+// Returns the code with which a move, a delay or a cancellation is refused, if it's too late for
+// one.
+fn Batch.why_over(self, now: Int) -> Text? {
+  if @cancelled_in is not none { return "batch_cancelled" }
+  if @last_week() < now { "batch_finished" } else { none }
+}
+
+fn Model.capacity(self, zone: Zone, week: Int) -> Int {
+  @benches
+    .filter(bench => bench.zone == zone and not bench.closed_weeks.has(week))
+    .sum(bench => bench.area)
+}
+
+fn Model.benches_in(self, zone: Zone) -> List<Bench> {
+  @benches.filter(bench => bench.zone == zone)
+}
+
+fn Model.set_closed_weeks(edit self, id: Int, weeks: [Int]) {
+  for edit bench in @benches {
+    if bench.id == id { bench.closed_weeks = weeks }
+  }
+}
+
+fn Model.used(self, zone: Zone, week: Int) -> Int {
+  @batches.sum(batch => batch.area_in(zone, week))
+}
+
+fn Model.weeks_from(self, first: Int) -> List<Int> {
+  List.filled_by(100 - first, ahead => first + ahead)
+}
+
+// Takes on a change if it fits, and expects the service to have done the same.
+fn Model.settle(edit self, take changed: Model, reply: Reply) {
+  for week in changed.weeks_from(@now) {
+    for zone in Zone.all {
+      (needed, capacity) = (changed.used(zone, week), changed.capacity(zone, week))
+      if needed > capacity {
+        expect overflows_zone(reply, zone.id, name_of(week), needed, of: capacity)
+        return
+      }
+    }
+  }
+
+  expect reply.status() < 300
+  self = changed
+}
+
+type Few = Int where 0 <= it <= 2
+
+// Each move's week is a step on from the one before. Most lists ascend, and some don't.
+table Step | weeks: Int {
+  one      | 1
+  two      | 2
+  same     | 0
+}
+
+type Route = List<(Step, Zone)> where it.size <= 3
+
+fn moves_along(route: Route, from: Int) -> List<Move> {
+  List.filled_by(route.size, at => Move {
+    week: from + route[..at + 1].sum(leg => leg.0.weeks),
+    zone: route[at].1,
+  })
+}
+
+// A batch is named by how many have been accepted since, and a bench by its place in its zone's
+// list.
+type Action =
+  | reserve(by: Person, zone: Zone, crop: Crop, pots: Few, wait: Few, age: Few, route: Route)
+  | move(by: Person, batch: Few, wait: Few, route: Route)
+  | delay(batch: Few, weeks: Few)
+  | cancel(by: Person, batch: Few)
+  | add_bench(Zone)
+  | remove_bench(Zone)
+  | close_bench(zone: Zone, bench: Few, wait: Few, more_weeks: Few)
+  | reopen_bench(zone: Zone, bench: Few)
+  | replace_schedule(crop: Crop, schedule: Few)
+  | next_week
+
+// Takes an action in both the service and the model. It returns the reply, if it made a request.
+fn Model.act(edit self, clients: [TestClient], step: Int, action: Action) -> Reply? {
+  var changed = copy self
+  manager = clients[Int(Person.meg)]
+  reply = match action {
+    :reserve(by, zone, crop, few, wait, age, route) => {
+      (pots, first, schedule) = (few + 1, @now + wait, @schedules[Int(crop)])
+      moves = moves_along(route, first)
+      booked = book(clients[Int(by)], zone.id, crop.id, pots, name_of(first), age, sent(moves))
+
+      // The plants live out their whole schedule, which began `age` weeks before the booking does.
+      whole_life = List.filled_by(schedule.size, weeks_old => Stay {
+        week: first - age + weeks_old,
+        zone,
+        area: pots * schedule[weeks_old],
+      })
+
+      var batch = Batch {
+        id: if booked.status() == 201 { booked.int_at("id") } else { 0 },
+        grower: by,
+        life: whole_life.filter(stay => stay.week >= first),
+      }
+
+      if batch.life.is_empty() {
+        expect is_refused(booked, 400, "bad_age")
+        return booked
+      }
+
+      if moves.any(move => move.week == first) or batch.make_moves(@now, moves) is not none {
+        expect is_refused(booked, 400, "bad_move")
+        return booked
+      }
+
+      changed.batches.push(batch)
+      booked
+    }
+    :move(by, back, wait, route) => {
+      edit batch = changed.batches.get(@batches.size - 1 - back) else return none
+      moves = moves_along(route, @now - 1 + wait)
+      moved = post_moves(clients[Int(by)], batch.id, sent(moves))
+      if by != batch.grower and by != :meg {
+        expect moved.status() == 403
+        return moved
+      }
+
+      if batch.why_over(@now) is some(code) {
+        expect is_refused(moved, 409, code)
+        return moved
+      }
+
+      refusal: Text? = if moves.is_empty() { "bad_move" } else { batch.make_moves(@now, moves) }
+      if refusal is some(code) {
+        expect is_refused(moved, 400, code)
+        return moved
+      }
+
+      moved
+    }
+    :delay(back, few) => {
+      edit batch = changed.batches.get(@batches.size - 1 - back) else return none
+      delayed = post_delay(manager, batch.id, few + 1)
+      if batch.why_over(@now) is some(code) {
+        expect is_refused(delayed, 409, code)
+        return delayed
+      }
+
+      batch = batch.delayed(@now, few + 1)
+      delayed
+    }
+    :cancel(by, back) => {
+      edit batch = changed.batches.get(@batches.size - 1 - back) else return none
+      cancelled = clients[Int(by)].post("/batches/{batch.id}/cancel", "")
+      if by != batch.grower and by != :meg {
+        expect cancelled.status() == 403
+        return cancelled
+      }
+
+      if batch.why_over(@now) is some(code) {
+        expect is_refused(cancelled, 409, code)
+        return cancelled
+      }
+
+      batch.cancelled_in = @now
+      cancelled
+    }
+    :add_bench(zone) => {
+      added = post_bench(manager, zone.id, "added {step}", 4)
+      changed.benches.push(Bench { id: added.int_at("id"), zone, area: 4 })
+      added
+    }
+    :remove_bench(zone) => {
+      at = try @benches.find_last_where(bench => bench.zone == zone)
+      manager.delete("/zones/{zone.id}/benches/{changed.benches.remove(at).id}")
+    }
+    :close_bench(zone, which, wait, more_weeks) => {
+      (bench, first) = (try @benches_in(zone).get(which), @now + wait)
+      closed = put_closure(manager, zone.id, bench.id, name_of(first), name_of(first + more_weeks))
+      if bench.closed_weeks.has(@now) and first > @now {
+        expect is_refused(closed, 409, "closure_under_way")
+        return closed
+      }
+
+      changed.set_closed_weeks(bench.id, List.filled_by(more_weeks + 1, n => first + n))
+      closed
+    }
+    :reopen_bench(zone, which) => {
+      id = (try @benches_in(zone).get(which)).id
+      changed.set_closed_weeks(id, [])
+      delete_closure(manager, zone.id, id)
+    }
+    :replace_schedule(crop, which) => {
+      changed.schedules[Int(crop)] = schedules[which]
+      body = json.object().put("cm2_per_pot", schedules[which]).finish()
+      manager.put("/crops/{crop.id}/schedule", body)
+    }
+    :next_week => {
+      skip_weeks(1)
+      @now += 1
+      return none
+    }
+  }
+
+  @settle(changed, reply)
+  reply
+}
+
+fn Model.has_closed_bench(self, zone: Zone, week: Int) -> Bool {
+  @benches_in(zone).any(bench => bench.closed_weeks.has(week))
+}
+
+fn Model.expect_forecast(self, seen: Reply, first: Int, last: Int = 99) {
+  for zone in Zone.all {
+    weeks = @weeks_from(first)
+      .filter(week => week <= last and (@used(zone, week) > 0 or @has_closed_bench(zone, week)))
+      .sorted_by(week => @capacity(zone, week) - @used(zone, week))
+    tightest = "items.{Int(zone)}.tightest_weeks"
+    expect seen.int_at("{tightest}.size") == min(weeks.size, 3)
+    for rank, week in weeks.first_items(3) {
+      at = "{tightest}.{rank}"
+      expect seen.text_at("{at}.week") == name_of(week)
+      expect seen.int_at("{at}.capacity_cm2") == @capacity(zone, week)
+      expect seen.int_at("{at}.free_cm2") == @capacity(zone, week) - @used(zone, week)
+      expect seen.int_at("{at}.reserved_cm2") == @used(zone, week)
+      holders = @batches
+        .filter(batch => batch.area_in(zone, week) > 0)
+        .sorted_by(batch => (-batch.area_in(zone, week), -batch.id))
+      expect seen.int_at("{at}.batches.items.size") == holders.size
+      for n, batch in holders {
+        expect seen.int_at("{at}.batches.items.{n}.batch_id") == batch.id
+        expect seen.text_at("{at}.batches.items.{n}.grower") == batch.grower.name
+        expect seen.int_at("{at}.batches.items.{n}.area_cm2") == batch.area_in(zone, week)
+      }
+    }
+  }
+}
+
+fn Model.expect_benches(self, seen: Reply, zone: Zone) {
+  for at, bench in @benches_in(zone) {
+    if bench.closed_weeks.last() is some(last) and last >= @now {
+      expect seen.text_at("items.{at}.closure.from") == name_of(bench.closed_weeks[0])
+      expect seen.text_at("items.{at}.closure.to") == name_of(last)
+    } else {
+      expect not seen.json_at("items.{at}").contains("closure")
+    }
+  }
+}
+
+fn Batch.expect_shown(self, seen: Reply) {
+  expect (seen.int_at("grower_id"), seen.int_at("zone_id")) == (@grower.id, @life[0].zone.id)
+  expect weeks_of(seen) == @stays().map(stay => "{name_of(stay.week)}={stay.area}").join(" ")
+  expect zones_of(seen) == @stays().map(stay => stay.zone.id)
+  expect seen.text_at("start_week") == name_of(@life[0].week)
+  expect seen.text_at("last_week") == name_of(@last_week())
+  expect seen.json_at("is_cancelled") == "{@cancelled_in is not none}"
+}
+
+// Returns the status of each action's request, if it made one.
+fn follow(actions: [Action]) -> List<Int?> {
+  clients = [new_person("ann"), new_person("bo"), new_person("meg", "manager")]
+  _ = (new_zone("North", [8, 4, 4]), new_zone("South", [6, 4]))
+  for crop in Crop.all { _ = new_crop(crop.name, schedules[Int(crop)]) }
+  var model = Model {
+    schedules,
+    benches: [
+      Bench { id: 1, zone: :north, area: 8 },
+      Bench { id: 2, zone: :north, area: 4 },
+      Bench { id: 3, zone: :north, area: 4 },
+      Bench { id: 4, zone: :south, area: 6 },
+      Bench { id: 5, zone: :south, area: 4 },
+    ],
+  }
+
+  var statuses = List<Int?>()
+  for step, action in actions {
+    (rows_before, batches_before) = (all_rows(), copy model.batches)
+    status = model.act(clients, step, action)?.status()
+    if status is some(400..=599) { expect all_rows() == rows_before }
+    statuses.push(status)
+
+    model.expect_forecast(clients[0].get("/forecast?top=3"), model.now)
+    for batch in model.batches.filter(batch => not batches_before.has(batch)) {
+      batch.expect_shown(clients[0].get("/batches/{batch.id}"))
+    }
+  }
+
+  for batch in model.batches { batch.expect_shown(clients[1].get("/batches/{batch.id}")) }
+  for zone in Zone.all {
+    model.expect_benches(clients[1].get("/zones/{zone.id}/benches"), zone)
+    listed = clients[1].get("/batches?zone_id={zone.id}&limit=100")
+    expect List.filled_by(listed.int_at("items.size"), at => listed.int_at("items.{at}.id"))
+      == model.batches.filter(batch => batch.is_listed_in(zone)).map(batch => batch.id)
+  }
+
+  later = model.now + 1
+  model.expect_forecast(clients[1].get("/forecast?top=3&from={name_of(later)}"), later)
+  model.expect_forecast(clients[1].get("/forecast?top=3&to={name_of(later)}"), model.now, later)
+  statuses
+}
+
+type Actions = List<Action> where it.size <= 20
+
+test "the service agrees with a plain model" (actions: Actions) {
+  set_time_limit(5m)
+
+  // Three batches are there from the start, so that few actions have nothing to act on.
+  first: List<Action> = [
+    :reserve(:ann, :north, :fern, 1, 0, 0, []),
+    :reserve(:bo, :south, :fern, 1, 1, 0, []),
+    :reserve(:bo, :north, :sage, 1, 2, 0, [(:two, :south)]),
+  ]
+  with_server(() => { _ = follow(first + actions) })
+}
+
+// Generated lists are mostly short, so this one takes batches through their whole lives, and meets
+// each kind of refusal.
+test "the service agrees with the model through a season" {
+  season: List<(Action, Int?)> = [
+    (:reserve(:ann, :north, :fern, 2, 0, 0, []), 201),
+    (:reserve(:bo, :south, :fern, 1, 0, 0, []), 201),
+    (:reserve(:meg, :south, :ivy, 0, 2, 0, []), 409),
+    (:reserve(:meg, :north, :ivy, 0, 2, 0, []), 201),
+    (:remove_bench(:north), 409),
+    (:cancel(:ann, 1), 403),
+    (:cancel(:bo, 2), 403),
+    (:replace_schedule(:fern, 2), 200),
+    (:next_week, none),
+    (:delay(2, 0), 200),
+    (:remove_bench(:north), 204),
+    (:delay(0, 0), 409),
+    (:add_bench(:north), 201),
+    (:delay(0, 0), 200),
+    (:delay(1, 1), 200),
+    (:reserve(:bo, :north, :fern, 0, 0, 0, []), 201),
+    (:next_week, none),
+    (:cancel(:meg, 2), 200),
+    (:cancel(:bo, 2), 409),
+    (:remove_bench(:south), 204),
+    (:remove_bench(:south), 204),
+    (:reserve(:ann, :south, :ivy, 0, 0, 0, []), 409),
+    (:next_week, none),
+    (:next_week, none),
+    (:delay(1, 0), 409),
+    (:cancel(:bo, 0), 200),
+  ]
+  with_server(() => {
+    expect follow(season.map(step => step.0)) == season.map(step => step.1)
+  })
+}
+
+test "the service agrees with the model through a season of moves" {
+  season: List<(Action, Int?)> = [
+    (:reserve(:ann, :south, :fern, 2, 1, 0, []), 409),
+    (:reserve(:ann, :south, :fern, 2, 1, 0, [(:same, :north)]), 400),
+    (:reserve(:ann, :south, :fern, 2, 1, 0, [(:two, :north)]), 201),
+    (:reserve(:bo, :south, :fern, 2, 1, 0, [(:two, :north)]), 409),
+    (:reserve(:bo, :north, :sage, 1, 0, 0, [(:one, :south), (:two, :north)]), 201),
+    (:move(:ann, 0, 0, [(:one, :south)]), 403),
+    (:move(:bo, 0, 0, [(:same, :south)]), 400),
+    (:move(:bo, 0, 0, [(:one, :south)]), 200),
+    (:move(:ann, 1, 2, [(:two, :south)]), 409),
+    (:delay(0, 0), 409),
+    (:delay(1, 0), 200),
+    (:move(:ann, 1, 1, [(:one, :north)]), 400),
+    (:move(:meg, 1, 2, [(:one, :north), (:one, :south), (:one, :north)]), 200),
+    (:next_week, none),
+    (:delay(0, 0), 200),
+    (:move(:bo, 0, 0, [(:one, :north), (:two, :south)]), 200),
+    (:next_week, none),
+    (:remove_bench(:south), 409),
+    (:cancel(:ann, 1), 200),
+    (:move(:ann, 1, 0, [(:one, :south)]), 409),
+    (:remove_bench(:south), 204),
+  ]
+  with_server(() => {
+    expect follow(season.map(step => step.0)) == season.map(step => step.1)
+  })
+}
+
+test "the service agrees with the model through a season of closures" {
+  season: List<(Action, Int?)> = [
+    (:reserve(:ann, :north, :fern, 2, 0, 0, []), 201),
+    (:close_bench(:north, 0, 0, 2), 409),
+    (:close_bench(:north, 0, 0, 1), 200),
+    (:close_bench(:north, 1, 1, 0), 409),
+    (:close_bench(:north, 1, 0, 0), 200),
+    (:close_bench(:north, 0, 1, 0), 409),
+    (:close_bench(:north, 2, 2, 2), 200),
+    (:close_bench(:south, 0, 1, 1), 200),
+    (:move(:ann, 0, 1, [(:one, :south), (:one, :north)]), 409),
+    (:reserve(:bo, :north, :ivy, 0, 2, 0, []), 409),
+    (:remove_bench(:north), 409),
+    (:next_week, none),
+    (:delay(0, 0), 200),
+    (:close_bench(:north, 0, 0, 1), 409),
+    (:reopen_bench(:north, 2), 204),
+    (:close_bench(:north, 0, 0, 1), 200),
+    (:add_bench(:north), 201),
+    (:close_bench(:north, 2, 0, 2), 200),
+    (:remove_bench(:north), 409),
+    (:next_week, none),
+    (:next_week, none),
+    (:remove_bench(:north), 204),
+    (:remove_bench(:north), 204),
+    (:close_bench(:south, 1, 0, 0), 200),
+  ]
+  with_server(() => {
+    expect follow(season.map(step => step.0)) == season.map(step => step.1)
+  })
+}
