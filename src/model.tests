@@ -39,6 +39,7 @@ data Stay { week: Int, zone: Zone, area: Int }
 data Batch { id: Int, grower: Person, life: List<Stay>, cancelled_in: Int? = none }
 
 data Model {
+  clients: List<TestClient>,
   now: Int = 9,
   schedules: List<List<Int>>,
   benches: List<Bench>,
@@ -99,6 +100,8 @@ fn Batch.why_over(self, now: Int) -> Text? {
   if @last_week() < now { "batch_finished" } else { none }
 }
 
+fn Model.client(self, person: Person) -> TestClient { @clients[Int(person)] }
+
 fn Model.capacity(self, zone: Zone, week: Int) -> Int {
   @benches
     .filter(bench => bench.zone == zone and not bench.closed_weeks.has(week))
@@ -109,10 +112,13 @@ fn Model.benches_in(self, zone: Zone) -> List<Bench> {
   @benches.filter(bench => bench.zone == zone)
 }
 
-fn Model.set_closed_weeks(edit self, id: Int, weeks: [Int]) {
-  for edit bench in @benches {
+fn Model.with_closed_weeks(self, id: Int, weeks: [Int]) -> Model {
+  var changed = copy self
+  for edit bench in changed.benches {
     if bench.id == id { bench.closed_weeks = weeks }
   }
+
+  changed
 }
 
 fn Model.used(self, zone: Zone, week: Int) -> Int {
@@ -123,20 +129,32 @@ fn Model.weeks_from(self, first: Int) -> List<Int> {
   List.filled_by(100 - first, ahead => first + ahead)
 }
 
-// Takes on a change if it fits, and expects the service to have done the same.
-fn Model.settle(edit self, take changed: Model, reply: Reply) {
+// Takes on a change if it fits, and expects the service to have done the same. Returns its reply.
+fn Model.settle(edit self, take changed: Model, reply: Reply) -> Reply {
   for week in changed.weeks_from(@now) {
     for zone in Zone.all {
       (needed, capacity) = (changed.used(zone, week), changed.capacity(zone, week))
       if needed > capacity {
         expect overflows_zone(reply, zone.id, name_of(week), needed, of: capacity)
-        return
+        return reply
       }
     }
   }
 
   expect reply.status() < 300
   self = changed
+  reply
+}
+
+// These two expect the service to have refused a change, which the model then doesn't make.
+fn refused(reply: Reply, status: Int, code: Str) -> Reply {
+  expect is_refused(reply, status, code)
+  reply
+}
+
+fn forbidden(reply: Reply) -> Reply {
+  expect reply.status() == 403
+  reply
 }
 
 type Few = Int where 0 <= it <= 2
@@ -172,129 +190,124 @@ type Action =
   | next_week
 
 // Takes an action in both the service and the model. It returns the reply, if it made a request.
-fn Model.act(edit self, clients: [TestClient], step: Int, action: Action) -> Reply? {
-  var changed = copy self
-  manager = clients[Int(Person.meg)]
-  reply = match action {
-    :reserve(by, zone, crop, few, wait, age, route) => {
-      (pots, first, schedule) = (few + 1, @now + wait, @schedules[Int(crop)])
-      moves = moves_along(route, first)
-      booked = book(clients[Int(by)], zone.id, crop.id, pots, name_of(first), age, sent(moves))
-
-      // The plants live out their whole schedule, which began `age` weeks before the booking does.
-      whole_life = List.filled_by(schedule.size, weeks_old => Stay {
-        week: first - age + weeks_old,
-        zone,
-        area: pots * schedule[weeks_old],
-      })
-
-      var batch = Batch {
-        id: if booked.status() == 201 { booked.int_at("id") } else { 0 },
-        grower: by,
-        life: whole_life.filter(stay => stay.week >= first),
-      }
-
-      if batch.life.is_empty() {
-        expect is_refused(booked, 400, "bad_age")
-        return booked
-      }
-
-      if moves.any(move => move.week == first) or batch.make_moves(@now, moves) is not none {
-        expect is_refused(booked, 400, "bad_move")
-        return booked
-      }
-
-      changed.batches.push(batch)
-      booked
-    }
-    :move(by, back, wait, route) => {
-      edit batch = changed.batches.get(@batches.size - 1 - back) else return none
-      moves = moves_along(route, @now - 1 + wait)
-      moved = post_moves(clients[Int(by)], batch.id, sent(moves))
-      if by != batch.grower and by != :meg {
-        expect moved.status() == 403
-        return moved
-      }
-
-      if batch.why_over(@now) is some(code) {
-        expect is_refused(moved, 409, code)
-        return moved
-      }
-
-      refusal: Text? = if moves.is_empty() { "bad_move" } else { batch.make_moves(@now, moves) }
-      if refusal is some(code) {
-        expect is_refused(moved, 400, code)
-        return moved
-      }
-
-      moved
-    }
-    :delay(back, few) => {
-      edit batch = changed.batches.get(@batches.size - 1 - back) else return none
-      delayed = post_delay(manager, batch.id, few + 1)
-      if batch.why_over(@now) is some(code) {
-        expect is_refused(delayed, 409, code)
-        return delayed
-      }
-
-      batch = batch.delayed(@now, few + 1)
-      delayed
-    }
-    :cancel(by, back) => {
-      edit batch = changed.batches.get(@batches.size - 1 - back) else return none
-      cancelled = clients[Int(by)].post("/batches/{batch.id}/cancel", "")
-      if by != batch.grower and by != :meg {
-        expect cancelled.status() == 403
-        return cancelled
-      }
-
-      if batch.why_over(@now) is some(code) {
-        expect is_refused(cancelled, 409, code)
-        return cancelled
-      }
-
-      batch.cancelled_in = @now
-      cancelled
-    }
-    :add_bench(zone) => {
-      added = post_bench(manager, zone.id, "added {step}", 4)
-      changed.benches.push(Bench { id: added.int_at("id"), zone, area: 4 })
-      added
-    }
-    :remove_bench(zone) => {
-      at = try @benches.find_last_where(bench => bench.zone == zone)
-      manager.delete("/zones/{zone.id}/benches/{changed.benches.remove(at).id}")
-    }
-    :close_bench(zone, which, wait, more_weeks) => {
-      (bench, first) = (try @benches_in(zone).get(which), @now + wait)
-      closed = put_closure(manager, zone.id, bench.id, name_of(first), name_of(first + more_weeks))
-      if bench.closed_weeks.has(@now) and first > @now {
-        expect is_refused(closed, 409, "closure_under_way")
-        return closed
-      }
-
-      changed.set_closed_weeks(bench.id, List.filled_by(more_weeks + 1, n => first + n))
-      closed
-    }
-    :reopen_bench(zone, which) => {
-      id = (try @benches_in(zone).get(which)).id
-      changed.set_closed_weeks(id, [])
-      delete_closure(manager, zone.id, id)
-    }
-    :replace_schedule(crop, which) => {
-      changed.schedules[Int(crop)] = schedules[which]
-      body = json.object().put("cm2_per_pot", schedules[which]).finish()
-      manager.put("/crops/{crop.id}/schedule", body)
-    }
+fn Model.act(edit self, step: Int, action: Action) -> Reply? {
+  match action {
+    :reserve(by, zone, crop, few, wait, age, route) =>
+      @reserve(by, zone, crop, few + 1, wait, age, route)
+    :move(by, back, wait, route) => @move(by, back, moves_along(route, @now - 1 + wait))
+    :delay(back, few) => @delay(back, few + 1)
+    :cancel(by, back) => @cancel(by, back)
+    :add_bench(zone) => @add_bench(zone, name: "added {step}")
+    :remove_bench(zone) => @remove_last_bench(zone)
+    :close_bench(zone, which, wait, more_weeks) =>
+      @close_bench(zone, which, first: @now + wait, weeks: more_weeks + 1)
+    :reopen_bench(zone, which) => @reopen_bench(zone, which)
+    :replace_schedule(crop, which) => @replace_schedule(crop, schedules[which])
     :next_week => {
       skip_weeks(1)
       @now += 1
-      return none
+      none
     }
   }
+}
 
+fn Model.reserve(
+  edit self,
+  by: Person,
+  zone: Zone,
+  crop: Crop,
+  pots: Int,
+  wait: Int,
+  age: Int,
+  route: Route,
+) -> Reply {
+  (first, schedule) = (@now + wait, @schedules[Int(crop)])
+  moves = moves_along(route, first)
+  reply = book(@client(by), zone.id, crop.id, pots, name_of(first), age, sent(moves))
+
+  // The plants live out their whole schedule, which began `age` weeks before the booking does.
+  whole_life = List.filled_by(schedule.size, weeks_old => Stay {
+    week: first - age + weeks_old,
+    zone,
+    area: pots * schedule[weeks_old],
+  })
+
+  var batch = Batch {
+    id: if reply.status() == 201 { reply.int_at("id") } else { 0 },
+    grower: by,
+    life: whole_life.filter(stay => stay.week >= first),
+  }
+
+  if batch.life.is_empty() { return refused(reply, 400, "bad_age") }
+  if moves.any(move => move.week == first) or batch.make_moves(@now, moves) is not none {
+    return refused(reply, 400, "bad_move")
+  }
+
+  @settle(Model { ..self, batches: @batches + [batch] }, reply)
+}
+
+fn Model.move(edit self, by: Person, back: Int, moves: [Move]) -> Reply? {
+  var changed = copy self
+  edit batch = changed.batches.get(@batches.size - 1 - back) else return none
+  reply = post_moves(@client(by), batch.id, sent(moves))
+  if by != batch.grower and by != :meg { return forbidden(reply) }
+  if batch.why_over(@now) is some(code) { return refused(reply, 409, code) }
+  if moves.is_empty() { return refused(reply, 400, "bad_move") }
+  if batch.make_moves(@now, moves) is some(code) { return refused(reply, 400, code) }
   @settle(changed, reply)
-  reply
+}
+
+fn Model.delay(edit self, back: Int, weeks: Int) -> Reply? {
+  var changed = copy self
+  edit batch = changed.batches.get(@batches.size - 1 - back) else return none
+  reply = post_delay(@client(:meg), batch.id, weeks)
+  if batch.why_over(@now) is some(code) { return refused(reply, 409, code) }
+  batch = batch.delayed(@now, weeks)
+  @settle(changed, reply)
+}
+
+fn Model.cancel(edit self, by: Person, back: Int) -> Reply? {
+  var changed = copy self
+  edit batch = changed.batches.get(@batches.size - 1 - back) else return none
+  reply = @client(by).post("/batches/{batch.id}/cancel", "")
+  if by != batch.grower and by != :meg { return forbidden(reply) }
+  if batch.why_over(@now) is some(code) { return refused(reply, 409, code) }
+  batch.cancelled_in = @now
+  @settle(changed, reply)
+}
+
+fn Model.add_bench(edit self, zone: Zone, name: Str) -> Reply {
+  reply = post_bench(@client(:meg), zone.id, name, 4)
+  added = Bench { id: reply.int_at("id"), zone, area: 4 }
+  @settle(Model { ..self, benches: @benches + [added] }, reply)
+}
+
+fn Model.remove_last_bench(edit self, zone: Zone) -> Reply? {
+  var changed = copy self
+  removed = changed.benches.remove(try @benches.find_last_where(bench => bench.zone == zone))
+  @settle(changed, @client(:meg).delete("/zones/{zone.id}/benches/{removed.id}"))
+}
+
+fn Model.close_bench(edit self, zone: Zone, which: Int, first: Int, weeks: Int) -> Reply? {
+  bench = try @benches_in(zone).get(which)
+  reply = put_closure(@client(:meg), zone.id, bench.id, name_of(first), name_of(first + weeks - 1))
+  if bench.closed_weeks.has(@now) and first > @now {
+    return refused(reply, 409, "closure_under_way")
+  }
+
+  @settle(@with_closed_weeks(bench.id, List.filled_by(weeks, n => first + n)), reply)
+}
+
+fn Model.reopen_bench(edit self, zone: Zone, which: Int) -> Reply? {
+  id = (try @benches_in(zone).get(which)).id
+  @settle(@with_closed_weeks(id, []), delete_closure(@client(:meg), zone.id, id))
+}
+
+fn Model.replace_schedule(edit self, crop: Crop, schedule: [Int]) -> Reply {
+  var changed = copy self
+  changed.schedules[Int(crop)] = schedule
+  body = json.object().put("cm2_per_pot", schedule).finish()
+  @settle(changed, @client(:meg).put("/crops/{crop.id}/schedule", body))
 }
 
 fn Model.has_closed_bench(self, zone: Zone, week: Int) -> Bool {
@@ -353,6 +366,7 @@ fn follow(actions: [Action]) -> List<Int?> {
   _ = (new_zone("North", [8, 4, 4]), new_zone("South", [6, 4]))
   for crop in Crop.all { _ = new_crop(crop.name, schedules[Int(crop)]) }
   var model = Model {
+    clients,
     schedules,
     benches: [
       Bench { id: 1, zone: :north, area: 8 },
@@ -366,7 +380,7 @@ fn follow(actions: [Action]) -> List<Int?> {
   var statuses = List<Int?>()
   for step, action in actions {
     (rows_before, batches_before) = (all_rows(), copy model.batches)
-    status = model.act(clients, step, action)?.status()
+    status = model.act(step, action)?.status()
     if status is some(400..=599) { expect all_rows() == rows_before }
     statuses.push(status)
 
