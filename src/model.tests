@@ -157,13 +157,14 @@ fn forbidden(reply: Reply) -> Reply {
   reply
 }
 
-type Few = Int where 0 <= it <= 2
+type ZeroToTwo = Int where 0 <= it <= 2
+type OneToThree = Int where 1 <= it <= 3
 
 // Each move's week is a step on from the one before. Most lists ascend, and some don't.
-table Step | weeks: Int {
-  one      | 1
-  two      | 2
-  same     | 0
+table Step     | weeks: Int {
+  one_week_on  | 1
+  two_weeks_on | 2
+  same_week    | 0
 }
 
 type Route = List<(Step, Zone)> where it.size <= 3
@@ -175,34 +176,55 @@ fn moves_along(route: Route, from: Int) -> List<Move> {
   })
 }
 
-// A batch is named by how many have been accepted since, and a bench by its place in its zone's
-// list.
+// The week that a move's route counts its steps from. A booking's counts from its start.
+table From  | weeks_ahead: Int {
+  last_week | -1
+  this_week | 0
+  next_week | 1
+}
+
+// A batch, among those that have been accepted.
+type WhichBatch = newest | second_newest | third_newest
+
+// A bench, by its place in its zone's list.
+type WhichBench = first | second | third
+
+// `starts_in` is a number of weeks from now. A crop's new schedule is the one that `like` began
+// with. No field has a default, since generated values would then stay too close to it.
 type Action =
-  | reserve(by: Person, zone: Zone, crop: Crop, pots: Few, wait: Few, age: Few, route: Route)
-  | move(by: Person, batch: Few, wait: Few, route: Route)
-  | delay(batch: Few, weeks: Few)
-  | cancel(by: Person, batch: Few)
+  | reserve(
+    by: Person,
+    zone: Zone,
+    crop: Crop,
+    pots: OneToThree,
+    starts_in: ZeroToTwo,
+    age: ZeroToTwo,
+    route: Route,
+  )
+  | move(by: Person, batch: WhichBatch, from: From, route: Route)
+  | delay(batch: WhichBatch, weeks: OneToThree)
+  | cancel(by: Person, batch: WhichBatch)
   | add_bench(Zone)
-  | remove_bench(Zone)
-  | close_bench(zone: Zone, bench: Few, wait: Few, more_weeks: Few)
-  | reopen_bench(zone: Zone, bench: Few)
-  | replace_schedule(crop: Crop, schedule: Few)
+  | remove_last_bench(Zone)
+  | close_bench(zone: Zone, bench: WhichBench, starts_in: ZeroToTwo, weeks: OneToThree)
+  | reopen_bench(zone: Zone, bench: WhichBench)
+  | replace_schedule(crop: Crop, like: Crop)
   | next_week
 
 // Takes an action in both the service and the model. It returns the reply, if it made a request.
 fn Model.act(edit self, step: Int, action: Action) -> Reply? {
   match action {
-    :reserve(by, zone, crop, few, wait, age, route) =>
-      @reserve(by, zone, crop, few + 1, wait, age, route)
-    :move(by, back, wait, route) => @move(by, back, moves_along(route, @now - 1 + wait))
-    :delay(back, few) => @delay(back, few + 1)
-    :cancel(by, back) => @cancel(by, back)
+    :reserve(by, zone, crop, pots, starts_in, age, route) =>
+      @reserve(by, zone, crop, pots, @now + starts_in, age, route)
+    :move(by, batch, from, route) => @move(by, batch, moves_along(route, @now + from.weeks_ahead))
+    :delay(batch, weeks) => @delay(batch, weeks)
+    :cancel(by, batch) => @cancel(by, batch)
     :add_bench(zone) => @add_bench(zone, name: "added {step}")
-    :remove_bench(zone) => @remove_last_bench(zone)
-    :close_bench(zone, which, wait, more_weeks) =>
-      @close_bench(zone, which, first: @now + wait, weeks: more_weeks + 1)
-    :reopen_bench(zone, which) => @reopen_bench(zone, which)
-    :replace_schedule(crop, which) => @replace_schedule(crop, schedules[which])
+    :remove_last_bench(zone) => @remove_last_bench(zone)
+    :close_bench(zone, bench, starts_in, weeks) =>
+      @close_bench(zone, bench, @now + starts_in, weeks)
+    :reopen_bench(zone, bench) => @reopen_bench(zone, bench)
+    :replace_schedule(crop, like) => @replace_schedule(crop, schedules[Int(like)])
     :next_week => {
       skip_weeks(1)
       @now += 1
@@ -211,18 +233,21 @@ fn Model.act(edit self, step: Int, action: Action) -> Reply? {
   }
 }
 
+fn Model.batch(self, which: WhichBatch) -> edit Batch? {
+  @batches.get(@batches.size - 1 - Int(which))
+}
+
 fn Model.reserve(
   edit self,
   by: Person,
   zone: Zone,
   crop: Crop,
   pots: Int,
-  wait: Int,
+  first: Int,
   age: Int,
   route: Route,
 ) -> Reply {
-  (first, schedule) = (@now + wait, @schedules[Int(crop)])
-  moves = moves_along(route, first)
+  (schedule, moves) = (@schedules[Int(crop)], moves_along(route, first))
   reply = book(@client(by), zone.id, crop.id, pots, name_of(first), age, sent(moves))
 
   // The plants live out their whole schedule, which began `age` weeks before the booking does.
@@ -246,9 +271,9 @@ fn Model.reserve(
   @settle(Model { ..self, batches: @batches + [batch] }, reply)
 }
 
-fn Model.move(edit self, by: Person, back: Int, moves: [Move]) -> Reply? {
+fn Model.move(edit self, by: Person, which: WhichBatch, moves: [Move]) -> Reply? {
   var changed = copy self
-  edit batch = changed.batches.get(@batches.size - 1 - back) else return none
+  edit batch = changed.batch(which) else return none
   reply = post_moves(@client(by), batch.id, sent(moves))
   if by != batch.grower and by != :meg { return forbidden(reply) }
   if batch.why_over(@now) is some(code) { return refused(reply, 409, code) }
@@ -257,18 +282,18 @@ fn Model.move(edit self, by: Person, back: Int, moves: [Move]) -> Reply? {
   @settle(changed, reply)
 }
 
-fn Model.delay(edit self, back: Int, weeks: Int) -> Reply? {
+fn Model.delay(edit self, which: WhichBatch, weeks: Int) -> Reply? {
   var changed = copy self
-  edit batch = changed.batches.get(@batches.size - 1 - back) else return none
+  edit batch = changed.batch(which) else return none
   reply = post_delay(@client(:meg), batch.id, weeks)
   if batch.why_over(@now) is some(code) { return refused(reply, 409, code) }
   batch = batch.delayed(@now, weeks)
   @settle(changed, reply)
 }
 
-fn Model.cancel(edit self, by: Person, back: Int) -> Reply? {
+fn Model.cancel(edit self, by: Person, which: WhichBatch) -> Reply? {
   var changed = copy self
-  edit batch = changed.batches.get(@batches.size - 1 - back) else return none
+  edit batch = changed.batch(which) else return none
   reply = @client(by).post("/batches/{batch.id}/cancel", "")
   if by != batch.grower and by != :meg { return forbidden(reply) }
   if batch.why_over(@now) is some(code) { return refused(reply, 409, code) }
@@ -288,8 +313,8 @@ fn Model.remove_last_bench(edit self, zone: Zone) -> Reply? {
   @settle(changed, @client(:meg).delete("/zones/{zone.id}/benches/{removed.id}"))
 }
 
-fn Model.close_bench(edit self, zone: Zone, which: Int, first: Int, weeks: Int) -> Reply? {
-  bench = try @benches_in(zone).get(which)
+fn Model.close_bench(edit self, zone: Zone, which: WhichBench, first: Int, weeks: Int) -> Reply? {
+  bench = try @benches_in(zone).get(Int(which))
   reply = put_closure(@client(:meg), zone.id, bench.id, name_of(first), name_of(first + weeks - 1))
   if bench.closed_weeks.has(@now) and first > @now {
     return refused(reply, 409, "closure_under_way")
@@ -298,8 +323,8 @@ fn Model.close_bench(edit self, zone: Zone, which: Int, first: Int, weeks: Int) 
   @settle(@with_closed_weeks(bench.id, List.filled_by(weeks, n => first + n)), reply)
 }
 
-fn Model.reopen_bench(edit self, zone: Zone, which: Int) -> Reply? {
-  id = (try @benches_in(zone).get(which)).id
+fn Model.reopen_bench(edit self, zone: Zone, which: WhichBench) -> Reply? {
+  id = (try @benches_in(zone).get(Int(which))).id
   @settle(@with_closed_weeks(id, []), delete_closure(@client(:meg), zone.id, id))
 }
 
@@ -411,106 +436,140 @@ test "the service agrees with a plain model" (actions: Actions) {
 
   // Three batches are there from the start, so that few actions have nothing to act on.
   first: List<Action> = [
-    :reserve(:ann, :north, :fern, 1, 0, 0, []),
-    :reserve(:bo, :south, :fern, 1, 1, 0, []),
-    :reserve(:bo, :north, :sage, 1, 2, 0, [(:two, :south)]),
+    :reserve(:ann, :north, :fern, pots: 2, starts_in: 0, age: 0, route: []),
+    :reserve(:bo, :south, :fern, pots: 2, starts_in: 1, age: 0, route: []),
+    :reserve(:bo, :north, :sage, pots: 2, starts_in: 2, age: 0, route: [(:two_weeks_on, :south)]),
   ]
   with_server(() => { _ = follow(first + actions) })
+}
+
+// Each row has the status that its action should get, or none if that makes no request.
+fn expect_season(rows: [(Int?, Action)]) {
+  with_server(() => {
+    expect follow(rows.map(row => row.1)) == rows.map(row => row.0)
+  })
 }
 
 // Generated lists are mostly short, so this one takes batches through their whole lives, and meets
 // each kind of refusal.
 test "the service agrees with the model through a season" {
-  season: List<(Action, Int?)> = [
-    (:reserve(:ann, :north, :fern, 2, 0, 0, []), 201),
-    (:reserve(:bo, :south, :fern, 1, 0, 0, []), 201),
-    (:reserve(:meg, :south, :ivy, 0, 2, 0, []), 409),
-    (:reserve(:meg, :north, :ivy, 0, 2, 0, []), 201),
-    (:remove_bench(:north), 409),
-    (:cancel(:ann, 1), 403),
-    (:cancel(:bo, 2), 403),
-    (:replace_schedule(:fern, 2), 200),
-    (:next_week, none),
-    (:delay(2, 0), 200),
-    (:remove_bench(:north), 204),
-    (:delay(0, 0), 409),
-    (:add_bench(:north), 201),
-    (:delay(0, 0), 200),
-    (:delay(1, 1), 200),
-    (:reserve(:bo, :north, :fern, 0, 0, 0, []), 201),
-    (:next_week, none),
-    (:cancel(:meg, 2), 200),
-    (:cancel(:bo, 2), 409),
-    (:remove_bench(:south), 204),
-    (:remove_bench(:south), 204),
-    (:reserve(:ann, :south, :ivy, 0, 0, 0, []), 409),
-    (:next_week, none),
-    (:next_week, none),
-    (:delay(1, 0), 409),
-    (:cancel(:bo, 0), 200),
-  ]
-  with_server(() => {
-    expect follow(season.map(step => step.0)) == season.map(step => step.1)
-  })
+  expect_season([
+    (201, :reserve(:ann, :north, :fern, pots: 3, starts_in: 0, age: 0, route: [])),
+    (201, :reserve(:bo, :south, :fern, pots: 2, starts_in: 0, age: 0, route: [])),
+    (409, :reserve(:meg, :south, :ivy, pots: 1, starts_in: 2, age: 0, route: [])),
+    (201, :reserve(:meg, :north, :ivy, pots: 1, starts_in: 2, age: 0, route: [])),
+    (409, :remove_last_bench(:north)),
+    (403, :cancel(:ann, :second_newest)),
+    (403, :cancel(:bo, :third_newest)),
+    (200, :replace_schedule(:fern, like: :sage)),
+    (none, :next_week),
+    (200, :delay(:third_newest, weeks: 1)),
+    (204, :remove_last_bench(:north)),
+    (409, :delay(:newest, weeks: 1)),
+    (201, :add_bench(:north)),
+    (200, :delay(:newest, weeks: 1)),
+    (200, :delay(:second_newest, weeks: 2)),
+    (201, :reserve(:bo, :north, :fern, pots: 1, starts_in: 0, age: 0, route: [])),
+    (none, :next_week),
+    (200, :cancel(:meg, :third_newest)),
+    (409, :cancel(:bo, :third_newest)),
+    (204, :remove_last_bench(:south)),
+    (204, :remove_last_bench(:south)),
+    (409, :reserve(:ann, :south, :ivy, pots: 1, starts_in: 0, age: 0, route: [])),
+    (none, :next_week),
+    (none, :next_week),
+    (409, :delay(:second_newest, weeks: 1)),
+    (200, :cancel(:bo, :newest)),
+  ])
 }
 
 test "the service agrees with the model through a season of moves" {
-  season: List<(Action, Int?)> = [
-    (:reserve(:ann, :south, :fern, 2, 1, 0, []), 409),
-    (:reserve(:ann, :south, :fern, 2, 1, 0, [(:same, :north)]), 400),
-    (:reserve(:ann, :south, :fern, 2, 1, 0, [(:two, :north)]), 201),
-    (:reserve(:bo, :south, :fern, 2, 1, 0, [(:two, :north)]), 409),
-    (:reserve(:bo, :north, :sage, 1, 0, 0, [(:one, :south), (:two, :north)]), 201),
-    (:move(:ann, 0, 0, [(:one, :south)]), 403),
-    (:move(:bo, 0, 0, [(:same, :south)]), 400),
-    (:move(:bo, 0, 0, [(:one, :south)]), 200),
-    (:move(:ann, 1, 2, [(:two, :south)]), 409),
-    (:delay(0, 0), 409),
-    (:delay(1, 0), 200),
-    (:move(:ann, 1, 1, [(:one, :north)]), 400),
-    (:move(:meg, 1, 2, [(:one, :north), (:one, :south), (:one, :north)]), 200),
-    (:next_week, none),
-    (:delay(0, 0), 200),
-    (:move(:bo, 0, 0, [(:one, :north), (:two, :south)]), 200),
-    (:next_week, none),
-    (:remove_bench(:south), 409),
-    (:cancel(:ann, 1), 200),
-    (:move(:ann, 1, 0, [(:one, :south)]), 409),
-    (:remove_bench(:south), 204),
-  ]
-  with_server(() => {
-    expect follow(season.map(step => step.0)) == season.map(step => step.1)
-  })
+  expect_season([
+    (409, :reserve(:ann, :south, :fern, pots: 3, starts_in: 1, age: 0, route: [])),
+    (
+      400,
+      :reserve(:ann, :south, :fern, pots: 3, starts_in: 1, age: 0, route: [(:same_week, :north)]),
+    ),
+    (
+      201,
+      :reserve(:ann, :south, :fern, pots: 3, starts_in: 1, age: 0, route: [
+        (:two_weeks_on, :north),
+      ]),
+    ),
+    (
+      409,
+      :reserve(:bo, :south, :fern, pots: 3, starts_in: 1, age: 0, route: [(:two_weeks_on, :north)]),
+    ),
+    (
+      201,
+      :reserve(:bo, :north, :sage, pots: 2, starts_in: 0, age: 0, route: [
+        (:one_week_on, :south),
+        (:two_weeks_on, :north),
+      ]),
+    ),
+    (403, :move(:ann, :newest, from: :last_week, route: [(:one_week_on, :south)])),
+    (400, :move(:bo, :newest, from: :last_week, route: [(:same_week, :south)])),
+    (200, :move(:bo, :newest, from: :last_week, route: [(:one_week_on, :south)])),
+    (409, :move(:ann, :second_newest, from: :next_week, route: [(:two_weeks_on, :south)])),
+    (409, :delay(:newest, weeks: 1)),
+    (200, :delay(:second_newest, weeks: 1)),
+    (400, :move(:ann, :second_newest, from: :this_week, route: [(:one_week_on, :north)])),
+    (
+      200,
+      :move(:meg, :second_newest, from: :next_week, route: [
+        (:one_week_on, :north),
+        (:one_week_on, :south),
+        (:one_week_on, :north),
+      ]),
+    ),
+    (none, :next_week),
+    (200, :delay(:newest, weeks: 1)),
+    (
+      200,
+      :move(:bo, :newest, from: :last_week, route: [
+        (:one_week_on, :north),
+        (:two_weeks_on, :south),
+      ]),
+    ),
+    (none, :next_week),
+    (409, :remove_last_bench(:south)),
+    (200, :cancel(:ann, :second_newest)),
+    (409, :move(:ann, :second_newest, from: :last_week, route: [(:one_week_on, :south)])),
+    (204, :remove_last_bench(:south)),
+  ])
 }
 
 test "the service agrees with the model through a season of closures" {
-  season: List<(Action, Int?)> = [
-    (:reserve(:ann, :north, :fern, 2, 0, 0, []), 201),
-    (:close_bench(:north, 0, 0, 2), 409),
-    (:close_bench(:north, 0, 0, 1), 200),
-    (:close_bench(:north, 1, 1, 0), 409),
-    (:close_bench(:north, 1, 0, 0), 200),
-    (:close_bench(:north, 0, 1, 0), 409),
-    (:close_bench(:north, 2, 2, 2), 200),
-    (:close_bench(:south, 0, 1, 1), 200),
-    (:move(:ann, 0, 1, [(:one, :south), (:one, :north)]), 409),
-    (:reserve(:bo, :north, :ivy, 0, 2, 0, []), 409),
-    (:remove_bench(:north), 409),
-    (:next_week, none),
-    (:delay(0, 0), 200),
-    (:close_bench(:north, 0, 0, 1), 409),
-    (:reopen_bench(:north, 2), 204),
-    (:close_bench(:north, 0, 0, 1), 200),
-    (:add_bench(:north), 201),
-    (:close_bench(:north, 2, 0, 2), 200),
-    (:remove_bench(:north), 409),
-    (:next_week, none),
-    (:next_week, none),
-    (:remove_bench(:north), 204),
-    (:remove_bench(:north), 204),
-    (:close_bench(:south, 1, 0, 0), 200),
-  ]
-  with_server(() => {
-    expect follow(season.map(step => step.0)) == season.map(step => step.1)
-  })
+  expect_season([
+    (201, :reserve(:ann, :north, :fern, pots: 3, starts_in: 0, age: 0, route: [])),
+    (409, :close_bench(:north, :first, starts_in: 0, weeks: 3)),
+    (200, :close_bench(:north, :first, starts_in: 0, weeks: 2)),
+    (409, :close_bench(:north, :second, starts_in: 1, weeks: 1)),
+    (200, :close_bench(:north, :second, starts_in: 0, weeks: 1)),
+    (409, :close_bench(:north, :first, starts_in: 1, weeks: 1)),
+    (200, :close_bench(:north, :third, starts_in: 2, weeks: 3)),
+    (200, :close_bench(:south, :first, starts_in: 1, weeks: 2)),
+    (
+      409,
+      :move(:ann, :newest, from: :this_week, route: [
+        (:one_week_on, :south),
+        (:one_week_on, :north),
+      ]),
+    ),
+    (409, :reserve(:bo, :north, :ivy, pots: 1, starts_in: 2, age: 0, route: [])),
+    (409, :remove_last_bench(:north)),
+    (none, :next_week),
+    (200, :delay(:newest, weeks: 1)),
+    (409, :close_bench(:north, :first, starts_in: 0, weeks: 2)),
+    (204, :reopen_bench(:north, :third)),
+    (200, :close_bench(:north, :first, starts_in: 0, weeks: 2)),
+    (201, :add_bench(:north)),
+    (200, :close_bench(:north, :third, starts_in: 0, weeks: 3)),
+    (409, :remove_last_bench(:north)),
+    (none, :next_week),
+    (none, :next_week),
+    (204, :remove_last_bench(:north)),
+    (204, :remove_last_bench(:north)),
+    (200, :close_bench(:south, :second, starts_in: 0, weeks: 1)),
+  ])
 }
