@@ -142,16 +142,17 @@ test "revoking admin's token ends nothing" {
   })
 }
 
-// The version before had 13 migrations. It issued each of these a token, which is their name twice.
-const older_accounts: Sql = """
+// Before issuers were recorded, admin and each of these was issued a token, which is their name
+// twice.
+const rows_before_issuers: Sql = """
   insert into account (name, role) values ('meg', 'manager'), ('max', 'manager'), ('ann', 'grower');
   update account set token_hash = sha256(convert_to(name || name, 'UTF8'))
   """
 
 fn with_older_token(name: Str) -> TestClient { with_token(name, name.repeat(2)) }
 
-test "admin's token from the version before stops working, and the others go on" {
-  with_older_database(13, older_accounts, () => {
+test "admin's token from before issuers were recorded stops working, and the others go on" {
+  with_older_database(:before_token_issuers, rows_before_issuers, () => {
     expect sign_ins(["admin", "meg", "max", "ann"].map(name => with_older_token(name)))
       == [401, 200, 200, 200]
   })
@@ -239,8 +240,8 @@ test "a manager's list comes in pages" {
   })
 }
 
-test "a token from the version before shows no issuer, and outlasts a manager's revocation" {
-  with_older_database(13, older_accounts, () => {
+test "a token from before issuers were recorded shows no issuer, and outlasts a manager's revocation" {
+  with_older_database(:before_token_issuers, rows_before_issuers, () => {
     expect listed_issuers(admin()) == ["none", "unknown", "unknown", "unknown"]
     expect admin().delete("/accounts/2/token").status() == 204
     expect sign_ins([with_older_token("meg"), with_older_token("ann")]) == [401, 200]
@@ -250,7 +251,7 @@ test "a token from the version before shows no issuer, and outlasts a manager's 
 
 // ## A model of tokens
 // It remembers every token that there has been, since whoever saw one may have kept it. It begins
-// with `older_accounts`, and bob, who has no token.
+// with `rows_before_issuers`, and bob, who has no token.
 table Who | id: Int | is_manager: Bool {
   admin   | 1       | true
   meg     | 2       | true
@@ -259,7 +260,7 @@ table Who | id: Int | is_manager: Bool {
   bob     | 5       | false
 }
 
-// ADMIN_TOKEN and the tokens from the version before have no issuer.
+// ADMIN_TOKEN and the tokens from before issuers were recorded have no issuer.
 data Token { client: TestClient, owner: Who, issuer: Who? = none, works: Bool = true }
 
 // `by` uses the last token that they were given, even if it has ended.
@@ -304,7 +305,7 @@ type Steps = List<Step> where it.size <= 12
 
 test "just the tokens that a plain model expects sign in" (steps: Steps) {
   set_time_limit(5m)
-  with_older_database(13, older_accounts, () => {
+  with_older_database(:before_token_issuers, rows_before_issuers, () => {
     _ = new_account("bob", "grower")
     var tokens: List<Token> = [Token { client: admin(), owner: :admin }]
     for owner in [Who.meg, Who.max, Who.ann] {

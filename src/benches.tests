@@ -336,7 +336,7 @@ const rows_before_closures: Sql = """
   """
 
 test "a bench from before there were closures has none, and can be closed" {
-  with_older_database(18, rows_before_closures, () => {
+  with_older_database(:before_closures, rows_before_closures, () => {
     expect listed(n2) == n2_open and tightest_weeks() == [(week(0), 100_000, 20_000)]
     expect overflows(close(n2, 0, 1), week(0), 80_000, of: 60_000)
     expect close(n2, 1, 1).body == n2_closed(1, 1)

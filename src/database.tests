@@ -169,7 +169,7 @@ test "the database itself refuses a token that outlasts its issuer's" {
 
 // Batches 1 to 3 are as an older build leaves them: whole, cancelled midway, and cancelled before
 // the start.
-const older_rows: Sql = """
+const rows_before_batch_weeks_rule: Sql = """
   insert into zone (name) values ('North');
   insert into bench (zone_id, name, area_cm2) values (1, 'B0', 100);
   insert into crop (name, cm2_per_pot) values ('Fern', array[1, 2]);
@@ -180,7 +180,7 @@ const older_rows: Sql = """
   """
 
 test "the rule about a batch's weeks is added to a database that has batches" {
-  with_older_database(12, older_rows, () => {
+  with_older_database(:before_batch_weeks_rule, rows_before_batch_weeks_rule, () => {
     expect not commits("delete from reservation where week = '2027-W09'")
     expect weeks_of(post_delay(admin(), 1, 1)) == "2027-W08=1 2027-W09=2 2027-W10=2"
   })

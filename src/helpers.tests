@@ -16,11 +16,20 @@ pub fn with_server(scene: fn()) {
   test_db.run(main.main, database.Migrations.steps, settings: ["ADMIN_TOKEN={admin_token}"], scene)
 }
 
-// The database has run only its first migrations, and has these rows. The server runs the rest.
-pub fn with_older_database(migrations: Size, rows: Sql, scene: fn()) {
+// Each older version has the migrations that come before the one that's named beside it. New ones
+// only go at the end, so these counts never change.
+pub table OlderVersion    | migrations: Size {
+  before_batch_weeks_rule | 12  // batch_has_its_weeks
+  before_token_issuers    | 13  // admin_has_no_token
+  before_moves            | 16  // let_batches_move
+  before_closures         | 18  // add_bench_closure
+}
+
+// The database is as that version left it, with these rows. The server runs the later migrations.
+pub fn with_older_database(version: OlderVersion, rows: Sql, scene: fn()) {
   test_db.run(
     main.main,
-    database.Migrations.steps[..migrations],
+    database.Migrations.steps[..version.migrations],
     settings: ["ADMIN_TOKEN={admin_token}"],
     inserts: [rows],
     scene,

@@ -233,7 +233,7 @@ const rows_before_moves: Sql = """
   """
 
 test "a batch from before there were moves keeps its zone, and can be moved" {
-  with_older_database(16, rows_before_moves, () => {
+  with_older_database(:before_moves, rows_before_moves, () => {
     ann = helpers.with_token("ann", admin().post("/accounts/2/token", "").text_at("token"))
     (found, areas) = (ann.get("/batches/1"), [5000, 5000, 11_250, 20_000])
     expect has_areas(found, -1, areas)
