@@ -6,8 +6,9 @@ import server/scenarios { Reply, TestClient, anonymous, wait }
 import server/test_db
 import server/two_worlds
 import ./helpers {
-  admin, all_rows, book, is_refused, lock_zone, new_account, new_crop, new_person, new_zone,
-  while_locked, with_older_database, with_server, with_token,
+  admin, all_rows, book, geranium, is_refused, lock_zone, n2, new_account, new_crop, new_person,
+  new_zone, north_id, put_closure, set_up, south_id, week, while_locked, with_older_database,
+  with_server, with_token,
 }
 
 with scenarios
@@ -347,40 +348,40 @@ test "a manager can't undo their own revocation with a request that they began b
   })
 }
 
+// A request to each route that writes. Each is accepted in the greenhouse of the test below.
 const every_change: List<Text> = [
   `POST /accounts {"name":"eve","role":"manager"}`,
-  `POST /accounts/3/token {}`,
-  `DELETE /accounts/3/token {}`,
-  `POST /zones {"name":"South"}`,
+  `POST /accounts/2/token {}`,
+  `DELETE /accounts/2/token {}`,
+  `POST /zones {"name":"East"}`,
   `POST /zones/1/benches {"name":"B9","area_cm2":5}`,
   `DELETE /zones/1/benches/1 {}`,
+  `PUT /zones/1/benches/2/closure {"from":"2027-W14","to":"2027-W15"}`,
+  `DELETE /zones/1/benches/2/closure {}`,
   `POST /crops {"name":"Ivy","cm2_per_pot":[1]}`,
   `PUT /crops/1/schedule {"cm2_per_pot":[2]}`,
   `POST /batches {"zone_id":1,"crop_id":1,"pots":1,"start_week":"2027-W10"}`,
+  `POST /batches/1/move {"moves":[{"week":"2027-W11","zone_id":1}]}`,
   `POST /batches/1/delay {"weeks":1}`,
   `POST /batches/1/cancel {}`,
 ]
 
 test "no change is made once its token has been revoked or replaced" {
   set_time_limit(5m)
-  ending = each("DELETE", "POST")
+  (request, ending) = (each(every_change), each("DELETE", "POST"))
   with_server(() => {
-    (_, ann) = (new_person("meg", "manager"), new_person("ann"))
-    (zone, crop) = (new_zone("North", [100, 100]), new_crop("Fern", [1]))
-    expect book(ann, zone, crop, 1, "2027-W10").status() == 201
-    for request in every_change {
-      meg = with_token("meg", admin().post("/accounts/2/token", "").text_at("token"))
-      before = all_rows()
-      status = send_slowly(meg, request, () => {
-        expect admin().call(ending, "/accounts/2/token", "").status() < 300
-      })
+    expect book(set_up(), south_id, geranium, 100, week(1)).status() == 201
+    expect put_closure(admin(), north_id, n2, week(3), week(4)).status() == 200
+    meg_id = new_account("meg", "manager")
+    before = all_rows()
+    status = send_slowly(issue(admin(), meg_id), request, () => {
+      expect admin().call(ending, "/accounts/{meg_id}/token", "").status() < 300
+    })
 
-      expect (request, status) == (request, 401) and all_rows() == before
+    expect status == 401 and all_rows() == before
 
-      // The same request is accepted if the token lasts.
-      renewed = with_token("meg", admin().post("/accounts/2/token", "").text_at("token"))
-      expect send_slowly(renewed, request, () => {}) < 300
-    }
+    // The same request is accepted if the token lasts.
+    expect send_slowly(issue(admin(), meg_id), request, () => {}) < 300
   })
 }
 
