@@ -1,9 +1,9 @@
 import tasks
 import server/scenarios { Reply, TestClient, day, move_clock }
 import ./helpers {
-  SentMove, admin, all_rows, book, geranium, has_areas, is_refused, new_crop, new_person, new_zone,
-  north_id, overflows, overflows_zone, post_delay, set_up, skip_weeks, south_id, week, weeks_of,
-  with_server, zones_of,
+  admin, all_rows, book, geranium, has_areas, is_refused, move_to, new_crop, new_person, new_zone,
+  north_id, overflows, overflows_zone, post_delay, post_moves, set_up, skip_weeks, south_id,
+  tightest_weeks, week, weeks_of, with_server, zones_of,
 }
 
 with scenarios
@@ -144,16 +144,28 @@ test "an age has to leave a week of the schedule, and only the weeks left have t
 test "a batch that's booked at an age moves only in the weeks that it has left" {
   with_server(() => {
     ann = set_up()
-    too_late = book(ann, south_id, geranium, 100, week(1), age_weeks: 1, moves: [
-      SentMove { week: week(4), zone_id: north_id },
-    ])
+    too_late =
+      book(ann, south_id, geranium, 100, week(1), age_weeks: 1, moves: [move_to(north_id, 4)])
     expect is_refused(too_late, 400, "bad_move")
 
-    booked = book(ann, south_id, geranium, 100, week(1), age_weeks: 1, moves: [
-      SentMove { week: week(3), zone_id: north_id },
-    ])
+    booked =
+      book(ann, south_id, geranium, 100, week(1), age_weeks: 1, moves: [move_to(north_id, 3)])
     expect has_areas(booked, 1, [10_000, 22_500, 40_000])
     expect zones_of(booked) == [south_id, south_id, north_id]
+  })
+}
+
+test "a batch that's booked at an age with a move is delayed whole, before it starts" {
+  with_server(() => {
+    moves = [move_to(north_id, 2)]
+    expect book(set_up(), south_id, geranium, 100, week(1), age_weeks: 2, moves: moves).status()
+      == 201
+
+    delayed = post_delay(admin(), 1, 2)
+    expect (delayed.text_at("start_week"), delayed.text_at("last_week")) == (week(3), week(4))
+    expect has_areas(delayed, 3, [22_500, 40_000]) and zones_of(delayed) == [south_id, north_id]
+    expect tightest_weeks("zone_id={south_id}") == [(week(3), 100_000, 77_500)]
+    expect tightest_weeks("zone_id={north_id}") == [(week(4), 100_000, 60_000)]
   })
 }
 
@@ -312,5 +324,46 @@ test "a delay doesn't bring back a batch that's cancelled at the same time" {
 
     expect replies[0].status() == 200 or is_refused(replies[0], 409, "batch_cancelled")
     expect replies[1].status() == 200 and weeks_of(ann.get("/batches/1")) == ""
+  })
+}
+
+// ## Requests that are wrong in several ways
+
+fn says(reply: Reply, status: Int, sentence: Str) -> Bool {
+  reply.status() == status and reply.text_at("error") == sentence
+}
+
+test "a booking is refused for its zones, its crop, its age or its reach before its moves' weeks" {
+  with_server(() => {
+    ann = set_up()
+    nowhere = book(ann, south_id, 99, 100, week(-1), moves: [move_to(99, 2)])
+    expect says(nowhere, 404, "no zone has that id")
+    expect says(book(ann, south_id, 99, 100, week(-1)), 404, "no crop has that id")
+
+    backdated = [move_to(north_id, -1)]
+    too_old = book(ann, south_id, geranium, 100, week(1), age_weeks: 4, moves: backdated)
+    expect is_refused(too_old, 400, "bad_age")
+    too_late = book(ann, south_id, geranium, 100, week(518), moves: backdated)
+    expect is_refused(too_late, 400, "too_far_ahead")
+    expect ann.get("/batches").int_at("items.size") == 0
+  })
+}
+
+test "a move is refused for whose batch it is, then its zones, a cancellation and its weeks" {
+  with_server(() => {
+    (ann, bob) = (set_up(), new_person("bob"))
+    expect book(ann, south_id, geranium, 100, week(1)).status() == 201
+    expect post_moves(bob, 1, [move_to(99, -1)]).status() == 403
+    for is_cancelled in [false, true] {
+      if is_cancelled { expect ann.post("/batches/1/cancel", "").status() == 200 }
+      moved = post_moves(bob, 1, [move_to(north_id, 2)])
+      expect says(moved, 403, "only its grower or a manager may move a batch")
+      cancelled = bob.post("/batches/1/cancel", "")
+      expect says(cancelled, 403, "only its grower or a manager may cancel a batch")
+    }
+
+    expect post_moves(ann, 1, [move_to(99, 2)]).status() == 404
+    expect is_refused(post_moves(ann, 1, [move_to(north_id, -1)]), 409, "batch_cancelled")
+    expect is_refused(post_moves(ann, 1, []), 409, "batch_cancelled")
   })
 }

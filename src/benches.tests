@@ -2,9 +2,9 @@ import sql
 import tasks
 import server/scenarios { Reply, TestClient, anonymous }
 import ./helpers {
-  SentMove, admin, all_rows, book, delete_closure, geranium, is_refused, lock_zone, n1, n2,
-  new_crop, new_person, new_zone, north_id, overflows, overflows_zone, post_bench, post_delay,
-  post_moves, put_closure, s1, set_up, skip_weeks, south_id, tightest_weeks, week, while_locked,
+  admin, all_rows, book, delete_closure, geranium, is_refused, lock_zone, move_to, n1, n2, new_crop,
+  new_person, new_zone, north_id, overflows, overflows_zone, post_bench, post_delay, post_moves,
+  put_closure, s1, set_up, skip_weeks, south_id, tightest_weeks, week, while_locked,
   with_older_database, with_server,
 }
 
@@ -172,7 +172,7 @@ test "a move and a delay go by the latest closure, until it's dropped" {
     ann = set_up()
     expect close(n2, 3, 4).status() == 200
     expect book(ann, south_id, geranium, 200, week(1)).status() == 201
-    moves = [SentMove { week: week(3), zone_id: north_id }]
+    moves = [move_to(north_id, 3)]
     expect overflows_zone(post_moves(ann, 1, moves), north_id, week(4), 80_000, of: 60_000)
     expect close(n2, 6, 6).status() == 200
     expect post_moves(ann, 1, moves).status() == 200

@@ -1,6 +1,6 @@
 import server/scenarios
 import ./helpers {
-  admin, book, geranium, n2, new_crop, new_person, new_zone, north_id, put_closure, s1, set_up,
+  admin, book, geranium, n1, n2, new_crop, new_person, new_zone, north_id, put_closure, s1, set_up,
   skip_weeks, south_id, tightest_weeks, week, with_server,
 }
 
@@ -143,6 +143,24 @@ test "a partly closed week is ranked among those with batches, until its bench i
       (week(3), 60_000, 37_500),
       (week(1), 60_000, 50_000),
       (week(2), 60_000, 50_000),
+    ]
+  })
+}
+
+test "a long closure fills the forecast, until one from this week replaces it" {
+  with_server(() => {
+    expect book(set_up(), north_id, geranium, 100, week(1)).status() == 201
+    expect put_closure(admin(), north_id, n1, week(10), week(19)).status() == 200
+    expect tightest_weeks() == List.filled_by(5, n => (week(10 + n), 40_000, 40_000))
+    expect tightest_weeks("top=11")[10..] == [(week(4), 100_000, 60_000)]
+
+    expect put_closure(admin(), north_id, n1, week(0), week(1)).status() == 200
+    expect tightest_weeks() == [
+      (week(1), 40_000, 30_000),
+      (week(0), 40_000, 40_000),
+      (week(4), 100_000, 60_000),
+      (week(3), 100_000, 77_500),
+      (week(2), 100_000, 90_000),
     ]
   })
 }

@@ -220,6 +220,8 @@ pub fn week(number: Int) -> Text {
   "{year}-W{in_year.zero_pad(2)}"
 }
 
+pub fn move_to(zone_id: Int, in_week: Int) -> SentMove { SentMove { week: week(in_week), zone_id } }
+
 pub fn add_geranium() {
   expect new_crop("Geranium", [100, 100, 225, 400]) == geranium
 }

@@ -1,7 +1,8 @@
 import json
-import server/scenarios
+import server/scenarios { anonymous }
 import ./helpers {
-  admin, all_rows, book, geranium, n2, north_id, put_closure, set_up, south_id, week, with_server,
+  admin, all_rows, book, geranium, n2, new_person, north_id, put_closure, set_up, south_id, week,
+  with_server,
 }
 
 with scenarios
@@ -62,6 +63,23 @@ test "a route that takes nothing may be sent an empty object, or a query with no
     for route in Bare.all {
       expect admin().call(route.method, route.path + query, body, body_type).status()
         == route.status
+    }
+  })
+}
+
+test "a route that takes nothing refuses what it's sent after the token and role, and before the rest" {
+  with_server(() => {
+    (ann, bob) = (set_up(), new_person("bob"))
+    expect book(ann, south_id, geranium, 100, week(1)).status() == 201
+    for id in [1, 99] {
+      expect bob.post("/batches/{id}/cancel", `{"pots": 50}`).status() == 400
+    }
+
+    expect anonymous().post("/batches/1/cancel", `{"pots": 50}`).status() == 401
+
+    for path in ["/zones/1/benches/99", "/zones/1/benches/99/closure"] {
+      expect ann.delete("{path}?from={week(3)}").status() == 403
+      expect admin().delete("{path}?from={week(3)}").status() == 400
     }
   })
 }

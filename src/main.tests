@@ -1,4 +1,5 @@
 // Tests of starting the server. model.tests has those of the whole service.
+import codec
 import server/scenarios
 import server/test_db
 import ./helpers { with_token }
@@ -59,4 +60,13 @@ test "whatever character ADMIN_TOKEN has, and wherever, it signs in or the serve
   token = each("{odd}{half}{half}", "{half}{odd}{half}", "{half}{half}{odd}")
   if refusal_of(token) is none { return expect_signs_in(token) }
   expect Int(odd) <= 0x20 or 0x7f <= Int(odd) <= 0x9f
+}
+
+test "an ADMIN_TOKEN that looks encoded signs in only as it's written" {
+  text = "the first manager's token"
+  token = "hex:{codec.hex(text)}"
+  test_db.run(main, database.Migrations.steps, settings: ["ADMIN_TOKEN={token}"], () => {
+    expect with_token("admin", token).get("/zones").status() == 200
+    expect with_token("admin", text).get("/zones").status() == 401
+  })
 }

@@ -3,8 +3,8 @@ import tasks
 import server/scenarios { Reply, TestClient }
 import ./helpers {
   SentMove, add_geranium, admin, all_rows, book, geranium, has_areas, is_refused, lock_zone,
-  new_person, new_zone, overflows_zone, post_delay, post_moves, skip_weeks, tightest_weeks, week,
-  while_locked, with_older_database, with_server, zones_of,
+  move_to, new_person, new_zone, overflows_zone, post_delay, post_moves, skip_weeks, tightest_weeks,
+  week, while_locked, with_older_database, with_server, zones_of,
 }
 
 with scenarios
@@ -20,10 +20,8 @@ fn set_up_warm_and_cool() -> (TestClient, TestClient) {
   (new_person("ann"), new_person("bob"))
 }
 
-fn to(zone_id: Int, in_week: Int) -> SentMove { SentMove { week: week(in_week), zone_id } }
-
 fn plant_warm_then_cool(grower: TestClient, pots: Int) -> Reply {
-  book(grower, warm, geranium, pots, week(1), moves: [to(cool, 3)])
+  book(grower, warm, geranium, pots, week(1), moves: [move_to(cool, 3)])
 }
 
 fn listed_in(zone_id: Int) -> Int {
@@ -72,7 +70,7 @@ test "a delay takes each week's zone along, and the batch waits in this week's" 
     (ann, bob) = set_up_warm_and_cool()
     id = plant_warm_then_cool(ann, 200).int_at("id")
     skip_weeks(2)
-    other = book(bob, warm, geranium, 150, week(3), moves: [to(cool, 5)]).int_at("id")
+    other = book(bob, warm, geranium, 150, week(3), moves: [move_to(cool, 5)]).int_at("id")
     expect overflows_zone(post_delay(admin(), id, 1), warm, week(3), 35_000, of: 30_000)
 
     expect bob.post("/batches/{other}/cancel", "").status() == 200
@@ -92,7 +90,7 @@ test "a batch keeps a bench only where it has weeks left, and a cancelled one ke
     (ann, _) = set_up_warm_and_cool()
     id = plant_warm_then_cool(ann, 200).int_at("id")
     skip_weeks(3)
-    expect is_refused(post_moves(ann, id, [to(cool, 2)]), 400, "week_passed")
+    expect is_refused(post_moves(ann, id, [move_to(cool, 2)]), 400, "week_passed")
     expect admin().delete("/zones/{warm}/benches/1").status() == 204
     expect overflows_zone(admin().delete("/zones/{cool}/benches/2"), cool, week(3), 45_000, of: 0)
 
@@ -100,7 +98,7 @@ test "a batch keeps a bench only where it has weeks left, and a cancelled one ke
     expect has_areas(cancelled, 1, [20_000, 20_000])
     expect zones_of(cancelled) == [warm, warm]
     expect (listed_in(warm), listed_in(cool)) == (1, 0)
-    expect is_refused(post_moves(ann, id, [to(cool, 4)]), 409, "batch_cancelled")
+    expect is_refused(post_moves(ann, id, [move_to(cool, 4)]), 409, "batch_cancelled")
     expect admin().delete("/zones/{cool}/benches/2").status() == 204
   })
 }
@@ -109,23 +107,28 @@ test "a booking's moves ascend through its life after its start, and may name an
   with_server(() => {
     (ann, _) = set_up_warm_and_cool()
     bad: List<List<SentMove>> = [
-      [to(cool, 0)],
-      [to(cool, 1)],
-      [to(cool, 5)],
-      [to(cool, 3), to(warm, 3)],
-      [to(cool, 4), to(warm, 3)],
+      [move_to(cool, 0)],
+      [move_to(cool, 1)],
+      [move_to(cool, 5)],
+      [move_to(cool, 3), move_to(warm, 3)],
+      [move_to(cool, 4), move_to(warm, 3)],
       [SentMove { week: "9999-W51", zone_id: cool }],
     ]
     for moves in bad {
       expect is_refused(book(ann, warm, geranium, 200, week(1), moves: moves), 400, "bad_move")
     }
 
-    backdated = book(ann, warm, geranium, 200, week(1), moves: [to(cool, 5), to(cool, -1)])
+    backdated =
+      book(ann, warm, geranium, 200, week(1), moves: [move_to(cool, 5), move_to(cool, -1)])
     expect is_refused(backdated, 400, "week_passed")
-    expect book(ann, warm, geranium, 200, week(1), moves: [to(99, 3)]).status() == 404
+    expect book(ann, warm, geranium, 200, week(1), moves: [move_to(99, 3)]).status() == 404
     expect ann.get("/batches").int_at("items.size") == 0
 
-    booked = book(ann, warm, geranium, 10, week(1), moves: [to(cool, 2), to(cool, 3), to(warm, 4)])
+    booked = book(ann, warm, geranium, 10, week(1), moves: [
+      move_to(cool, 2),
+      move_to(cool, 3),
+      move_to(warm, 4),
+    ])
     expect booked.status() == 201 and zones_of(booked) == [warm, cool, cool, warm]
     expect listed_in(warm) == 1
   })
@@ -160,8 +163,14 @@ test "its grower or a manager moves a batch, which keeps its areas" {
     id = plant_warm_then_cool(ann, 100).int_at("id")
     expect admin().put("/crops/1/schedule", `{"cm2_per_pot":[1,1]}`).status() == 200
     before = all_rows()
-    expect overflows_zone(post_moves(ann, id, [to(warm, 3)]), warm, week(4), 40_000, of: 30_000)
-    (postponed, areas) = ([to(warm, 3), to(cool, 4)], [10_000, 10_000, 22_500, 40_000])
+    expect overflows_zone(
+      post_moves(ann, id, [move_to(warm, 3)]),
+      warm,
+      week(4),
+      40_000,
+      of: 30_000,
+    )
+    (postponed, areas) = ([move_to(warm, 3), move_to(cool, 4)], [10_000, 10_000, 22_500, 40_000])
     expect post_moves(bob, id, postponed).status() == 403
     expect all_rows() == before
 
@@ -169,7 +178,7 @@ test "its grower or a manager moves a batch, which keeps its areas" {
     expect moved.status() == 200 and has_areas(moved, 1, areas)
     expect zones_of(moved) == [warm, warm, warm, cool]
 
-    whole = post_moves(new_person("meg", "manager"), id, [to(cool, 1)])
+    whole = post_moves(new_person("meg", "manager"), id, [move_to(cool, 1)])
     expect whole.int_at("zone_id") == cool and has_areas(whole, 1, areas)
     expect zones_of(whole) == [cool, cool, cool, cool]
     expect listed_in(warm) == 0 and bob.get("/batches/{id}").body == whole.body
@@ -183,24 +192,28 @@ test "a move needs a real batch and zone, and ascending weeks that the batch has
     before = all_rows()
     bad: List<List<SentMove>> = [
       [],
-      [to(cool, 0)],
-      [to(cool, 5)],
-      [to(cool, 2), to(warm, 2)],
-      [to(cool, 4), to(warm, 3)],
+      [move_to(cool, 0)],
+      [move_to(cool, 5)],
+      [move_to(cool, 2), move_to(warm, 2)],
+      [move_to(cool, 4), move_to(warm, 3)],
     ]
     for moves in bad {
       expect is_refused(post_moves(ann, id, moves), 400, "bad_move")
     }
 
-    expect is_refused(post_moves(ann, id, [to(cool, 5), to(cool, -1)]), 400, "week_passed")
-    expect post_moves(ann, id, [to(cool, 2), to(99, 3)]).status() == 404
-    expect post_moves(ann, 99, [to(cool, 2)]).status() == 404
+    expect is_refused(
+      post_moves(ann, id, [move_to(cool, 5), move_to(cool, -1)]),
+      400,
+      "week_passed",
+    )
+    expect post_moves(ann, id, [move_to(cool, 2), move_to(99, 3)]).status() == 404
+    expect post_moves(ann, 99, [move_to(cool, 2)]).status() == 404
     expect all_rows() == before
 
     skip_weeks(4)
-    expect zones_of(post_moves(ann, id, [to(warm, 4)])) == [warm, warm, cool, warm]
+    expect zones_of(post_moves(ann, id, [move_to(warm, 4)])) == [warm, warm, cool, warm]
     skip_weeks(1)
-    expect is_refused(post_moves(ann, id, [to(cool, 5)]), 409, "batch_finished")
+    expect is_refused(post_moves(ann, id, [move_to(cool, 5)]), 409, "batch_finished")
   })
 }
 
@@ -209,12 +222,12 @@ test "a move that's sent again with its key doesn't undo a later one, and a revo
     (ann, _) = set_up_warm_and_cool()
     id = plant_warm_then_cool(ann, 10).int_at("id")
     keyed = ann.with_header("idempotency-key", "first")
-    first = post_moves(keyed, id, [to(cool, 1)])
-    expect first.status() == 200 and post_moves(ann, id, [to(warm, 1)]).status() == 200
-    expect post_moves(keyed, id, [to(cool, 1)]).body == first.body
+    first = post_moves(keyed, id, [move_to(cool, 1)])
+    expect first.status() == 200 and post_moves(ann, id, [move_to(warm, 1)]).status() == 200
+    expect post_moves(keyed, id, [move_to(cool, 1)]).body == first.body
 
     expect admin().delete("/accounts/2/token").status() == 204
-    expect post_moves(ann, id, [to(cool, 1)]).status() == 401
+    expect post_moves(ann, id, [move_to(cool, 1)]).status() == 401
     expect zones_of(admin().get("/batches/{id}")) == [warm, warm, warm, warm]
   })
 }
@@ -241,7 +254,7 @@ test "a batch from before there were moves keeps its zone, and can be moved" {
     expect tightest_weeks("zone_id={cool}")
       == [(week(2), 100_000, 80_000), (week(1), 100_000, 88_750), (week(0), 100_000, 95_000)]
 
-    moved = post_moves(ann, 1, [to(warm, 0)])
+    moved = post_moves(ann, 1, [move_to(warm, 0)])
     expect moved.int_at("zone_id") == cool and has_areas(moved, -1, areas)
     expect zones_of(moved) == [cool, warm, warm, warm]
   })
@@ -256,7 +269,7 @@ test "when two batches are moved to the last of the space at once, one stays whe
     growers = [ann, bob]
     ids = growers.map(grower => book(grower, cool, geranium, 50, week(1)).int_at("id"))
     replies = simulate(only: [], () => tasks.map_index(2, i => post_moves(growers[i], ids[i], [
-      to(warm, 1),
+      move_to(warm, 1),
     ])))
 
     expect replies.count(reply => reply.status() == 200) == 1
@@ -274,8 +287,8 @@ test "two batches cross the same zones in opposite ways" {
     _ = (book(ann, warm, geranium, 10, week(1)), book(bob, cool, geranium, 10, week(1)))
     zones = while_locked(
       lock_zone(warm),
-      () => zones_of(post_moves(ann, 1, [to(cool, 3)])),
-      () => zones_of(post_moves(bob, 2, [to(warm, 3)])),
+      () => zones_of(post_moves(ann, 1, [move_to(cool, 3)])),
+      () => zones_of(post_moves(bob, 2, [move_to(warm, 3)])),
     )
 
     expect zones.0 == [warm, warm, cool, cool] and zones.1 == [cool, cool, warm, warm]
@@ -288,7 +301,7 @@ test "a delay that waits for a move finds the batch in its new zone" {
     id = book(ann, warm, geranium, 10, week(1)).int_at("id")
     (moved, delayed) = while_locked(
       lock_zone(warm),
-      () => post_moves(ann, id, [to(cool, 1)]),
+      () => post_moves(ann, id, [move_to(cool, 1)]),
       () => post_delay(admin(), id, 1),
     )
 
@@ -305,7 +318,7 @@ test "a move that waits for a cancellation doesn't bring the batch back" {
     (cancelled, moved) = while_locked(
       lock_zone(warm),
       () => admin().post("/batches/{id}/cancel", ""),
-      () => post_moves(ann, id, [to(cool, 1)]),
+      () => post_moves(ann, id, [move_to(cool, 1)]),
     )
 
     expect cancelled.status() == 200 and is_refused(moved, 409, "batch_cancelled")
@@ -319,7 +332,7 @@ test "a move that waits for one zone finds that the other has lost its bench" {
     id = book(ann, warm, geranium, 10, week(1)).int_at("id")
     (moved, removed) = while_locked(
       lock_zone(warm),
-      () => post_moves(ann, id, [to(cool, 2)]),
+      () => post_moves(ann, id, [move_to(cool, 2)]),
       () => admin().delete("/zones/{cool}/benches/2"),
     )
 
@@ -332,7 +345,7 @@ test "whatever fails, a move happens whole or not at all" {
   with_server(() => {
     (ann, _) = set_up_warm_and_cool()
     id = plant_warm_then_cool(ann, 10).int_at("id")
-    reply = simulate(() => post_moves(ann, id, [to(cool, 1), to(warm, 3)]))
+    reply = simulate(() => post_moves(ann, id, [move_to(cool, 1), move_to(warm, 3)]))
 
     batch = ann.get("/batches/{id}")
     zones = zones_of(batch)
