@@ -82,7 +82,7 @@ data NewBatch is Json {
 
 fn reserve(grower: Writer, edit tx: Tx, new: NewBatch) -> Created<BatchWithWeeks> {
   // The batch that's added is given the plan that was asked for, in the zones that were asked for.
-  claim before LockedZones.reserve(locked, _, id, plan) {
+  claim before LockedZones.replace_plan(locked, _, id, plan) {
     (any ledger.lock(_, ids) returned found {
       ids == [new.zone_id] + new.moves.map(move => move.zone_id) and found == locked
     })
@@ -98,7 +98,7 @@ fn reserve(grower: Writer, edit tx: Tx, new: NewBatch) -> Created<BatchWithWeeks
       }
   }
 
-  claim if succeeds { LockedZones.reserve returned _ }
+  claim if succeeds { LockedZones.replace_plan returned _ }
   claim ledger.lock.calls.size <= 1
 
   // The crop comes second, so that a wait for these zones doesn't hold up its batches in others.
@@ -119,7 +119,7 @@ fn reserve(grower: Writer, edit tx: Tx, new: NewBatch) -> Created<BatchWithWeeks
     values ({new.zone_id}, {crop.id}, {new.pots}, {new.start_week}, {last_week}) returning *
     """))
   plan = space.planted(new.pots, crop.cm2_per_pot, new.age_weeks, weeks_to_start, new.zone_id)
-  locked.reserve(edit tx, batch.id.value, moves.applied(plan, new.moves, locked.this_week))
+  locked.replace_plan(edit tx, batch.id.value, moves.applied(plan, new.moves, locked.this_week))
   Created(with_weeks(edit tx, batch))
 }
 
@@ -180,7 +180,7 @@ data NewMoves is Json { moves: List<Move> }
 fn move_batch(writer: Writer, edit tx: Tx, id: Int, wanted: NewMoves) -> BatchWithWeeks {
   // Just the moves that were asked for are made, to what the batch holds under the lock, and only
   // if they're within its life.
-  claim before LockedZones.reserve(locked, _, batch_id, plan) {
+  claim before LockedZones.replace_plan(locked, _, batch_id, plan) {
     batch_id == id and any lock_unfinished(id: held_id) returned held {
       held_id == id
         and held.locked == locked
@@ -195,7 +195,7 @@ fn move_batch(writer: Writer, edit tx: Tx, id: Int, wanted: NewMoves) -> BatchWi
     zone_ids == wanted.moves.map(move => move.zone_id)
   }
 
-  claim if succeeds { LockedZones.reserve returned _ }
+  claim if succeeds { LockedZones.replace_plan returned _ }
   claim ledger.lock.calls.size <= 1
 
   changeable = access.changeable_batches(writer)
@@ -208,7 +208,7 @@ fn move_batch(writer: Writer, edit tx: Tx, id: Int, wanted: NewMoves) -> BatchWi
   first =
     wanted.moves.first() else fail error.bad_request("the list has no moves", code: "bad_move")
   moves.check_weeks(wanted.moves, locked.this_week, first: batch.start_week, last: batch.last_week)
-  locked.reserve(edit tx, id, moves.applied(plan, wanted.moves, locked.this_week))
+  locked.replace_plan(edit tx, id, moves.applied(plan, wanted.moves, locked.this_week))
 
   zone_id = if first.week == batch.start_week { first.zone_id } else { batch.zone_id }
   moved = Batch { ..batch, zone_id }
@@ -221,7 +221,7 @@ data Delay is Json { weeks: DelayWeeks }
 
 fn delay(manager: Manager, edit tx: Tx, id: Int, wanted: Delay) -> BatchWithWeeks {
   // What the batch holds under the lock is delayed by just the weeks that were asked for.
-  claim before LockedZones.reserve(locked, _, batch_id, plan) {
+  claim before LockedZones.replace_plan(locked, _, batch_id, plan) {
     batch_id == id and any lock_unfinished(id: held_id) returned held {
       held_id == id
         and held.locked == locked
@@ -230,14 +230,14 @@ fn delay(manager: Manager, edit tx: Tx, id: Int, wanted: Delay) -> BatchWithWeek
     }
   }
 
-  claim if succeeds { LockedZones.reserve returned _ }
+  claim if succeeds { LockedZones.replace_plan returned _ }
   claim ledger.lock.calls.size <= 1
 
   managed = access.managed_batches(manager)
   Held { batch, locked, plan } = lock_unfinished(edit tx, managed, id)
   later = space.delayed(plan, wanted.weeks)
   check_reach(later.size - 1)
-  locked.reserve(edit tx, id, later)
+  locked.replace_plan(edit tx, id, later)
 
   has_started = batch.start_week <= locked.this_week
   delayed = Batch {
@@ -258,13 +258,13 @@ fn cancel(
   request: http.Request,
   body: http.Body,
 ) -> BatchWithWeeks {
-  claim before LockedZones.reserve(locked, _, batch_id, plan) {
+  claim before LockedZones.replace_plan(locked, _, batch_id, plan) {
     batch_id == id
       and plan.is_empty()
       and any lock_unfinished(id: held_id) returned held { held_id == id and held.locked == locked }
   }
 
-  claim if succeeds { LockedZones.reserve returned _ }
+  claim if succeeds { LockedZones.replace_plan returned _ }
   claim ledger.lock.calls.size <= 1
 
   inputs.check_none(request, body)
@@ -274,7 +274,7 @@ fn cancel(
   }
 
   Held { batch, locked, .. } = lock_unfinished(edit tx, changeable, id)
-  locked.reserve(edit tx, id, [])
+  locked.replace_plan(edit tx, id, [])
   cancelled = Batch { ..batch, is_cancelled: true }
   tx.save(changeable, batch, cancelled)
   with_weeks(edit tx, cancelled)

@@ -166,7 +166,7 @@ fn close_bench(manager: Manager, edit tx: Tx, zone_id: Int, id: Int, wanted: Clo
 
   claim if succeeds { set_closure returned _ }
   claim ledger.lock.calls.size <= 1
-  claim ledger.LockedZones.reserve never called
+  claim ledger.LockedZones.replace_plan never called
 
   locked = ledger.lock(edit tx, [zone_id])
   bench = find(edit tx, zone_id, id)
@@ -222,7 +222,7 @@ fn reopen_bench(
 
   claim if succeeds { set_closure returned _ }
   claim ledger.lock.calls.size <= 1
-  claim ledger.LockedZones.reserve never called
+  claim ledger.LockedZones.replace_plan never called
 
   inputs.check_none(request, body)
   _ = ledger.lock(edit tx, [zone_id])

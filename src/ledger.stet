@@ -159,7 +159,7 @@ pub fn lock(edit tx: Tx, zone_ids: [Int]) -> LockedZones {
 }
 
 // Makes `plan` all that the batch has from this week on, or refuses it. Past weeks are left alone.
-pub fn LockedZones.reserve(self, edit tx: Tx, batch_id: Int, plan: [Place]) {
+pub fn LockedZones.replace_plan(self, edit tx: Tx, batch_id: Int, plan: [Place]) {
   // The only check is of this plan, beside each zone's other batches and against its capacity.
   claim before check_fits(this_week, rooms, checked) {
     this_week == @this_week and checked == plan and every id, room in rooms {

@@ -55,10 +55,10 @@ claim never uses access.managed_accounts except [
 ]
 
 // Every route that changes a reservation goes through the ledger's check.
-claim never uses ledger.LockedZones.write except [ledger.LockedZones.reserve]
+claim never uses ledger.LockedZones.write except [ledger.LockedZones.replace_plan]
 claim never uses access.reservations_to_write except [ledger.LockedZones.write]
 
-claim never uses ledger.LockedZones.reserve except [
+claim never uses ledger.LockedZones.replace_plan except [
   batches.reserve,
   batches.move_batch,
   batches.delay,
@@ -76,7 +76,7 @@ claim never uses benches.mark_removed except [benches.remove_bench]
 claim never uses benches.set_closure except [benches.close_bench, benches.reopen_bench]
 
 // A zone is checked and written in the transaction that locked it.
-claim before ledger.LockedZones.reserve(locked, _, _, _) inside db.change {
+claim before ledger.LockedZones.replace_plan(locked, _, _, _) inside db.change {
   ledger.lock returned locked
 }
 
@@ -97,7 +97,7 @@ claim never uses access.crops_to_lock except [crops.lock]
 claim never uses refusals.zone_full except [ledger.check_fits]
 
 claim never uses ledger.check_fits except [
-  ledger.LockedZones.reserve,
+  ledger.LockedZones.replace_plan,
   ledger.LockedZones.check_can_spare,
 ]
 
