@@ -175,6 +175,21 @@ fn lock_unfinished(
   Held { batch, plan: ledger.plan_from(locked.this_week, weeks), locked }
 }
 
+// Returns the batches that this caller may change, and refuses them unless this is one. It takes no
+// lock, since a batch never changes its grower.
+fn check_may_change(
+  writer: Writer,
+  edit tx: Tx,
+  id: Int,
+  refusal: error.Sentence,
+) -> sql.Writable<Batches, sql.Everyone> {
+  // It looks among all of the batches first, so that a missing one gets 404 and another's gets 403.
+  _ = find(edit tx, id)
+  changeable = access.changeable_batches(writer)
+  if tx.find<Batch>(changeable, id) is none { fail error.forbidden(refusal) }
+  changeable
+}
+
 data NewMoves is Json { moves: List<Move> }
 
 fn move_batch(writer: Writer, edit tx: Tx, id: Int, wanted: NewMoves) -> BatchWithWeeks {
@@ -198,20 +213,17 @@ fn move_batch(writer: Writer, edit tx: Tx, id: Int, wanted: NewMoves) -> BatchWi
   claim if succeeds { LockedZones.replace_plan returned _ }
   claim ledger.lock.calls.size <= 1
 
-  changeable = access.changeable_batches(writer)
-  if tx.find<Batch>(changeable, find(edit tx, id).id) is none {
-    fail error.forbidden("only its grower or a manager may move a batch")
-  }
-
+  changeable =
+    check_may_change(writer, edit tx, id, "only its grower or a manager may move a batch")
   going_to = wanted.moves.map(move => move.zone_id)
   Held { batch, locked, plan } = lock_unfinished(edit tx, changeable, id, going_to)
-  first =
-    wanted.moves.first() else fail error.bad_request("the list has no moves", code: "bad_move")
+  error.check(not wanted.moves.is_empty(), "the list has no moves", code: "bad_move")
   moves.check_weeks(wanted.moves, locked.this_week, first: batch.start_week, last: batch.last_week)
   locked.replace_plan(edit tx, id, moves.applied(plan, wanted.moves, locked.this_week))
 
-  zone_id = if first.week == batch.start_week { first.zone_id } else { batch.zone_id }
-  moved = Batch { ..batch, zone_id }
+  // A batch's own `zone_id` is that of its start week.
+  at_start = wanted.moves.first_where(move => move.week == batch.start_week)
+  moved = Batch { ..batch, zone_id: at_start?.zone_id else batch.zone_id }
   tx.save(changeable, batch, moved)
   with_weeks(edit tx, moved)
 }
@@ -268,11 +280,8 @@ fn cancel(
   claim ledger.lock.calls.size <= 1
 
   inputs.check_none(request, body)
-  changeable = access.changeable_batches(writer)
-  if tx.find<Batch>(changeable, find(edit tx, id).id) is none {
-    fail error.forbidden("only its grower or a manager may cancel a batch")
-  }
-
+  changeable =
+    check_may_change(writer, edit tx, id, "only its grower or a manager may cancel a batch")
   Held { batch, locked, .. } = lock_unfinished(edit tx, changeable, id)
   locked.replace_plan(edit tx, id, [])
   cancelled = Batch { ..batch, is_cancelled: true }
