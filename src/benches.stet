@@ -10,7 +10,7 @@ import server/verbs { Verbs }
 import ./access { Bearer, Benches, Manager, Name, Paging }
 import ./calendar { Week }
 import ./inputs
-import ./ledger
+import ./ledger { LockedZones }
 import ./space { BenchArea, ClosedBench }
 import ./zones
 
@@ -85,6 +85,25 @@ fn add_bench(manager: Manager, edit tx: Tx, zone_id: Int, new: NewBench) -> Crea
   Created(added.view(calendar.this_week()))
 }
 
+// A bench that nobody else can remove, close or reopen until the transaction ends.
+data LockedBench { bench: Bench, locked: LockedZones }
+
+// A bench has no lock of its own. It takes its zone's.
+fn lock_bench(edit tx: Tx, zone_id: Int, id: Int) -> LockedBench {
+  // The bench is looked up under that lock, so it's found as any earlier change left it.
+  claim before find(_, in_zone, _) {
+    any ledger.lock(_, ids) returned _ { ids == [in_zone] }
+  }
+
+  claim if succeeds {
+    find(_, zone_id, id) returned result.bench
+      and any ledger.lock(_, ids) returned locked { ids == [zone_id] and locked == result.locked }
+  }
+
+  locked = ledger.lock(edit tx, [zone_id])
+  LockedBench { bench: find(edit tx, zone_id, id), locked }
+}
+
 // The bench is gone from this week on, so every batch has to fit without it.
 fn remove_bench(
   manager: Manager,
@@ -94,33 +113,27 @@ fn remove_bench(
   request: http.Request,
   body: http.Body,
 ) {
-  // The bench is looked up under its zone's lock, and goes only once that zone can spare its area.
-  claim before find(_, in_zone, _) {
-    any ledger.lock(_, ids) returned _ { ids == [in_zone] }
-  }
-
+  // The bench goes only once its locked zone can spare its area.
   claim before mark_removed(_, _, removed_id, week) {
-    removed_id == id and any ledger.lock(_, ids) returned locked {
-      ids == [zone_id]
-        and week == locked.this_week
-        and any find(_, in_zone, found_id) returned bench {
-          (in_zone, found_id) == (zone_id, id)
-            and ledger.LockedZones.check_can_spare(
-              locked,
-              _,
-              zone_id,
-              :removal(id, bench.area_cm2),
-            ) returned _
-        }
-    }
+    removed_id == id
+      and any lock_bench(_, in_zone, found_id) returned LockedBench { bench, locked } {
+        (in_zone, found_id) == (zone_id, id)
+          and week == locked.this_week
+          and LockedZones.check_can_spare(
+            locked,
+            _,
+            zone_id,
+            :removal(id, bench.area_cm2),
+          ) returned _
+      }
   }
 
   claim if succeeds { mark_removed called }
   claim ledger.lock.calls.size <= 1
 
   inputs.check_none(request, body)
-  locked = ledger.lock(edit tx, [zone_id])
-  locked.check_can_spare(edit tx, zone_id, :removal(id, find(edit tx, zone_id, id).area_cm2))
+  LockedBench { bench, locked } = lock_bench(edit tx, zone_id, id)
+  locked.check_can_spare(edit tx, zone_id, :removal(id, bench.area_cm2))
   mark_removed(manager, edit tx, id, locked.this_week)
 }
 
@@ -132,44 +145,35 @@ spec fn spans(from: Week?, to: Week?, week: Week) -> Bool {
 fn close_bench(manager: Manager, edit tx: Tx, zone_id: Int, id: Int, wanted: Closure) -> BenchView {
   // What's saved is the closure that was asked for, and only once the bench's locked zone can spare
   // its area in those weeks.
-  claim before find(_, in_zone, _) {
-    any ledger.lock(_, ids) returned _ { ids == [in_zone] }
-  }
-
   claim before set_closure(_, _, closed_id, saved) {
-    closed_id == id and saved == wanted and any ledger.lock(_, ids) returned locked {
-      ids == [zone_id]
+    any lock_bench(_, in_zone, found_id) returned LockedBench { bench, locked } {
+      (in_zone, found_id, closed_id) == (zone_id, id, id)
+        and saved == wanted
         and check_weeks(wanted, locked.this_week) returned _
-        and any find(_, in_zone, found_id) returned found {
-          (in_zone, found_id) == (zone_id, id)
-            and ledger.LockedZones.check_can_spare(locked, _, zone_id, :closure(ClosedBench {
-              id,
-              area: found.area_cm2,
-              from: wanted.from.weeks_after(locked.this_week),
-              to: wanted.to.weeks_after(locked.this_week),
-            })) returned _
-        }
+        and LockedZones.check_can_spare(locked, _, zone_id, :closure(ClosedBench {
+          id,
+          area: bench.area_cm2,
+          from: wanted.from.weeks_after(locked.this_week),
+          to: wanted.to.weeks_after(locked.this_week),
+        })) returned _
     }
   }
 
   // The harm: a bench that's closed this week is still closed this week afterward.
   claim before set_closure(_, _, closed_id, saved) {
-    any ledger.lock returned locked {
-      any find(_, _, found_id) returned found {
-        found_id == closed_id
-          and if spans(found.closed_from, found.closed_to, locked.this_week) {
-            spans(saved?.from, saved?.to, locked.this_week)
-          }
-      }
+    any lock_bench(_, _, found_id) returned LockedBench { bench, locked } {
+      found_id == closed_id
+        and if spans(bench.closed_from, bench.closed_to, locked.this_week) {
+          spans(saved?.from, saved?.to, locked.this_week)
+        }
     }
   }
 
   claim if succeeds { set_closure returned _ }
   claim ledger.lock.calls.size <= 1
-  claim ledger.LockedZones.replace_plan never called
+  claim LockedZones.replace_plan never called
 
-  locked = ledger.lock(edit tx, [zone_id])
-  bench = find(edit tx, zone_id, id)
+  LockedBench { bench, locked } = lock_bench(edit tx, zone_id, id)
   check_weeks(wanted, locked.this_week)
   if bench.is_closed_in(locked.this_week) and wanted.from > locked.this_week {
     fail error.conflict(
@@ -212,21 +216,16 @@ fn reopen_bench(
   body: http.Body,
 ) {
   // It only drops a closure, of a bench that it has found in the locked zone.
-  claim before find(_, in_zone, _) {
-    any ledger.lock(_, ids) returned _ { ids == [in_zone] }
-  }
-
   claim before set_closure(_, _, reopened_id, saved) {
-    reopened_id == id and saved is none and find(_, zone_id, id) returned _
+    reopened_id == id and saved is none and lock_bench(_, zone_id, id) returned _
   }
 
   claim if succeeds { set_closure returned _ }
   claim ledger.lock.calls.size <= 1
-  claim ledger.LockedZones.replace_plan never called
+  claim LockedZones.replace_plan never called
 
   inputs.check_none(request, body)
-  _ = ledger.lock(edit tx, [zone_id])
-  _ = find(edit tx, zone_id, id)
+  _ = lock_bench(edit tx, zone_id, id)
   _ = set_closure(manager, edit tx, id, none)
 }
 

@@ -72,6 +72,7 @@ claim never uses access.managed_benches except [
   benches.set_closure,
 ]
 
+claim never uses benches.find except [benches.lock_bench]
 claim never uses benches.mark_removed except [benches.remove_bench]
 claim never uses benches.set_closure except [benches.close_bench, benches.reopen_bench]
 
