@@ -9,9 +9,10 @@ import server/row_ids { Id }
 import server/verbs { Verbs }
 import ./access { Bearer, Benches, Manager, Name, Paging }
 import ./calendar { Week }
+import ./closures { Closure }
 import ./inputs
 import ./ledger { LockedZones }
-import ./space { BenchArea, ClosedBench }
+import ./space { BenchArea }
 import ./zones
 
 pub fn add_routes(edit router: http.Router<Bearer>) {
@@ -22,15 +23,7 @@ pub fn add_routes(edit router: http.Router<Bearer>) {
   router.change("DELETE /zones/:zone_id/benches/:id/closure", reopen_bench)
 }
 
-// The weeks in which a bench is out of use, both included.
-data Closure is Json { from: Week, to: Week }
-
-// They're part of the bench's row.
-Closure is row_ids.Searchable {
-  skip from
-  skip to
-}
-
+// A row can't hold an optional record, so its closure is two columns. `Bench.closure` joins them.
 data Bench is Row {
   id: Id<Benches>,
   zone_id: Int,
@@ -49,10 +42,6 @@ data BenchView is Json {
 }
 
 fn Bench.closure(self) -> Closure? { Closure { from: try @closed_from, to: try @closed_to } }
-
-fn Bench.is_closed_in(self, week: Week) -> Bool {
-  @closure() is some(closure) and closure.from <= week <= closure.to
-}
 
 // A closure stays in its row once it's over, but isn't shown.
 fn Bench.view(self, this_week: Week) -> BenchView {
@@ -149,13 +138,13 @@ fn close_bench(manager: Manager, edit tx: Tx, zone_id: Int, id: Int, wanted: Clo
     any lock_bench(_, in_zone, found_id) returned LockedBench { bench, locked } {
       (in_zone, found_id, closed_id) == (zone_id, id, id)
         and saved == wanted
-        and check_weeks(wanted, locked.this_week) returned _
-        and LockedZones.check_can_spare(locked, _, zone_id, :closure(ClosedBench {
-          id,
-          area: bench.area_cm2,
-          from: wanted.from.weeks_after(locked.this_week),
-          to: wanted.to.weeks_after(locked.this_week),
-        })) returned _
+        and closures.check_weeks(wanted, locked.this_week) returned _
+        and LockedZones.check_can_spare(
+          locked,
+          _,
+          zone_id,
+          :closure(wanted.of_bench(id, bench.area_cm2, locked.this_week)),
+        ) returned _
     }
   }
 
@@ -174,35 +163,11 @@ fn close_bench(manager: Manager, edit tx: Tx, zone_id: Int, id: Int, wanted: Clo
   claim LockedZones.replace_plan never called
 
   LockedBench { bench, locked } = lock_bench(edit tx, zone_id, id)
-  check_weeks(wanted, locked.this_week)
-  if bench.is_closed_in(locked.this_week) and wanted.from > locked.this_week {
-    fail error.conflict(
-      "the bench is closed this week, and a later closure would reopen it",
-      code: "closure_under_way",
-    )
-  }
-
-  locked.check_can_spare(edit tx, zone_id, :closure(ClosedBench {
-    id,
-    area: bench.area_cm2,
-    from: wanted.from.weeks_after(locked.this_week),
-    to: wanted.to.weeks_after(locked.this_week),
-  }))
-
+  closures.check_weeks(wanted, locked.this_week)
+  closures.check_may_replace(bench.closure(), wanted, locked.this_week)
+  closed = wanted.of_bench(id, bench.area_cm2, locked.this_week)
+  locked.check_can_spare(edit tx, zone_id, :closure(closed))
   set_closure(manager, edit tx, id, wanted).view(locked.this_week)
-}
-
-fn check_weeks(closure: Closure, this_week: Week) {
-  claim succeeds
-    == (this_week <= closure.from <= closure.to and closure.to.weeks_after(this_week) <= 520)
-
-  error.check(closure.from >= this_week, "the week in `from` has passed", code: "week_passed")
-  error.check(closure.to >= closure.from, "`to` is before `from`", code: "bad_closure")
-  error.check(
-    closure.to.weeks_after(this_week) <= calendar.max_weeks_ahead,
-    "a closure has to end within {calendar.max_weeks_ahead} weeks of this one",
-    code: "too_far_ahead",
-  )
 }
 
 // This only adds area, so it needs no check. It still takes its turn, so that a locked zone's

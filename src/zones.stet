@@ -8,7 +8,8 @@ import server/row_ids { Id }
 import server/verbs { Verbs }
 import ./access { Bearer, Manager, Name, Paging, Zones }
 import ./calendar { Week }
-import ./space { Capacity, ClosedBench }
+import ./closures { Closure }
+import ./space { Capacity }
 
 pub fn add_routes(edit router: http.Router<Bearer>) {
   router.read("GET /zones", list_zones)
@@ -29,13 +30,7 @@ pub fn with_capacity() -> sql.Rows<Zone> {
 
 pub fn find(edit tx: Tx, id: Int) -> Zone { error.found(tx.find<Zone>(with_capacity(), id)) }
 
-pub data ClosureRow is Row {
-  id: Int,
-  zone_id: Int,
-  area_cm2: Int,
-  closed_from: Week,
-  closed_to: Week,
-}
+pub data ClosureRow is Row { id: Int, zone_id: Int, area_cm2: Int, closure: Closure }
 
 // Returns the benches in these zones that are closed in that week or any later one.
 pub fn closures(edit tx: Tx, ids: [Int], first: Week) -> List<ClosureRow> {
@@ -51,7 +46,7 @@ pub fn Zone.capacity(self, closed: [ClosureRow], first: Week) -> Capacity {
   claim every week: Week {
     space.open_area(result, week.weeks_after(first))
       == @capacity_cm2 - closed.sum(row => {
-        if row.zone_id == @id.value and row.closed_from <= week <= row.closed_to {
+        if row.zone_id == @id.value and row.closure.from <= week <= row.closure.to {
           row.area_cm2
         } else {
           0
@@ -59,14 +54,10 @@ pub fn Zone.capacity(self, closed: [ClosureRow], first: Week) -> Capacity {
       })
   }
 
+  own = closed.filter(row => row.zone_id == @id.value)
   Capacity {
     total: @capacity_cm2,
-    closed: closed.filter(row => row.zone_id == @id.value).map(row => ClosedBench {
-      id: row.id,
-      area: row.area_cm2,
-      from: row.closed_from.weeks_after(first),
-      to: row.closed_to.weeks_after(first),
-    }),
+    closed: own.map(row => row.closure.of_bench(row.id, row.area_cm2, first)),
   }
 }
 
