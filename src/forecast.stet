@@ -9,7 +9,7 @@ import server/verbs { Verbs }
 import ./access { Bearer, Paging }
 import ./calendar { Week }
 import ./ledger
-import ./space
+import ./space { Capacity }
 import ./zones { Zone }
 
 pub fn add_routes(edit router: http.Router<Bearer>) {
@@ -72,6 +72,39 @@ data TightWeek is Json {
   batches: Page<Holder>,
 }
 
+// Whether a week shows the area that's open, reserved and free in it.
+spec fn has_its_areas(shown: TightWeek, capacity: Capacity, reserved: [Int], first: Week) -> Bool {
+  ahead = shown.week.weeks_after(first)
+  shown.reserved_cm2 == (reserved.get(ahead) else 0)
+    and shown.capacity_cm2 == space.open_area(capacity, ahead)
+    and shown.reserved_cm2 + shown.free_cm2 == shown.capacity_cm2
+}
+
+// Returns the zone's week that's `ahead` of `first`, which is week 0 of its capacity and its
+// totals.
+fn tight_week(
+  edit tx: Tx,
+  zone_id: Int,
+  capacity: Capacity,
+  reserved: [Int],
+  first: Week,
+  ahead: Int,
+) -> TightWeek {
+  claim if succeeds {
+    result.week.weeks_after(first) == ahead and has_its_areas(result, capacity, reserved, first)
+  }
+
+  reserved_cm2 = reserved.get(ahead) else 0  // The totals end with the last batch.
+  (week, capacity_cm2) = (first.plus(ahead), capacity.open_in(ahead))
+  TightWeek {
+    week,
+    capacity_cm2,
+    reserved_cm2,
+    free_cm2: capacity_cm2 - reserved_cm2,
+    batches: holders(edit tx, zone_id, week, PageRequest { limit: holders_shown }),
+  }
+}
+
 data ZoneForecast is Json { zone: Zone, tightest_weeks: List<TightWeek> }
 
 fn forecast_of(edit tx: Tx, zone: Zone, first: Week, question: Question) -> ZoneForecast {
@@ -92,10 +125,7 @@ fn forecast_of(edit tx: Tx, zone: Zone, first: Week, question: Question) -> Zone
               question.top,
             )
             and every shown in result.tightest_weeks {
-              (reserved.get(shown.week.weeks_after(first)) else 0) == shown.reserved_cm2
-                and shown.capacity_cm2
-                  == space.open_area(zone.capacity(closed, first), shown.week.weeks_after(first))
-                and shown.reserved_cm2 + shown.free_cm2 == shown.capacity_cm2
+              has_its_areas(shown, zone.capacity(closed, first), reserved, first)
             }
         }
     }
@@ -107,27 +137,11 @@ fn forecast_of(edit tx: Tx, zone: Zone, first: Week, question: Question) -> Zone
   last = question.to?.weeks_after(first)
 
   weeks = space.tightest(capacity, reserved, last, question.top)
-  tightest_weeks = weeks.map(ahead => {
-    reserved_cm2 = reserved.get(ahead) else 0  // The totals end with the last batch.
-    TightWeek {
-      week: first.plus(ahead),
-      capacity_cm2: capacity.open_in(ahead),
-      reserved_cm2,
-      free_cm2: capacity.open_in(ahead) - reserved_cm2,
-      batches: holders(edit tx, zone_id, first.plus(ahead), PageRequest { limit: holders_shown }),
-    }
-  })
+  tightest_weeks =
+    weeks.map(ahead => tight_week(edit tx, zone_id, capacity, reserved, first, ahead))
 
+  // `tight_week` says this of each week, but the prover needs a step to say it of the whole list.
   prove tightest_weeks.map(shown => shown.week.weeks_after(first)) == weeks
-  prove every shown in tightest_weeks {
-    (reserved.get(shown.week.weeks_after(first)) else 0) == shown.reserved_cm2
-  }
-
-  prove every shown in tightest_weeks {
-    shown.capacity_cm2 == space.open_area(capacity, shown.week.weeks_after(first))
-  }
-
-  prove every shown in tightest_weeks { shown.reserved_cm2 + shown.free_cm2 == shown.capacity_cm2 }
   ZoneForecast { zone, tightest_weeks }
 }
 
