@@ -217,9 +217,13 @@ pub fn LockedZones.check_can_spare(self, edit tx: Tx, zone_id: Int, loss: Loss) 
 
   capacity = @capacities.get(zone_id) else panic("the bench's zone is locked")
   reserved = totals(edit tx, :zone(zone_id), @this_week, last: none)
+
+  // The zone's batches fit what's left exactly when one batch as large as all of them would fit
+  // there alone. Asking that lets a lost bench share a booking's check, and its refusal.
   var rooms = Map<Int, Room>()
   rooms[zone_id] = Room { capacity: capacity.after(loss), others: [] }
-  check_fits(@this_week, rooms, reserved.map(area => Place { zone_id, area }))
+  as_one_batch = reserved.map(area => Place { zone_id, area })
+  check_fits(@this_week, rooms, as_one_batch)
 }
 
 fn check_fits(this_week: Week, rooms: Map<Int, Room>, plan: [Place]) {

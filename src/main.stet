@@ -103,6 +103,9 @@ claim never uses ledger.check_fits except [
 ]
 
 // Fails if the token is short, or no request could send it. No message has its text.
+//
+// The setting is read twice. These checks need its text, which only a secret gives. Signing in
+// needs a `config.Tokens`, which holds just a hash, and which the library won't make from a text.
 fn read_admin_token() -> config.Tokens {
   secret = settings.secret("ADMIN_TOKEN") else fail config.invalid("ADMIN_TOKEN", "it isn't set")
   token: Str = secret.expose()

@@ -205,6 +205,9 @@ pub fn tightest(capacity: Capacity, reserved: [Int], last: Int?, most: Size) -> 
 
   all_free_from = max(reserved.size, capacity.closed.map(bench => bench.to + 1).max() else 0)
   end = if last is some(week) { min(all_free_from, week + 1) } else { all_free_from }
+
+  // Every batch and every closed bench takes some area, so a week has one exactly when less than
+  // the total is free. Testing for that saves going through the closed benches again for each week.
   prove every week: Int {
     is_ranked(capacity, reserved, week) == (free_area(capacity, reserved, week) < capacity.total)
   }
