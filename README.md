@@ -1,146 +1,133 @@
 # Bench space forecast service
 
-An HTTP service on Postgres, where greenhouse growers reserve bench space for crops that spread as they grow. A batch may move between zones, and is accepted only if every week of its life fits the zone that it's then in. NOTES.md has the rules.
+Potted plants start packed together and are moved apart as they grow, so they need more of a greenhouse's bench space as the weeks pass. This HTTP service lets growers book that space without overfilling any future week, and forecasts which weeks are tightest. It keeps its data in Postgres.
 
-## Running it
-Build it with `stet build`, which writes tmp/main, or with `stet release` to ship it. Set DATABASE_URL to a database on Postgres 14 or later, where it creates its own tables. Any number of copies can share that. It listens on 127.0.0.1:8080, unless you set HOST or PORT, and HOSTS lists any names that it's called by.
+- A **zone** is a separately heated area. Its **benches** add up to the space that it has.
+- A crop's **schedule** lists the area that one pot needs in each week of the plants' age.
+- A **batch** is one grower's pots of one crop, which start in the same week. It's accepted only if every week of its life fits the zone that it's then in.
+- **Managers** enter the zones, benches, crops and accounts, and **growers** book batches. Each person signs in with a token.
 
+Areas are whole square centimeters, and weeks are ISO weeks, such as `2027-W09`. NOTES.md has the rules that must always hold, and the finer points.
+
+## Booking space and reading the forecast
+Run these examples in order, from this folder. They need bash, curl 7.82 or later, and GNU date. The first builds the server and, if DATABASE_URL isn't set, starts it on a development database, which is empty the first time. ADMIN_TOKEN signs in the first manager, who is called admin.
+
+    stet build
     export ADMIN_TOKEN=$(openssl rand -hex 16)
-    tmp/main &
-
-ADMIN_TOKEN signs in the first manager. The server doesn't start if it's under 16 bytes, begins or ends with a space, or has a control character, such as a newline.
-
-This sets up a zone of 10 m², a crop and a grower, who books it twice:
+    kit/bin/with-database tmp/main &
+    until curl -s 127.0.0.1:8080/healthz; do sleep 1; done
 
     as() { curl -s -w '\n' -H "Authorization: Bearer $1" "127.0.0.1:8080$2" "${@:3}"; }
+    week() { date -u -d "+$1 weeks" +%G-W%V; }
+
+The manager adds a zone of 10 m², a crop that lives for four weeks, and a grower:
+
     as $ADMIN_TOKEN /zones --json '{"name": "North"}'
     as $ADMIN_TOKEN /zones/1/benches --json '{"name": "N1", "area_cm2": 100000}'
     as $ADMIN_TOKEN /crops --json '{"name": "Geranium", "cm2_per_pot": [100, 100, 225, 400]}'
     as $ADMIN_TOKEN /accounts --json '{"name": "ann", "role": "grower"}'
     ANN=$(as $ADMIN_TOKEN /accounts/2/token -X POST | cut -d '"' -f 4)
 
-    BATCH='{"zone_id": 1, "crop_id": 1, "pots": 200, "start_week": "'$(date -u +%G-W%V)'"}'
+The grower books 200 pots from this week, and asks for the tightest week:
+
+    BATCH='{"zone_id": 1, "crop_id": 1, "pots": 200, "start_week": "'$(week 0)'"}'
     as $ANN /batches --json "$BATCH"
-    as $ANN /batches --json "$BATCH"
-    as $ADMIN_TOKEN /batches/1/delay --json '{"weeks": 2}'
     as $ANN '/forecast?top=1'
 
-The second batch would fit for three weeks, but not in its fourth, so it gets a 409 like this:
+The forecast shows the batch's fourth week, in which it takes 80,000 cm² and leaves 20,000 free. So a second batch like it would fit for three weeks, but not in its fourth:
+
+    as $ANN /batches --json "$BATCH"
+
+That gets a 409 which names the week, and changes nothing:
 
     {"error":"the zone would overflow in week 2027-W04","code":"zone_full","zone_id":1,"week":"2027-W04","capacity_cm2":100000,"needed_cm2":160000}
 
-It fits if it moves to another zone in its third week. The last line then puts that move off by a week:
+## Changing plans
+A batch may move between zones, so the second one fits if it goes to another zone in its third week. A manager may delay a batch, or close a bench for some weeks, as long as everything still fits:
 
-    week() { date -u -d "+$1 weeks" +%G-W%V; }
     as $ADMIN_TOKEN /zones --json '{"name": "South"}'
     as $ADMIN_TOKEN /zones/2/benches --json '{"name": "S1", "area_cm2": 100000}'
     as $ANN /batches --json '{"zone_id": 1, "crop_id": 1, "pots": 200, "start_week": "'$(week 0)'",
       "moves": [{"week": "'$(week 2)'", "zone_id": 2}]}'
-    as $ANN /batches/3/move --json '{"moves": [
-      {"week": "'$(week 2)'", "zone_id": 1}, {"week": "'$(week 3)'", "zone_id": 2}]}'
-
-A manager can close a bench for some weeks, as long as what's reserved still fits. The first of these gets a 409 `zone_full`, since a batch needs S1 then, and the second is accepted:
-
-    as $ADMIN_TOKEN /zones/2/benches/2/closure -X PUT --json '{"from": "'$(week 3)'", "to": "'$(week 4)'"}'
+    as $ADMIN_TOKEN /batches/1/delay --json '{"weeks": 2}'
     as $ADMIN_TOKEN /zones/2/benches/2/closure -X PUT --json '{"from": "'$(week 4)'", "to": "'$(week 5)'"}'
 
-**A bench has only one closure at a time.** While it's closed this week, a closure that begins later gets a 409 `closure_under_way`, so enter the next one once that's over. Any other replaces the one that it had, without warning. So a closure that hasn't begun is lost when you enter another, and one that's under way can be shortened or extended by sending it from this week.
+**A bench has only one closure at a time,** and a new one replaces the last without warning. But while it's closed this week, a closure that begins later gets a 409 `closure_under_way`. To shorten or extend the one that's under way, send it again from this week.
 
-A batch keeps the areas that it was booked with. To give it a corrected schedule, cancel it and book it again. If it has started, book it from this week, and give the plants' age as `age_weeks`, or they're taken to be new. An age is 0 in the schedule's first week, and doesn't count weeks that a delay added. This corrects the 400, and books batch 1 again in South, as plants that are two weeks old. They get 225 and then 450 cm² a pot:
-
-    as $ADMIN_TOKEN /crops/1/schedule -X PUT --json '{"cm2_per_pot": [100, 100, 225, 450]}'
-    as $ANN /batches/1/cancel -X POST
-    as $ANN /batches --json '{"zone_id": 2, "crop_id": 1, "pots": 200, "start_week": "'$(week 0)'", "age_weeks": 2}'
-
-**Others can take the space between the cancellation and the booking,** and a cancellation can't be undone. The booking is refused if it doesn't fit, so look at the forecast first. Send any moves again too.
-
-**When you upgrade from a version without closures, stop every older copy first.** It would count a closed bench's area as free. If it's from before moves too, its delay would put all of a moved batch's remaining weeks back in the zone that it started in. Those copies can't start again afterward.
+**A batch keeps the areas that it was booked with.** To give it a corrected schedule, cancel it and book it again, with any moves. If it has started, book it from this week with the plants' age as `age_weeks`, which is 0 in the schedule's first week and doesn't count weeks that a delay added. Look at the forecast first, because a cancellation can't be undone and others can take the space that it frees.
 
 ## Routes
-Areas are whole square centimeters, and weeks are ISO weeks, such as `2027-W09`. "Anyone" means any grower or manager.
+"Anyone" means any grower or manager.
 
 | Route | Who | What it takes, or does |
 |-|-|-|
-| `POST /batches` | Anyone | Reserves space: `zone_id`, `crop_id`, `pots`, `start_week`, the plants' `age_weeks` in that week (0 by default), and any `moves`, each a `week` after its start and a `zone_id` |
-| `POST /batches/:id/move` | Its grower, or a manager | `moves`, which replace where it was going to be from the first one's week on |
-| `POST /batches/:id/delay` | Manager | Pushes its remaining weeks later, each with its zone: `weeks` |
+| `POST /batches` | Anyone | Books `zone_id`, `crop_id`, `pots` and `start_week`, with an optional `age_weeks`, and any `moves`, each a later `week` and a `zone_id` |
+| `GET /forecast` | Anyone | Shows each zone's `top` weeks (5 by default) with the least area free, of those with a batch or a closed bench. Each has its open `capacity_cm2`, its `free_cm2` and its 20 largest batches. `zone_id`, `from` and `to` narrow it |
+| `GET /zones/:id/weeks/:week/batches` | Anyone | Lists all of a week's batches, largest first |
+| `GET /batches`, `/batches/:id` | Anyone | The list takes `grower_id`, and `zone_id` for those that start there or have any week there. One batch shows its zone and area in each week |
+| `POST /batches/:id/move` | Its grower, or a manager | Takes `moves`, which replace where it was going to be from the first one's week on |
+| `POST /batches/:id/delay` | Manager | Pushes its remaining weeks later by `weeks`, each with its zone |
 | `POST /batches/:id/cancel` | Its grower, or a manager | Frees its space from this week on |
-| `GET /batches`, `/batches/:id` | Anyone | The list takes `grower_id`, and `zone_id` for those that start there or have any week there. One batch has its zone and area in each week |
-| `GET /forecast` | Anyone | Each zone's `top` tightest weeks (5 by default), of those with a batch or a closed bench. Each has the `capacity_cm2` that's open then, the `free_cm2` that's left of it, and its 20 largest batches. `zone_id`, `from` and `to` narrow it |
-| `GET /zones/:id/weeks/:week/batches` | Anyone | All of a week's batches, largest first |
-| `POST /zones` | Manager | `name` |
-| `POST /zones/:id/benches` | Manager | `name`, `area_cm2` |
+| `POST /zones` | Manager | Takes `name` |
+| `POST /zones/:id/benches` | Manager | Takes `name` and `area_cm2` |
 | `DELETE /zones/:id/benches/:id` | Manager | Removes it, if every batch still fits |
-| `PUT /zones/:id/benches/:id/closure` | Manager | Closes it in the weeks `from` to `to`, both included, if every batch still fits. This replaces any closure that it had, but one that's under way is only replaced from this week |
+| `PUT /zones/:id/benches/:id/closure` | Manager | Closes it in the weeks `from` to `to`, both included, if every batch still fits |
 | `DELETE /zones/:id/benches/:id/closure` | Manager | Drops its closure, if it has one |
-| `POST /crops` | Manager | `name`, and `cm2_per_pot`, which has an area for each week of its age |
-| `PUT /crops/:id/schedule` | Manager | `cm2_per_pot`. Batches that are already reserved keep their areas, until they're cancelled and booked again |
-| `POST /accounts` | Manager | `name`, and a `role` of `grower` or `manager` |
+| `POST /crops` | Manager | Takes `name`, and the schedule as `cm2_per_pot` |
+| `PUT /crops/:id/schedule` | Manager | Takes `cm2_per_pot` |
+| `GET /zones`, `/zones/:id/benches`, `/crops`, `/crops/:id` | Anyone | A zone's `capacity_cm2` counts all of its benches, closed or not. A bench shows its `closure` until that's over |
+| `POST /accounts` | Manager | Takes `name`, and a `role` of `grower` or `manager` |
 | `POST /accounts/:id/token` | Manager | Issues a token in place of the last. Only ADMIN_TOKEN issues a manager's, and nobody issues admin's |
-| `DELETE /accounts/:id/token` | Manager | Revokes anyone's token, and with a manager's, every token that they issued |
-| `GET /accounts` | Anyone | A manager also sees `has_token`, and while there's one, `token_issued_by`, the issuer's account id |
-| `GET /zones`, `/zones/:id/benches`, `/crops`, `/crops/:id` | Anyone | A zone's `capacity_cm2` counts all of its benches, closed or not. A bench has its `closure` until that's over |
+| `DELETE /accounts/:id/token` | Manager | Revokes anyone's token |
+| `GET /accounts` | Anyone | A manager also sees `has_token`, and the issuer's account id as `token_issued_by` |
 | `GET /healthz` | No token needed | Says that the server is up |
 
-A cancellation, a bench's removal and the dropping of a closure are each made whole, and at once. So those three routes answer 400, and change nothing, if they're sent any query parameter, or any body but `{}`.
+A list has `items`, and a `next` if there are more, which you pass as `?after=`. A cancellation, a bench's removal and the dropping of a closure take nothing, and answer 400 to any query parameter, or any body but `{}`.
 
-A list has `items`, and a `next` if there are more, which you pass as `?after=`. Send a write with an `Idempotency-Key` header, and for a day it's safe to send again: it won't book, move or delay twice. After that, the key counts as new.
+A write that has an `Idempotency-Key` header is safe to send again for a day, after which the key counts as new. **Issuing a token is the exception:** a repeat issues another, and ends the first.
 
-## When someone leaves
-Revoke their token. Whoever issues a token has seen it, so revoking a manager also ends every token that they issued. `GET /accounts` then shows who needs a new one. There are two limits:
-- **Replace older tokens once.** A token from before issuers were recorded shows `has_token` with no `token_issued_by`, and ends only when its own account's token is revoked or replaced. When you upgrade, stop every older copy of the server first. Those can't start again afterward.
-- **When someone who knew ADMIN_TOKEN leaves, change it, and replace the tokens that it issued,** which show `token_issued_by` 1.
+## Running it for real
+Build it with `stet release`, and set DATABASE_URL to a database on Postgres 14 or later, where it creates its own tables. Any number of copies can share that. It listens on 127.0.0.1:8080 unless you set HOST or PORT, and HOSTS lists any names that it's called by. It doesn't start if ADMIN_TOKEN is under 16 bytes, begins or ends with a space, or has a control character, such as a newline.
 
-In both cases, do the managers first, and revoke each one's token before you issue the new one. Someone with a copy of it may have issued growers' tokens in that manager's name, and a replacement alone leaves those working.
+### When someone leaves
+Revoke their token. Whoever issues a token has seen it, so revoking a manager also ends every token that they issued. `GET /accounts` then shows who needs a new one.
+
+If they knew ADMIN_TOKEN, change it, and replace the tokens that it issued, which show `token_issued_by` 1. Do the managers first, and revoke each one's token before you issue the new one. Someone with a copy may have issued growers' tokens in that manager's name, and a replacement alone leaves those working.
+
+### Restoring a backup
+**A restored backup brings back the tokens that were revoked or replaced since it was made.** Repeat those revocations and replacements straight away.
+
+### Upgrading
+Stop every older copy of the server first, since one that's left running may count a closed bench as free, undo a batch's moves, or leave a token working that should have ended. A version from before closures can't start again afterward.
+
+A token from before issuers were recorded shows `has_token` with no `token_issued_by`, and doesn't end with its issuer's. Replace those once, with the managers first, as you would if someone who knew ADMIN_TOKEN had left.
+
+### Speed
+Changes take turns if they share a zone or an issued token, and so do bookings of one crop. A change took about 0.1 s in a zone with 5,000 batches of 26 weeks. A list of 521 moves, a closure among 10,000 others, a forecast of 180,000 closed benches, and revoking a manager who had issued 10,000 tokens each took under a second.
 
 ## What's proved, and what's tested
-**Proved,** of the arithmetic, for any areas that it's given:
-- A batch that's booked at any age needs its pots times its crop's area for its age, in each week that it has left, and nothing before it starts.
-- A delay pushes every remaining week later by just that much, with its zone. The batch keeps this week's zone and area while it waits.
-- Moves put each week in the zone of the latest move by then. They change no area, and no week before the first of them.
-- A list of moves has valid weeks exactly when they ascend, none has passed, and all are within the weeks allowed for that batch.
-- A week's open area is that of its zone's benches, less those that are closed in that week. A closure takes away just its bench's area in just its weeks, and replaces that bench's last closure. Removing a closed bench takes its area only once.
-- A closure has valid weeks exactly when `from` hasn't passed, and `to` is neither before it nor more than 520 weeks after this one.
-- A batch is found to fit exactly when, in each of its weeks, that week's zone has enough open area for it and the other batches. Otherwise the first week that would overflow is found, with its zone.
-- The tightest weeks come in order of free area. No week in the range is left out that's tighter than one that's shown, with or without a batch. Just the weeks that have something reserved or a closed bench are shown, and one of those is left out only if the list is full.
+`stet prove` checks the proofs, and `stet test --scripts` runs the tests.
 
-**Proved,** of the steps between a request and its SQL:
-- A booking uses the pots, crop, start week, age, zone and moves that were asked for, and locks the crop as it reads the schedule. A move or a delay makes just the change that was asked for, and a cancellation leaves the batch nothing from this week on. Nothing else changes what's reserved, so closing or reopening a bench doesn't.
-- Each of those four, and a bench's removal, closure or reopening, locks its zones in order of id. Only then does it read their area, what's reserved in them, and the clock. A move, a delay or a cancellation locks its batch before it reads which zones that's in.
-- A batch's weeks are checked and saved in the transaction that locked its zones. If they don't fit, none is saved, and the refusal names the first week that would overflow, with its zone.
-- The weeks that are sent to be saved are those that were checked, each once, with its zone and area. None is a past week.
-- A bench is removed only if what's reserved in its zone fits without it, in this week and every later one. It's closed only if that fits in the weeks that were asked for.
-- If a bench is closed this week, a new closure is saved only if it includes this week.
-- A zone's forecast shows the tightest weeks as above, each with the area that's open, reserved and free.
-- Every route but the health check needs a token. Every route that writes needs a manager, apart from booking, moving and cancelling.
-- No route writes until its transaction has run the token check again. That check lets ADMIN_TOKEN straight through.
-- `POST /accounts/:id/token` issues no token for admin, and issues a manager's only to a caller who has ADMIN_TOKEN.
+**Proved:**
+- A booking asks for its pots times the schedule's area for their age, in each week that it has left. A delay pushes each remaining week later with its zone, a move changes no area, and a cancellation leaves nothing from this week on. Nothing else changes what's reserved.
+- A batch's weeks are saved only if each fits the area that's open in its zone, beside the other batches. Otherwise the refusal names the first week that would overflow. No batch is refused for lack of space if it fits.
+- A bench is removed or closed only if what's reserved still fits. A closure takes just that bench's area in just its weeks, and a new one never opens a bench that's closed this week.
+- Each of those changes locks its zones before it reads their space, and is checked and saved in the same transaction.
+- A zone's forecast is in order of free area, and leaves out no week in its range that's tighter than one that it shows.
+- Every route but the health check needs a token, and none writes until its transaction has run the token check again. Only a manager writes, apart from booking, moving and cancelling. The token route issues a manager's token only to ADMIN_TOKEN, and none for admin.
 
-**Where the proofs stop.**
-- They don't see what a SQL statement finds or changes. So they take on trust that a lock makes others wait, that the right benches, closures and reservations are read and added up, and that a write puts the right values in the right rows, such as a closure's two weeks.
+**Where the proofs stop:**
+- They don't see what a SQL statement finds or changes. So they take on trust that a lock makes others wait, that the right rows are read and added up, and that a write puts the right values in the right rows.
 - They say what has to be true before a change is saved, and not that every good request is accepted. Nor do they rule out a panic or a failure of the database, which rolls the change back.
 - They count weeks by number, and say nothing of dates. They end before a reply becomes JSON.
 - That a batch needs area only in zones that were locked is checked on every call. So is that a forecast is given no negative total, and no closed bench without area.
 
-**Checked on every commit,** by the database, whichever program makes it:
-- No week of a zone has more reserved than the area of the benches that hadn't been removed by then, and aren't closed in it.
-- A closure has both of its weeks, and doesn't end before it begins.
-- A batch has some area in every week from its `start_week` to its `last_week`, and in no other. A cancelled one keeps only an unbroken run from its start, if anything, and never its last week.
-- A batch is in just one zone in each of its weeks, and in its start week that's its `zone_id`.
-- admin has no stored token, and no token's recorded issuer is a manager whose own has been revoked.
+**The database checks on every commit** that no week is overfull, that a batch has one zone and some area in each week of its life until it's cancelled, and that no token outlasts its recorded issuer's revocation.
 
 **Only tested:**
-- What each statement does, including that a change leaves past weeks alone, that a refused one leaves nothing behind, and that simultaneous ones take turns.
-- That a valid change which fits is accepted.
-- Which code a bad age or list of moves gets, and that a booking can't have a move in its start week or outside its life.
-- Which code a bad closure gets, when a bench shows one, and that closing or reopening leaves a batch's own row alone.
-- That a cancellation, a removal or a reopening refuses whatever it's sent.
+- What each SQL statement does, including that a change leaves past weeks alone, that a refused one leaves nothing behind, and that simultaneous ones take turns.
+- That a valid change is accepted, and which error a bad one gets.
 - The calendar, the limits, the lists and replies, and a forecast's choice of zones, first week and batches.
-- Which values of ADMIN_TOKEN the server starts with.
-- Whose token a request has, its role and whether it's ADMIN_TOKEN, that a revoked one saves nothing more, who may move or cancel a batch, and that no reply to a grower depends on someone else's token.
-- That the token which is checked again is the caller's own, and that only the token route issues one.
-- That a token's issuer is recorded and listed, and that a revocation ends just that person's token and those that they issued, even one that's being issued or used.
+- Whose token a request has, who may move or cancel a batch, which tokens a revocation ends, that those save nothing more, and which values of ADMIN_TOKEN the server starts with.
 
-The tests include a plain model of two zones and three people, another of who holds which token, random sequences of requests, simulated races and crashes, and two real servers on one database. Each simulated race runs in only some of its possible orders.
-
-Changes that are made with one issued token take turns, and so do reservations of one crop. Changes to one zone take turns too, and each adds up that zone's coming weeks. A change to a batch takes a turn in every zone that the batch has a week in. With 5,000 batches of 26 weeks in one zone, a change took about 0.1 s. A list of 521 moves, each to another empty zone, took about 0.3 s. With 10,000 closed benches in a zone that's booked for 520 weeks, closing another took about 0.9 s. A forecast of 18 zones, each with 10,000 benches that are closed for 520 weeks, took about 0.3 s. Revoking a manager who had issued 10,000 tokens took about 0.6 s.
+The tests include plain models of the greenhouse and of its tokens, random requests, simulated races and crashes, and two real servers on one database. Each simulated race runs in only some of its possible orders.
